@@ -1,0 +1,65 @@
+// The garage's vehicles, each with a body that tips.
+import json { Json }
+import ./parts { Part }
+import ./solid { Corner, Point, Solid }
+
+// The rear axle's place is in centimeters, and gives the mechanic something to measure from.
+pub table Vehicle | label: Str   | hinge: Corner                | rear_axle: Int {
+  plow            | "Plow truck" | Corner { x: -3200, z: 1150 } | -190
+  sweeper         | "Sweeper"    | Corner { x: -2700, z: 1050 } | -150
+  one_ton         | "Leaf truck" | Corner { x: -2900, z: 950 }  | -160
+}
+
+pub Vehicle is Json
+
+// A raised body stands at 53°, whose cosine and sine are just 6 and 8 tenths. So whole centimeters
+// tip to whole millimeters, and a lamp that's flush with the body stays flush.
+pub table Pose | label: Str    | cosine_tenths: Int | sine_tenths: Int {
+  lowered      | "Body down"   | 10                 | 0
+  raised       | "Body raised" | 6                  | 8
+}
+
+// Where a point of the body is in this pose.
+pub fn Vehicle.tipped(self, pose: Pose, corner: Corner) -> Corner {
+  (ahead, above) = (corner.x - @hinge.x, corner.z - @hinge.z)
+  Corner {
+    x: @hinge.x + (ahead * pose.cosine_tenths - above * pose.sine_tenths) / 10,
+    z: @hinge.z + (ahead * pose.sine_tenths + above * pose.cosine_tenths) / 10,
+  }
+}
+
+pub fn Vehicle.parts(self, pose: Pose) -> List<Part> {
+  var posed = match self {
+    :plow => parts.plow
+    :sweeper => parts.sweeper
+    :one_ton => parts.one_ton
+  }
+
+  for edit part in posed {
+    if part.tips {
+      part.shape.outline = part.shape.outline.map(corner => @tipped(pose, corner))
+    }
+  }
+
+  posed
+}
+
+pub data Obstacle { name: Text, solid: Solid }
+
+// A vehicle in one pose, ready to have many lines of sight tried against it.
+pub type Scene {
+  pub readonly vehicle: Vehicle,
+  pub readonly pose: Pose,
+  pub readonly obstacles: List<Obstacle>,
+}
+
+pub fn Scene.new(vehicle: Vehicle, pose: Pose) -> Scene {
+  obstacles =
+    vehicle.parts(pose).map(part => Obstacle { name: part.name, solid: part.shape.solid() })
+  Scene { vehicle, pose, obstacles }
+}
+
+// The name of the part that a point is buried in.
+pub fn Scene.part_around(self, point: Point) -> Text? {
+  @obstacles.first_where(obstacle => obstacle.solid.contains(point))?.name
+}

@@ -1,0 +1,32 @@
+test "every outline is convex and counterclockwise, as a solid needs" {
+  for part in each(Vehicle.all).parts(each(Pose.all)) {
+    outline = part.shape.outline
+    expect part.shape.left < part.shape.right
+    for i, a in outline {
+      b = outline[(i + 1) % outline.size]
+      expect outline.all(c => (b.x - a.x) * (c.z - a.z) - (b.z - a.z) * (c.x - a.x) >= 0)
+    }
+  }
+}
+
+test "no part has a corner inside another" {
+  (vehicle, pose) = (each(Vehicle.all), each(Pose.all))
+  scene = Scene(vehicle, pose)
+  for part in vehicle.parts(pose) {
+    for corner in part.shape.outline {
+      for y in [part.shape.left, part.shape.right] {
+        expect scene.part_around(Point { x: corner.x, y, z: corner.z }) is none
+      }
+    }
+  }
+}
+
+test "raising the body lifts its front about the hinge" {
+  meter_ahead = Corner { x: -2200, z: 1150 }
+  expect Vehicle.plow.tipped(:raised, meter_ahead) == Corner { x: -2600, z: 1950 }
+  expect Vehicle.plow.tipped(:lowered, meter_ahead) == meter_ahead
+
+  overhead = Point { x: -2000, y: 0, z: 3500 }
+  expect Scene(:plow, :lowered).part_around(overhead) is none
+  expect Scene(:plow, :raised).part_around(overhead) == "dump body"
+}
