@@ -1,0 +1,68 @@
+// Where a lamp is bolted on, and which way it shines.
+import json { Json }
+import ./solid { Corner, Point }
+import ./vehicle { Pose, Scene }
+
+// These are centimeters from the road under the vehicle's middle, and cover the largest vehicle.
+pub const longest_reach = 430
+pub const widest_reach = 200
+pub const highest_reach = 420
+
+pub type Ahead = Int where -longest_reach <= it <= longest_reach, "Enter from -430 to 430 cm."
+pub type Across = Int where -widest_reach <= it <= widest_reach, "Enter from -200 to 200 cm."
+pub type Height = Int where 0 <= it <= highest_reach, "Enter from 0 to 420 cm."
+
+// Degrees clockwise from straight ahead, as seen from above.
+pub type Bearing = Int where 0 <= it < 360, "Enter from 0 to 359 degrees."
+
+// The full width of a lamp's cone of light. At 360 it shines every way, as a beacon does.
+pub type BeamAngle = Int where 10 <= it <= 360, "Enter from 10 to 360 degrees."
+
+// The place and the aim are as measured with the body down.
+pub data Fitting {
+  x: Ahead,
+  y: Across,
+  z: Height,
+  aim: Bearing = 0,
+  beam: BeamAngle = 360,
+  rides_body: Bool = false,
+}
+
+pub Fitting is Json
+
+// A direction, whose length is 1.
+pub data Axis { x: F64, y: F64, z: F64 }
+
+// The pose that this lamp is in, which for one on the chassis never changes.
+pub fn Fitting.tilt(self, pose: Pose) -> Pose {
+  if @rides_body { pose } else { :lowered }
+}
+
+pub fn Fitting.place(self, scene: Scene) -> Point {
+  corner = scene.vehicle.tipped(@tilt(scene.pose), Corner { x: @x * 10, z: @z * 10 })
+  Point { x: corner.x, y: @y * 10, z: corner.z }
+}
+
+// The middle of the beam. It tips with the body, so a tailgate lamp ends up facing the road.
+pub fn Fitting.axis(self, pose: Pose) -> Axis {
+  (aim, tilt) = (F64(@aim).to_radians(), @tilt(pose))
+  Axis {
+    x: aim.cos() * F64(tilt.cosine_tenths) / 10.0,
+    y: aim.sin(),
+    z: aim.cos() * F64(tilt.sine_tenths) / 10.0,
+  }
+}
+
+// An eye that's right on a beam's edge is inside it, whichever way the floats were rounded.
+const rounding_margin = 1e-9
+
+// Whether the eye is inside the cone of light.
+pub fn Fitting.faces(self, scene: Scene, eye: Point) -> Bool {
+  if @beam == 360 { return true }
+
+  (place, axis) = (@place(scene), @axis(scene.pose))
+  (x, y, z) = (F64(eye.x - place.x), F64(eye.y - place.y), F64(eye.z - place.z))
+  along_beam = axis.x * x + axis.y * y + axis.z * z
+  edge_cosine = (F64(@beam) / 2.0).to_radians().cos()
+  along_beam >= (x * x + y * y + z * z).sqrt() * (edge_cosine - rounding_margin)
+}

@@ -1,0 +1,50 @@
+// Whether a viewer would see a lamp, if it were lit.
+import json { Json }
+import ./fitting { Bearing, Fitting }
+import ./solid { Fraction, Point }
+import ./vehicle { Scene }
+
+// Meters from the vehicle's middle. Any closer, and the viewer would walk into the plow.
+pub type Distance = Int where 8 <= it <= 60, "Enter from 8 to 60 meters."
+
+pub table Viewer | label: Str     | eye_height: Int {
+  car_driver     | "Car driver"   | 110
+  pedestrian     | "Pedestrian"   | 165
+  truck_driver   | "Truck driver" | 240
+}
+
+pub Viewer is Json
+
+// The circle that a viewer walks around the vehicle.
+pub data Walk { distance: Distance = 20, viewer: Viewer = :car_driver }
+pub Walk is Json
+
+pub fn Walk.eye(self, bearing: Bearing) -> Point {
+  (radius, angle) = (F64(@distance * 1000), F64(bearing).to_radians())
+  Point {
+    x: (radius * angle.cos()).round().to_int_clamped(),
+    y: (radius * angle.sin()).round().to_int_clamped(),
+    z: @viewer.eye_height * 10,
+  }
+}
+
+pub type Sight = clear | turned_away | hidden(behind: Text)
+
+// No place between the lamp and the eye is inside any part of the vehicle.
+pub spec fn is_unobstructed(fitting: Fitting, scene: Scene, eye: Point) -> Bool {
+  every obstacle in scene.obstacles {
+    not any along: Fraction { obstacle.solid.is_met(fitting.place(scene), eye, along) }
+  }
+}
+
+pub fn of(fitting: Fitting, scene: Scene, eye: Point) -> Sight {
+  claim (result is :clear) == (fitting.faces(scene, eye) and is_unobstructed(fitting, scene, eye))
+
+  place = fitting.place(scene)
+  if not fitting.faces(scene, eye) { return :turned_away }
+  for obstacle in scene.obstacles {
+    if obstacle.solid.blocks(place, eye) { return :hidden(obstacle.name) }
+  }
+
+  :clear
+}
