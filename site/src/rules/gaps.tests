@@ -1,4 +1,4 @@
-import ./marks { marks, written }
+import ./samples { marks, written }
 
 expect longest(marks("####")) == 0
 expect longest(marks("#..#.#")) == 2

@@ -1,4 +1,4 @@
-import ./marks { marks, written }
+import ./samples { marks, written }
 
 const late = Track { pattern: [true, true, false, true, false, false], offset: 5 }
 

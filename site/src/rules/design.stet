@@ -1,0 +1,112 @@
+// All that the mechanic decides for one vehicle.
+import json { Json }
+import ./fitting { Fitting }
+import ./sight { Walk }
+import ./track { LoopLength, Tick, Track }
+import ./vehicle { Vehicle }
+
+// One for each output of a large flasher.
+pub const max_lamps = 16
+
+// Current is counted in hundredths of an amp, so that sums are exact.
+pub type Centiamps = Int where 0 <= it <= 9999
+pub type Milliseconds = Int where 20 <= it <= 250, "Enter from 20 to 250 ms."
+pub type GapLimit = Int where 0 <= it <= track.max_ticks, "Enter from 0 to 64 ticks."
+
+// Lamps that share a link keep their timing relative to each other.
+pub table Link | label: Str {
+  a            | "A"
+  b            | "B"
+  c            | "C"
+  d            | "D"
+  e            | "E"
+  f            | "F"
+}
+
+pub Link is Json
+
+pub data Lamp { name: Text, fitting: Fitting, draw: Centiamps, track: Track, link: Link? = none }
+pub Lamp is Json
+
+pub fn Lamp.is_linked_to(self, other: Lamp) -> Bool { @link is not none and @link == other.link }
+
+pub data Setup {
+  unit: Text = "",
+  tick_ms: Milliseconds = 25,
+  gap_limit: GapLimit = 12,
+  current_limit: Centiamps = 800,
+  walk: Walk = Walk {},
+}
+
+pub Setup is Json
+
+// Every lamp's track is one loop long.
+pub data Design { vehicle: Vehicle, length: LoopLength, lamps: List<Lamp>, setup: Setup = Setup {} }
+  where lamps.size <= max_lamps and lamps.all(lamp => lamp.track.length() == length)
+
+pub Design is Json
+
+pub fn Design.with_lamp(self, index: Size, lamp: Lamp) -> Design {
+  var lamps = copy @lamps
+  lamps[index] = lamp
+  Design { ..self, lamps }
+}
+
+pub fn Design.resized(self, length: LoopLength) -> Design {
+  lamps = @lamps.map(lamp => Lamp { ..lamp, track: lamp.track.resized(length) })
+  Design { ..self, length, lamps }
+}
+
+pub fn Lamp.delayed(self, delay: Tick) -> Lamp { Lamp { ..self, track: @track.delayed(delay) } }
+
+// Lamps move in groups. There's one for each link, and one for each lamp that has none.
+pub const group_count = max_lamps + 6
+
+pub fn Design.group_of(self, index: Size) -> Size {
+  require index < @lamps.size
+  claim result < group_count
+
+  if @lamps[index].link is some(link) { max_lamps + Int(link) } else { index }
+}
+
+// Delays each group by its own number of ticks.
+pub fn Design.delayed(self, delays: [Tick]) -> Design {
+  require delays.size == group_count
+  claim only_offsets_differ(self, result)
+  claim keeps_links(self, result)
+
+  lamps = List.filled_by(@lamps.size, i => @lamps[i].delayed(delays[@group_of(i)]))
+  Design { ..self, lamps }
+}
+
+// Slides a lamp along the loop, either way, with any lamps that are linked to it.
+pub fn Design.slid(self, index: Size, ticks: Int) -> Design {
+  var delays = List<Tick>.filled(group_count, 0)
+  delays[@group_of(index)] = ticks.floor_mod(@length)
+  @delayed(delays)
+}
+
+pub spec fn only_offsets_differ(before: Design, after: Design) -> Bool {
+  (after.vehicle, after.length, after.setup) == (before.vehicle, before.length, before.setup)
+    and after.lamps.size == before.lamps.size
+    and every i, lamp in before.lamps {
+      Lamp { ..after.lamps[i], track: lamp.track } == lamp
+        and after.lamps[i].track.pattern == lamp.track.pattern
+    }
+}
+
+// How many ticks one lamp's pattern starts after another's.
+spec fn lag(design: Design, lamp: Lamp, other: Lamp) -> Int {
+  (lamp.track.offset - other.track.offset).floor_mod(design.length)
+}
+
+// So a linked pair that flashed together still does, and one that alternated still does.
+pub spec fn keeps_links(before: Design, after: Design) -> Bool {
+  after.lamps.size == before.lamps.size and every i, lamp in before.lamps {
+    every j, other in before.lamps {
+      if lamp.link is some(link) and other.link == link {
+        lag(after, after.lamps[i], after.lamps[j]) == lag(before, lamp, other)
+      }
+    }
+  }
+}
