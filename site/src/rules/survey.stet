@@ -1,0 +1,62 @@
+// What a viewer sees from each whole degree of a walk around the vehicle.
+import ./design { Design, Lamp }
+import ./fitting { Bearing }
+import ./gaps
+import ./sight
+import ./solid { Point }
+import ./track { Tick }
+import ./vehicle { Scene }
+
+// A lamp counts only when it's lit, facing the viewer and unobstructed.
+pub spec fn counts(lamp: Lamp, scene: Scene, eye: Point, tick: Tick) -> Bool {
+  lamp.track.is_lit(tick)
+    and lamp.fitting.faces(scene, eye)
+    and sight.is_unobstructed(lamp.fitting, scene, eye)
+}
+
+// `in_sight` has an entry for each lamp, and `seen` has one for each tick. `gap` is the longest.
+pub type Spot {
+  pub readonly in_sight: List<Bool>,
+  pub readonly seen: List<Bool>,
+  pub readonly gap: Size,
+}
+  claim @seen.size > 0 and @gap == gaps.longest(@seen)
+
+// Whether any of the lamps in sight is lit, for each tick.
+pub fn seen_ticks(design: Design, in_sight: [Bool]) -> List<Bool> {
+  require in_sight.size == design.lamps.size
+  claim result.size == design.length
+  claim every tick in 0..design.length {
+    result[tick] == any i, lamp in design.lamps { in_sight[i] and lamp.track.is_lit(tick) }
+  }
+
+  List.filled_by(design.length, tick => {
+    any i, lamp in design.lamps { in_sight[i] and lamp.track.is_lit(tick) }
+  })
+}
+
+pub fn spot(design: Design, scene: Scene, eye: Point) -> Spot {
+  claim result.seen.size == design.length and result.in_sight.size == design.lamps.size
+  claim every tick in 0..design.length {
+    result.seen[tick] == any lamp in design.lamps { counts(lamp, scene, eye, tick) }
+  }
+
+  in_sight = design.lamps.map(lamp => sight.of(lamp.fitting, scene, eye) is :clear)
+  seen = seen_ticks(design, in_sight)
+  Spot { gap: gaps.longest(seen), in_sight, seen }
+}
+
+// A spot for each bearing, in order.
+pub fn all_around(design: Design, scene: Scene) -> List<Spot> {
+  List.filled_by(360, bearing => spot(design, scene, design.setup.walk.eye(bearing)))
+}
+
+pub type Verdict = fine | long | blind
+
+// A spot that never sees light is dark for ever, so no limit is loose enough to pass it.
+pub fn Spot.verdict(self, gap_limit: Int) -> Verdict {
+  claim (result is :blind) == not @seen.has(true)
+  claim (result is :fine) == (@seen.has(true) and @gap <= gap_limit)
+
+  if @gap == @seen.size { :blind } else if @gap > gap_limit { :long } else { :fine }
+}
