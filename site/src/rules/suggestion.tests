@@ -1,0 +1,54 @@
+import ./design { Centiamps, Link, Setup }
+import ./fitting { Fitting }
+import ./samples { lamp, plow_with }
+import ./track { Preset, Tick }
+
+fn peak_after(design: Design) -> Int? { for_design(design).map(after => current.peak(after)) }
+
+test "lamps that flash together are spread out" {
+  expect peak_after(plow_with([lamp("##....", draw: 300), lamp("##...."), lamp("##....")])) == 300
+}
+
+test "linked lamps aren't pulled apart, even though that would save current" {
+  expect peak_after(plow_with([lamp("#...", link: :a), lamp("#...", link: :a)])) is none
+  expect peak_after(plow_with([lamp("#...", link: :a), lamp("#...", link: :b)])) == 100
+}
+
+test "there's nothing to suggest for no lamps, steady lamps or lamps that already take turns" {
+  expect peak_after(plow_with([])) is none
+  expect peak_after(plow_with([lamp("##"), lamp("##")])) is none
+  expect peak_after(plow_with([lamp("#."), lamp(".#")])) is none
+}
+
+// The beacons take turns. The heavy lamp is buried in the cab, so the peak is lowest when both
+// beacons keep clear of it, and so flash together.
+test "current isn't saved by opening a gap that's over the limit" {
+  buried = lamp("#.", draw: 500, fitting: Fitting { x: 100, y: 0, z: 150 })
+  design = plow_with([buried, lamp("#."), lamp(".#")])
+  expect peak_after(Design { ..design, setup: Setup { gap_limit: 1 } }) == 500
+  expect peak_after(Design { ..design, setup: Setup { gap_limit: 0 } }) is none
+}
+
+type Choice { fitting: Fitting, preset: Preset, offset: Tick, draw: Centiamps, link: Link? }
+
+test "no bearing that passed fails after a suggestion, and none gets worse" (choices: [Choice; 4]) {
+  set_time_limit(120s)
+  before = plow_with(
+    choices.map(
+      it => lamp(
+        it.preset.shape,
+        draw: it.draw,
+        offset: it.offset % 16,
+        link: it.link,
+        fitting: it.fitting,
+      )
+    )
+  )
+  after = for_design(before) else return
+  for pose in Pose.all {
+    spots_before = survey.all_around(before, Scene(:plow, pose))
+    for bearing, spot in survey.all_around(after, Scene(:plow, pose)) {
+      expect spot.verdict(12) == :fine or spot.gap <= spots_before[bearing].gap
+    }
+  }
+}
