@@ -30,6 +30,9 @@ pub data Fitting {
 
 pub Fitting is Json
 
+// The same fitting on the other side of the vehicle.
+pub fn Fitting.mirrored(self) -> Fitting { Fitting { ..self, y: -@y, aim: (360 - @aim) % 360 } }
+
 // A direction, whose length is 1.
 pub data Axis { x: F64, y: F64, z: F64 }
 

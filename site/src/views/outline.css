@@ -1,0 +1,13 @@
+.part { fill: #2a3444; stroke: #8494ab; stroke-width: 2.5; stroke-linejoin: round; }
+.paint { fill: #46546a; }
+.glass { fill: #55677f; }
+.ribbed { fill: #364357; }
+.tire { fill: #10151d; }
+.blade, .brush { fill: #5b5140; }
+
+.marker { cursor: grab; }
+.marker circle { fill: #3a2a0c; stroke: var(--amber); stroke-width: 3; }
+.marker text { fill: #ffdf9e; font-weight: 700; text-anchor: middle; dominant-baseline: central; }
+.marker.lit circle { fill: var(--amber); }
+.marker.lit text { fill: #241600; }
+.marker.selected circle { stroke: white; stroke-width: 7; }

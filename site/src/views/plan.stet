@@ -1,0 +1,73 @@
+// The vehicle from above, inside a ring that shows the longest dark gap from each side.
+import ../state/editor
+import ../state/viewer
+import ./outline
+import ./plan_shapes { from_above, half_size, middle, ring_radius, viewer_radius }
+
+const beam_reach = 230.0
+
+pub view Plan() {
+  <section class="panel plan" aria-label="From above">
+    <header><h2>"From above"</h2></header>
+    <svg
+      id="plan"
+      viewBox="{-half_size} {-half_size} {half_size * 2.0} {half_size * 2.0}"
+      role="img"
+      aria-label="The vehicle from above"
+    >
+      <circle class="yard" r={ring_radius}/>
+      <Ring/>
+      <outline.FromAbove parts={editor.vehicle.parts(viewer.pose)}/>
+      <Beams/>
+      <Lamps/>
+      <Eye/>
+    </svg>
+    <footer>
+      <span>"Longest dark gap:"</span>
+      <span class="verdict fine">"in limit"</span>
+      <span class="verdict long">"too long"</span>
+      <span class="verdict blind">"blind"</span>
+    </footer>
+  </section>
+}
+
+view Ring() {
+  live limit = editor.design.setup.gap_limit
+
+  for i, band in plan_shapes.bands(viewer.spots, @limit) key i {
+    <path class="band {band.verdict.name}" d={band.path}/>
+  }
+  <circle class="limit" r={plan_shapes.gap_radius(@limit, editor.design.length)}/>
+  for quarter, name in ["FRONT", "RIGHT", "REAR", "LEFT"] key quarter {
+    at = middle.toward(F64(quarter * 90), viewer_radius)
+    turn = [0, 90, 0, -90][quarter]
+    <text class="side-name" transform="translate({at.pair()}) rotate({turn})">{name}</text>
+  }
+}
+
+view Beams() {
+  <radialGradient id="beam" gradientUnits="userSpaceOnUse" cx="0" cy="0" r={beam_reach}>
+    <stop offset="0" stop-color="#ffb21e" stop-opacity="0.85"/>
+    <stop offset="1" stop-color="#ffb21e" stop-opacity="0"/>
+  </radialGradient>
+  for i, lamp in editor.design.lamps key i {
+    shape = plan_shapes.beam(lamp.fitting, viewer.pose, beam_reach) else continue
+    at = from_above(lamp.fitting.place(viewer.scene))
+    <path class="beam" fill="url(#beam)" transform="translate({at.pair()})" d={shape}/>
+  }
+}
+
+view Lamps() {
+  for i, lamp in editor.design.lamps key i {
+    <outline.LampMarker number={i + 1} at={from_above(lamp.fitting.place(viewer.scene))}/>
+  }
+}
+
+view Eye() {
+  <g class="eye" transform="translate({middle.toward(F64(viewer.bearing), viewer_radius).pair()})">
+    <path class="pointer" transform="rotate({viewer.bearing})" d="M -14 30 L 0 150 L 14 30 Z"/>
+    <circle r="44"/>
+    <path class="lid" d="M -28 0 Q 0 -32 28 0 Q 0 32 -28 0 Z"/>
+    <circle class="pupil" r="8"/>
+  </g>
+}
