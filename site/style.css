@@ -43,6 +43,12 @@ main { max-width: 110rem; margin-inline: auto; padding: 0 0.75rem 0.75rem; }
 .panel > header { display: flex; flex-wrap: wrap; align-items: center; gap: 0.4rem 0.6rem; min-height: 2.75rem; padding: 0.35rem 0.8rem; }
 .panel h2 { margin: 0; font-size: 0.9rem; }
 
+/* A lane is a row of the tracks: a name, a strip that's one loop long, and buttons. */
+.lane { display: grid; grid-template: "name strip buttons" / 15.5rem minmax(0, 1fr) 3rem; column-gap: 0.5rem; }
+.lane-name { grid-area: name; display: flex; align-items: center; gap: 0.4rem; min-width: 0; white-space: nowrap; }
+.lane-name small { margin-left: auto; color: var(--muted-foreground); font-size: 0.72rem; }
+.lane-strip { grid-area: strip; position: relative; min-height: 1.4rem; }
+
 /* Anything that has a verdict as its class takes that verdict's color. */
 .fine { --verdict: #3ecfae; }
 .long { --verdict: #c49bff; }
@@ -54,6 +60,8 @@ main { max-width: 110rem; margin-inline: auto; padding: 0 0.75rem 0.75rem; }
 }
 
 @media (max-width: 44rem) {
+  .lane { grid-template: "name buttons" "strip strip" / minmax(0, 1fr) auto; }
+  .lane-strip { min-height: 2rem; }
   main { padding-inline: 0.4rem; }
   .bench { grid-template: "preview" "plan" "tracks" "side" / minmax(0, 1fr); }
 }

@@ -2,12 +2,14 @@
 import widgets/tabs
 import ./views/plan { Plan }
 import ./views/top_bar { TopBar }
+import ./views/tracks { Tracks }
 
 view Page() {
   <main class="dark">
     <TopBar/>
     <tabs.Panel id="vehicles" class="bench">
       <Plan/>
+      <Tracks/>
     </tabs.Panel>
   </main>
 }

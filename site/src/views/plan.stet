@@ -1,5 +1,6 @@
 // The vehicle from above, inside a ring that shows the longest dark gap from each side.
 import ../state/editor
+import ../state/playback
 import ../state/viewer
 import ./outline
 import ./plan_shapes { from_above, half_size, middle, ring_radius, viewer_radius }
@@ -53,13 +54,23 @@ view Beams() {
   for i, lamp in editor.design.lamps key i {
     shape = plan_shapes.beam(lamp.fitting, viewer.pose, beam_reach) else continue
     at = from_above(lamp.fitting.place(viewer.scene))
-    <path class="beam" fill="url(#beam)" transform="translate({at.pair()})" d={shape}/>
+    <path
+      class="beam"
+      class.lit={lamp.track.is_lit(playback.tick)}
+      fill="url(#beam)"
+      transform="translate({at.pair()})"
+      d={shape}
+    />
   }
 }
 
 view Lamps() {
   for i, lamp in editor.design.lamps key i {
-    <outline.LampMarker number={i + 1} at={from_above(lamp.fitting.place(viewer.scene))}/>
+    <outline.LampMarker
+      number={i + 1}
+      is_lit={lamp.track.is_lit(playback.tick)}
+      at={from_above(lamp.fitting.place(viewer.scene))}
+    />
   }
 }
 

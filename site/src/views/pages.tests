@@ -1,0 +1,36 @@
+// Steps that the page tests share.
+import test_tabs { BrowserTab, css, open_tab }
+
+// The plow truck's stock lamps, stopped at the start of the loop.
+pub fn open_paused() -> BrowserTab {
+  tab = open_tab("/")
+  tab.type("Tick", "1")
+  tab.type("Tick", "0")
+  tab
+}
+
+// Reads a percentage back from an element's style.
+pub fn styled(tab: BrowserTab, selector: Str, property: Str) -> F64 {
+  style = tab.attribute(css(selector), "style") else panic("{selector} has no style")
+  (_, some(rest)) = style.cut_text("{property}:") else panic("{selector} has no {property}")
+  rest.cut('%').0.trim().to_float() else panic("{property} isn't a percentage")
+}
+
+// The flashes that are drawn in a lane, written with "#" for a lit tick.
+pub fn drawn(tab: BrowserTab, lane: Str, length: Int = 32) -> Text {
+  var text = ""
+  for n in 1..=tab.count(css("{lane} .flash")) {
+    [start, width] = ["left", "width"].map(property => {
+      share = styled(tab, "{lane} .flash:nth-child({n})", property) / 100.0
+      (share * F64(length)).round().to_int_clamped()
+    }) else panic("two were asked for")
+
+    text.add(".".repeat(start - text.size) + "#".repeat(width))
+  }
+
+  text + ".".repeat(length - text.size)
+}
+
+pub fn track_of(tab: BrowserTab, number: Int, length: Int = 32) -> Text {
+  drawn(tab, ".lane[data-lamp='{number}']", length: length)
+}
