@@ -17,7 +17,7 @@ pub fn for_vehicle(vehicle: Vehicle) -> Design {
         :a,
         right_offset: 16,
       )
-      + pair("Door", Fitting { x: 110, y: 110, z: 150, aim: 90, beam: 120 }, 120, :b)
+      + pair("Door", Fitting { x: 90, y: 110, z: 140, aim: 90, beam: 120 }, 120, :b)
       + pair("Tailgate", on_tailgate(-330, 215), 200, :c, right_offset: 16)
     :sweeper => beacon(230, 265)
       + pair("Front", Fitting { x: 320, y: 85, z: 130, aim: 20, beam: 100 }, 120, :a)

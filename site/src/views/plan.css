@@ -1,5 +1,5 @@
 .plan { grid-area: plan; }
-svg { width: 100%; margin-block: auto; touch-action: none; user-select: none; }
+svg { width: min(100%, max(42vh, 20rem)); margin: auto; touch-action: none; user-select: none; }
 footer { display: flex; flex-wrap: wrap; justify-content: center; gap: 0 0.75rem; padding: 0 0.5rem 0.6rem; }
 footer { font-size: 0.75rem; color: var(--muted-foreground); }
 

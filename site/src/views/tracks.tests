@@ -11,10 +11,13 @@ test "each track is drawn as it plays, after its offset" {
 
 test "the viewer's lane has the flashes of just the lamps that are in sight" {
   tab = open_paused()
-  expect tab.texts(css(".sight"))
-    == ["in sight", "faces away", "in sight", "faces away", "in sight", "faces away", "faces away"]
-  expect drawn(tab, "#seen") == "####################..######...."
-  expect tab.texts(css("#seen .gap span")) == ["2", "4"]
+  tab.type("Viewer's bearing", "55")
+  expect tab.texts(css(".sight")) == [
+    "in sight", "faces away", "in sight", "faces away", "behind wing plow", "faces away",
+    "faces away",
+  ]
+  expect drawn(tab, "#seen") == "##..##..##..########..######...."
+  expect tab.texts(css("#seen .gap span")) == ["2", "2", "2", "2", "4"]
 }
 
 // At tick 0 the beacon (3.2), a grille lamp and both doors (1.2 each) and a tailgate lamp (2) are

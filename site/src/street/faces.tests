@@ -1,0 +1,33 @@
+import ../rules/sight { Viewer, Walk }
+import ../rules/vehicle { Pose, Vehicle }
+
+test "from the right, the nose is on the right and the eye is level with the horizon" {
+  from_right = Camera(Walk {}.eye(90))
+  nose = from_right.project(Vector { x: 4.0, z: 1.1 })
+
+  // At 20 m, the zoom makes a meter 74.52 pixels long.
+  expect nose.x.is_near(400.0 + 4.0 * 74.52, 0.01) and nose.y == from_right.horizon
+}
+
+test "the whole vehicle is in the frame from anywhere" {
+  walk = Walk { distance: each(8, 20, 60), viewer: each(Viewer.all) }
+  posed = each(Vehicle.all).parts(each(Pose.all))
+  for bearing in 0..360 by 15 {
+    for part in posed {
+      block = Block(part, Camera(walk.eye(bearing)))
+      expect 0.0 <= block.across.0 and block.across.1 <= camera.width
+      expect 0.0 <= block.down.0 and block.down.1 <= camera.height
+    }
+  }
+}
+
+fn is_painted_over(top: Finish, under: Finish, bearing: Int) -> Bool {
+  painted = in_painting_order(Vehicle.plow.parts(:raised), Camera(Walk {}.eye(bearing)))
+  finishes = painted.map(face => face.finish)
+  (finishes.find_last(top) else -1) > (finishes.find_last(under) else panic("it isn't painted"))
+}
+
+test "the cab is painted over the body from ahead, and under it from behind" {
+  expect is_painted_over(:glass, :ribbed, 10)
+  expect is_painted_over(:ribbed, :glass, 170)
+}
