@@ -1,17 +1,20 @@
 // A flash pattern editor for a work truck's amber lamps.
 import widgets/tabs
+import widgets/tooltips
+import ./views/keys
 import ./views/plan { Plan }
 import ./views/preview { Preview }
 import ./views/top_bar { TopBar }
 import ./views/tracks { Tracks }
 
 view Page() {
-  <main class="dark">
+  <main class="dark" on.keydown={keys.press(event)}>
     <TopBar/>
     <tabs.Panel id="vehicles" class="bench">
       <Plan/>
       <Preview/>
       <Tracks/>
     </tabs.Panel>
+    <tooltips.Tooltips/>
   </main>
 }

@@ -62,7 +62,7 @@ pub const sweeper: List<Part> = [
   tipping(box("suction hose", :steel, (-315, -290), (40, 65), (135, 275))),
 ]
 
-pub const one_ton: List<Part> = [
+pub const leaf_truck: List<Part> = [
   box("frame", :steel, (-290, 20), (-45, 45), (45, 85)),
   wheel(-160, 41, (-115, -60)),
   wheel(-160, 41, (60, 115)),

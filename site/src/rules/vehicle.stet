@@ -7,7 +7,7 @@ import ./solid { Corner, Point, Solid }
 pub table Vehicle | label: Str   | hinge: Corner                | rear_axle: Int {
   plow            | "Plow truck" | Corner { x: -3200, z: 1150 } | -190
   sweeper         | "Sweeper"    | Corner { x: -2700, z: 1050 } | -150
-  one_ton         | "Leaf truck" | Corner { x: -2900, z: 950 }  | -160
+  leaf_truck      | "Leaf truck" | Corner { x: -2900, z: 950 }  | -160
 }
 
 pub Vehicle is Json
@@ -32,7 +32,7 @@ pub fn Vehicle.parts(self, pose: Pose) -> List<Part> {
   var posed = match self {
     :plow => parts.plow
     :sweeper => parts.sweeper
-    :one_ton => parts.one_ton
+    :leaf_truck => parts.leaf_truck
   }
 
   for edit part in posed {

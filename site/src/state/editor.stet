@@ -1,8 +1,114 @@
-// The design that's being worked on.
+// The design that's being worked on. Every change to it comes through here, to be saved and undone.
+import storage
+import extra/undo { History }
+import ../rules/design { Design, Lamp }
 import ../rules/stock
 import ../rules/vehicle { Vehicle }
 
-pub var vehicle = Vehicle.plow
-pub live design = stock.for_vehicle(@vehicle)
+// Each vehicle has a key of its own, so that tabs working on different ones don't disturb each
+// other.
+live plow = storage.slot("plow", stock.for_vehicle(:plow), on.outside_change: start_afresh(:plow))
 
-pub fn choose_vehicle(chosen: Vehicle) { @vehicle = chosen }
+live sweeper =
+  storage.slot("sweeper", stock.for_vehicle(:sweeper), on.outside_change: start_afresh(:sweeper))
+
+live leaf_truck = storage.slot(
+  "leaf-truck",
+  stock.for_vehicle(:leaf_truck),
+  on.outside_change: start_afresh(:leaf_truck),
+)
+
+live open_vehicle = storage.slot("vehicle", Vehicle.plow, area: :tab)
+
+pub live vehicle = @open_vehicle.value
+
+pub live saved = match @vehicle {
+  :plow => @plow.value
+  :sweeper => @sweeper.value
+  :leaf_truck => @leaf_truck.value
+}
+
+// A drag changes a draft, which is saved as one step when the pointer is let go.
+type Drag { pointer: Int, draft: Design }
+
+var drag: Drag? = none
+var histories = Vehicle.all.map(_ => History<Design>.new())
+var selection: Size? = none
+
+pub live design = @drag?.draft else @saved
+
+pub live selected: Size? = if @selection is some(index) and index < @design.lamps.size {
+  index
+} else {
+  none
+}
+
+pub live can_undo = @histories[Int(@vehicle)].can_undo()
+pub live can_redo = @histories[Int(@vehicle)].can_redo()
+
+pub fn choose_vehicle(chosen: Vehicle) {
+  (@drag, @selection) = (none, none)
+  @open_vehicle.set(chosen)
+}
+
+pub fn select(index: Size?) { @selection = index }
+
+// This ends any drag, since its draft was made from the design that's being replaced.
+fn save(next: Design) {
+  @drag = none
+  match @vehicle {
+    :plow => @plow.set(next)
+    :sweeper => @sweeper.set(next)
+    :leaf_truck => @leaf_truck.set(next)
+  }
+}
+
+// Once another tab has changed a design, Undo here would erase that tab's work.
+fn start_afresh(changed: Vehicle) {
+  @histories[Int(changed)].clear()
+  if changed == @vehicle { (@drag, @selection) = (none, none) }
+}
+
+pub fn change(next: Design) {
+  if next == @saved { return }
+  @histories[Int(@vehicle)].record(@saved)
+  save(next)
+}
+
+pub fn change_lamp(index: Size, make_change: fn(edit Lamp)) {
+  var lamp = copy @saved.lamps[index]
+  make_change(edit lamp)
+  change(@saved.with_lamp(index, lamp))
+}
+
+pub fn undo() {
+  var restored = copy @saved
+  if @histories[Int(@vehicle)].undo(edit restored) { restore(restored) }
+}
+
+pub fn redo() {
+  var restored = copy @saved
+  if @histories[Int(@vehicle)].redo(edit restored) { restore(restored) }
+}
+
+fn restore(restored: Design) {
+  // If a lamp has come or gone, the selected number may now be another lamp's.
+  if restored.lamps.size != @saved.lamps.size { @selection = none }
+  save(restored)
+}
+
+pub fn begin_drag(event: PointerEvent) { @drag = Drag { pointer: event.id, draft: @saved } }
+
+pub fn is_dragged_by(event: PointerEvent) -> Bool { @drag?.pointer == event.id }
+
+pub fn drag_to(draft: Design) {
+  if @drag is some(held) { @drag = Drag { pointer: held.pointer, draft } }
+}
+
+pub fn end_drag(event: PointerEvent) {
+  if not is_dragged_by(event) { return }
+  change(@design)
+  @drag = none
+}
+
+pub fn cancel_drag() { @drag = none }

@@ -1,26 +1,98 @@
-// One lamp's row among the tracks.
+// One lamp's row among the tracks, where its flashes are painted.
+import icons { Icon }
 import ../rules/design { Lamp }
 import ../rules/sight
+import ../rules/track { Tick }
+import ../state/editor
+import ../state/playback
 import ../state/viewer
 import ./strips
 import ./words
 
 pub view LampTrack(index: Size, lamp: Lamp) {
-  live sight_of_lamp = sight.of(lamp.fitting, viewer.scene, viewer.eye)
+  live seen = sight.of(lamp.fitting, viewer.scene, viewer.eye)
 
-  <div class="lane" data-lamp={index + 1}>
-    <span class="lane-name">
+  <div class="lane" class.selected={editor.selected == index} data-lamp={index + 1}>
+    <button
+      class="lane-name plain"
+      aria-label="Lamp {index + 1}: {lamp.name}"
+      on.click={editor.select(index)}
+    >
       <span class="lamp-number">"{index + 1}"</span>
       <span class="name">{lamp.name}</span>
       if lamp.link is some(link) {
-        <span class="link-tag" title="Link {link.label}">{link.label}</span>
+        <span class="link-tag"><Icon name={icons.link}/>{link.label}</span>
       }
-      <small class="sight" class.clear={@sight_of_lamp is :clear}>
-        {words.for_sight(@sight_of_lamp)}
-      </small>
+      <small class="sight" class.clear={@seen is :clear}>{words.for_sight(@seen)}</small>
+    </button>
+    <Painter index={index} lamp={lamp} is_dimmed={@seen is not :clear}/>
+    <span class="slide">
+      <Slide index={index} lamp={lamp} ticks={-1}/>
+      <Slide index={index} lamp={lamp} ticks={1}/>
     </span>
-    <div class="lane-strip">
-      <strips.Flashes lit={lamp.track.played()} is_dimmed={@sight_of_lamp is not :clear}/>
-    </div>
   </div>
+}
+
+// A stroke that begins on a dark tick lights all that it covers, and one on a lit tick darkens
+// them.
+view Painter(index: Size, lamp: Lamp, is_dimmed: Bool) {
+  var stroke_start: Tick? = none
+
+  fn tick_under(event: PointerEvent) -> Tick {
+    length = lamp.track.length()
+    (event.x / event.width * F64(length)).floor().to_int_clamped(0, length - 1)
+  }
+
+  fn begin(event: PointerEvent) {
+    if event.button != 0 { return }
+    @stroke_start = tick_under(event)
+    editor.begin_drag(event)
+    extend(event)
+  }
+
+  fn extend(event: PointerEvent) {
+    if not editor.is_dragged_by(event) { return }
+    start = @stroke_start else return
+    (end, before) = (tick_under(event), editor.saved.lamps[index])
+    painted = before.track.painted(min(start, end), max(start, end), not before.track.is_lit(start))
+    editor.drag_to(editor.saved.with_lamp(index, Lamp { ..before, track: painted }))
+  }
+
+  fn flip(tick: Tick) {
+    editor.change_lamp(
+      index,
+      it => it.track = it.track.painted(tick, tick, not it.track.is_lit(tick)),
+    )
+  }
+
+  <div
+    class="lane-strip"
+    role="application"
+    tabindex="0"
+    aria-label="Track {index + 1}"
+    aria-describedby="track-keys"
+    on.pointerdown={begin(event)}
+    on.pointermove={extend(event)}
+    on.pointerup={editor.end_drag(event)}
+    on.pointercancel={editor.cancel_drag()}
+    on.keydown.left.prevent={playback.pause_at(playback.tick - 1)}
+    on.keydown.right.prevent={playback.pause_at(playback.tick + 1)}
+    on.keydown.enter={flip(playback.tick)}
+  >
+    <strips.Flashes lit={lamp.track.played()} is_dimmed={is_dimmed}/>
+  </div>
+}
+
+view Slide(index: Size, lamp: Lamp, ticks: Int) {
+  live way = if ticks < 0 { "earlier" } else { "later" }
+  live company = if lamp.link is some(link) { ", with the rest of link {link.label}" } else { "" }
+
+  <button
+    class="plain"
+    aria-label="Slide lamp {index + 1} {@way}"
+    data-tip="One tick {@way}{@company}"
+    on.click={editor.change(editor.saved.slid(index, ticks))}
+  >
+    <Icon name={if ticks < 0 { icons.chevron_left } else { icons.chevron_right }}/>
+  </button>
 }

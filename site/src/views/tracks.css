@@ -1,5 +1,6 @@
 .tracks { grid-area: tracks; }
 .play { min-width: 5rem; }
+.hint { margin-left: auto; }
 .lanes { position: relative; display: grid; gap: 2px; margin: 0 0.8rem 0.8rem; }
 
 .ruler { font-size: 0.75rem; }

@@ -35,6 +35,10 @@ view Transport() {
       "¼ speed"
     </button>
     <span id="tick" class="muted number">"Tick {playback.tick}"</span>
+    <small class="hint muted">"Drag along a track to paint or erase flashes."</small>
+    <span id="track-keys" hidden>
+      "The left and right arrows choose a tick, and Enter flips it."
+    </span>
   </header>
 }
 
