@@ -4,6 +4,7 @@ import widgets/tooltips
 import ./views/keys
 import ./views/plan { Plan }
 import ./views/preview { Preview }
+import ./views/sidebar { Sidebar }
 import ./views/top_bar { TopBar }
 import ./views/tracks { Tracks }
 
@@ -14,6 +15,7 @@ view Page() {
       <Plan/>
       <Preview/>
       <Tracks/>
+      <Sidebar/>
     </tabs.Panel>
     <tooltips.Tooltips/>
   </main>

@@ -55,7 +55,7 @@ pub const sweeper: List<Part> = [
   box("cab", :paint, (150, 320), (-108, 108), (95, 160)),
   prism("cab", :glass, [(150, 160), (320, 160), (300, 240), (150, 240)], (-108, 108)),
   box("fan housing", :steel, (75, 140), (-100, 100), (95, 235)),
-  box("exhaust stack", :steel, (95, 125), (40, 75), (235, 305)),
+  box("exhaust stack", :steel, (95, 125), (40, 70), (235, 305)),
   prism("gutter broom", :brush, [(20, 0), (130, 0), (105, 35), (45, 35)], (-175, -75)),
   prism("gutter broom", :brush, [(20, 0), (130, 0), (105, 35), (45, 35)], (75, 175)),
   tipping(prism("hopper", :ribbed, [(-280, 105), (60, 105), (60, 270), (-255, 270)], (-115, 115))),

@@ -1,3 +1,6 @@
+import ./sight { Viewer, Walk }
+import ./vehicle { Pose, Scene, Vehicle }
+
 // A wedge whose slope runs from the point x = 8 on the road up to z = 8.
 fn wedge() -> Solid {
   outline: List<Corner> = [Corner { x: 0, z: 0 }, Corner { x: 8, z: 0 }, Corner { x: 0, z: 8 }]
@@ -33,4 +36,23 @@ type Near = Int where -10 <= it <= 10
 
 test "a prism's walls enclose just the shape that was drawn" (x: Near, y: Near, z: Near) {
   expect wedge().contains(at(x, y, z)) == (x > 0 and z > 0 and x + z < 8 and y.abs() < 4)
+}
+
+fn are_back_to_back(a: Wall, b: Wall) -> Bool {
+  are_parallel = a.x * b.z == a.z * b.x and (a.y == 0) == (b.y == 0)
+  are_parallel and a.x * b.x + a.y * b.y + a.z * b.z < 0 and a.depth(b.on) == 0
+}
+
+// Grazing a surface doesn't block a line, so one that ran exactly along a seam would slip through.
+test "no viewer ever looks exactly along the seam between two parts" {
+  walls = Scene(each(Vehicle.all), each(Pose.all)).obstacles.flat_map(it => it.solid.walls)
+  seams = walls.filter(wall => walls.any(other => are_back_to_back(wall, other)))
+  for distance in 8..=60 {
+    for viewer in Viewer.all {
+      for bearing in 0..360 {
+        eye = Walk { distance, viewer }.eye(bearing)
+        expect seams.filter(seam => seam.depth(eye) == 0) == []
+      }
+    }
+  }
 }

@@ -59,7 +59,14 @@ pub fn Scene.new(vehicle: Vehicle, pose: Pose) -> Scene {
   Scene { vehicle, pose, obstacles }
 }
 
-// The name of the part that a point is buried in.
+// The name of the part that a point is buried in. A point on the seam where two parts meet is
+// inside neither, but it has one on each side.
 pub fn Scene.part_around(self, point: Point) -> Text? {
+  if @part_at(point) is some(name) { return name }
+  _ = try @part_at(Point { x: point.x + 1, y: point.y + 1, z: point.z + 1 })
+  @part_at(Point { x: point.x - 1, y: point.y - 1, z: point.z - 1 })
+}
+
+fn Scene.part_at(self, point: Point) -> Text? {
   @obstacles.first_where(obstacle => obstacle.solid.contains(point))?.name
 }

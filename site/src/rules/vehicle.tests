@@ -15,7 +15,7 @@ test "no part has a corner inside another" {
   for part in vehicle.parts(pose) {
     for corner in part.shape.outline {
       for y in [part.shape.left, part.shape.right] {
-        expect scene.part_around(Point { x: corner.x, y, z: corner.z }) is none
+        expect scene.part_at(Point { x: corner.x, y, z: corner.z }) is none
       }
     }
   }
@@ -29,4 +29,8 @@ test "raising the body lifts its front about the hinge" {
   overhead = Point { x: -2000, y: 0, z: 3500 }
   expect Scene(:plow, :lowered).part_around(overhead) is none
   expect Scene(:plow, :raised).part_around(overhead) == "dump body"
+}
+
+test "a point on the seam between the cab's two halves is buried" {
+  expect Scene(:plow, :lowered).part_around(Point { x: 1000, y: 0, z: 1850 }) == "cab"
 }

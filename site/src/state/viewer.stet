@@ -1,6 +1,6 @@
 // Where the viewer stands, and what can be seen from there and from everywhere else.
 import ../rules/fitting { Bearing }
-import ../rules/survey
+import ../rules/survey { Spot }
 import ../rules/vehicle { Pose, Scene }
 import ./editor
 import ./playback
@@ -16,8 +16,12 @@ pub live eye = editor.design.setup.walk.eye(@bearing)
 
 pub live lowered_spots = survey.all_around(editor.design, Scene(editor.vehicle, :lowered))
 pub live raised_spots = survey.all_around(editor.design, Scene(editor.vehicle, :raised))
-pub live spots = if @pose == :raised { @raised_spots } else { @lowered_spots }
+pub live spots = spots_in(@pose)
 pub live spot = @spots[@bearing]
+
+pub fn spots_in(chosen: Pose) -> List<Spot> {
+  if chosen == :raised { @raised_spots } else { @lowered_spots }
+}
 
 pub fn set_pose(chosen: Pose) { @pose = chosen }
 

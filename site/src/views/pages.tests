@@ -1,11 +1,19 @@
 // Steps that the page tests share.
+import json
 import test_tabs { BrowserTab, css, open_tab }
+import ../rules/design { Design }
 
 // The plow truck's stock lamps, stopped at the start of the loop.
 pub fn open_paused() -> BrowserTab {
   tab = open_tab("/")
   tab.type("Tick", "1")
   tab.type("Tick", "0")
+  tab
+}
+
+pub fn open_with(design: Design) -> BrowserTab {
+  tab = open_paused()
+  tab.store(:local, "plow", json.encode(design))
   tab
 }
 

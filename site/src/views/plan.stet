@@ -1,25 +1,43 @@
 // The vehicle from above, inside a ring that shows the longest dark gap from each side.
+import icons { Icon }
+import ../rules/placing
 import ../state/editor
 import ../state/playback
 import ../state/viewer
 import ./outline
-import ./plan_shapes { from_above, half_size, middle, ring_radius, viewer_radius }
+import ./plan_shapes { half_size, middle, ring_radius, viewer_radius }
+import ./pointing { dot_of }
 
 const beam_reach = 230.0
 
 pub view Plan() {
   <section class="panel plan" aria-label="From above">
-    <header><h2>"From above"</h2></header>
+    <header>
+      <h2>"From above"</h2>
+      <button
+        class="small"
+        disabled={not placing.has_room(editor.design)}
+        on.click={pointing.add_lamp_at_tail()}
+      >
+        <Icon name={icons.plus}/>"Add lamp"
+      </button>
+    </header>
     <svg
       id="plan"
       viewBox="{-half_size} {-half_size} {half_size * 2.0} {half_size * 2.0}"
       role="img"
       aria-label="The vehicle from above"
+      on.pointerdown={pointing.press(event)}
+      on.pointermove={pointing.move(event)}
+      on.pointerup={pointing.release(event)}
+      on.pointercancel={pointing.cancel()}
+      on.dblclick={pointing.add_lamp_at(event)}
     >
       <circle class="yard" r={ring_radius}/>
       <Ring/>
       <outline.FromAbove parts={editor.vehicle.parts(viewer.pose)}/>
       <Beams/>
+      if editor.selected is some(index) { <Reach index={index}/> }
       <Lamps/>
       <Eye/>
     </svg>
@@ -53,7 +71,7 @@ view Beams() {
   </radialGradient>
   for i, lamp in editor.design.lamps key i {
     shape = plan_shapes.beam(lamp.fitting, viewer.pose, beam_reach) else continue
-    at = from_above(lamp.fitting.place(viewer.scene))
+    at = dot_of(lamp.fitting)
     <path
       class="beam"
       class.lit={lamp.track.is_lit(playback.tick)}
@@ -64,12 +82,24 @@ view Beams() {
   }
 }
 
+// Where on the walk one lamp can be seen from, and the handle that aims it.
+view Reach(index: Size) {
+  fitting = editor.design.lamps.get(index)?.fitting else return
+
+  <path class="reach" d={plan_shapes.reach(viewer.spots, index)}/>
+  if pointing.aim_handle(fitting) is some(handle) {
+    <path class="aim" d="M {dot_of(fitting).pair()} L {handle.pair()}"/>
+    <circle class="aim" cx={handle.x} cy={handle.y} r="16"/>
+  }
+}
+
 view Lamps() {
   for i, lamp in editor.design.lamps key i {
     <outline.LampMarker
       number={i + 1}
       is_lit={lamp.track.is_lit(playback.tick)}
-      at={from_above(lamp.fitting.place(viewer.scene))}
+      is_selected={editor.selected == i}
+      at={dot_of(lamp.fitting)}
     />
   }
 }

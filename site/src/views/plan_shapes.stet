@@ -2,6 +2,7 @@
 import ../rules/fitting { Bearing, Fitting }
 import ../rules/solid { Point }
 import ../rules/survey { Spot, Verdict }
+import ../rules/track { runs }
 import ../rules/vehicle { Pose }
 
 pub const half_size = 680.0
@@ -56,6 +57,16 @@ pub fn bands(spots: [Spot], gap_limit: Int) -> List<Band> {
   }
 
   found
+}
+
+// Arcs just inside the ring, over the bearings from which a lamp is in sight.
+pub fn reach(spots: [Spot], lamp: Size) -> Text {
+  arcs = runs(spots.map(spot => spot.in_sight[lamp])).map(run => {
+    from = F64(run.start) - 0.5
+    sector(from, from + F64(run.length), ring_radius - 20.0, ring_radius - 12.0)
+  })
+
+  arcs.join(" ")
 }
 
 // The level slice through a lamp's cone of light. It narrows as the lamp tips, and may vanish.

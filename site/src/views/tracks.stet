@@ -14,6 +14,9 @@ pub view Tracks() {
     <div class="lanes">
       <Ruler/>
       for index, lamp in editor.design.lamps key index { <LampTrack index={index} lamp={lamp}/> }
+      if editor.design.lamps.is_empty() {
+        <p class="empty">"There are no lamps yet. Double-click the outline to place one."</p>
+      }
       <SeenLane/>
       <CurrentLane/>
       <Playhead/>

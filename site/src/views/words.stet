@@ -1,5 +1,6 @@
 // How figures are put into words, so that the page and the printout say them alike.
 import ../rules/design { Design }
+import ../rules/findings { Finding }
 import ../rules/sight { Sight }
 
 pub fn amps(centiamps: Int) -> Text { "{centiamps / 100}.{(centiamps % 100).zero_pad(2)} A" }
@@ -16,4 +17,20 @@ pub fn for_sight(sight: Sight) -> Text {
     :turned_away => "faces away"
     :hidden(part) => "behind {part}"
   }
+}
+
+// An arc is named for its middle.
+pub fn for_arc(finding: Finding) -> Text {
+  sweep = (finding.last - finding.first).floor_mod(360)
+  side = findings.side_name((finding.first + sweep / 2) % 360)
+  match sweep {
+    0 => "{side}, at {finding.first}°"
+    359 => "every side"
+    else => "{side}, {finding.first}° to {finding.last}°"
+  }
+}
+
+pub fn for_darkness(finding: Finding, design: Design) -> Text {
+  if finding.verdict == :blind { return "No lamp is ever seen" }
+  "Dark for up to {ticks_and_time(finding.gap, design)}"
 }

@@ -1,0 +1,44 @@
+import ./samples { lamp, plow_with, written }
+import ./stock
+
+const door = Fitting { x: 100, y: 110, z: 150 }
+
+test "a lamp that's pushed a little way into the cab stays on the door, and further in climbs to the roof" {
+  scene = Scene(:plow, :lowered)
+  expect moved_from_above(door, scene, 10.0, -20.0) == Fitting { x: 110, y: 110, z: 150 }
+  expect moved_from_above(door, scene, 0.0, -60.0) == Fitting { x: 100, y: 50, z: 260 }
+}
+
+test "a lamp on the raised body follows the pointer" {
+  scene = Scene(:plow, :raised)
+  rider = Fitting { x: -200, y: 122, z: 200, rides_body: true }
+  before = rider.place(scene)
+  expect moved_from_above(rider, scene, 30.0, 0.0).place(scene).x == before.x + 300
+  after = moved_from_side(rider, scene, 10.0, 20.0).place(scene)
+  expect (after.x, after.z) == (before.x + 100, before.z + 200)
+}
+
+test "no drag leaves a lamp inside the lowered vehicle" (
+  fitting: Fitting,
+  vehicle: Vehicle,
+  ahead: i16,
+  right: i16,
+) {
+  scene = Scene(vehicle, :lowered)
+  moved = moved_from_above(fitting, scene, F64(ahead), F64(right))
+  expect scene.part_around(moved.place(scene)) is none
+}
+
+test "no stock lamp is buried" {
+  scene = Scene(each(Vehicle.all), each(Pose.all))
+  expect stock.for_vehicle(scene.vehicle).lamps
+    .all(it => scene.part_around(it.fitting.place(scene)) is none)
+}
+
+test "a twin mirrors its lamp, alternates with it and shares the first free link" {
+  right = lamp("#...", offset: 3, fitting: Fitting { ..door, aim: 80 })
+  design = with_twin(plow_with([lamp("#...", link: :a), right]), 1)
+  expect design.lamps[2].fitting == Fitting { x: 100, y: -110, z: 150, aim: 280 }
+  expect written(design.lamps[2].track.played()) == ".#.."
+  expect design.lamps[1].link == :b and design.lamps[2].link == :b
+}

@@ -1,0 +1,51 @@
+import test_tabs { css }
+import ../rules/design { Design, Setup }
+import ../rules/fitting { Fitting }
+import ../rules/samples { lamp, plow_with }
+import ./pages { open_paused, open_with, styled }
+
+with test_tabs
+
+test "the stock plow truck has long gaps, a blind spot and too high a peak" {
+  tab = open_paused()
+  expect tab.texts(css(".summary dd")) == ["16 ticks", "Blind", "8.80 A"]
+  expect tab.texts(css("#summary-peak.over small")) == ["Over 8.00 A"]
+}
+
+test "picking a finding puts the viewer there, with the body in that pose" {
+  tab = open_paused()
+  tab.click(css(".finding.blind"))
+  expect tab.texts(css("#bearing")) == ["180°, rear"]
+  expect tab.texts(css("#gap-here")) == ["Blind spot: no lamp is ever seen"]
+}
+
+// The lamp is on a mast over the middle, 3.1 m above the eye. From 20 m that's 8.8° down, so the
+// cone reaches acos(cos 45° / cos 8.8°) = 44.3° to each side of its aim.
+test "the findings give each arc and its gap, which crosses the loop's end" {
+  mast = Fitting { x: 0, y: 0, z: 420, aim: 90, beam: 90 }
+  design = plow_with([lamp("..##.#..", draw: 800, fitting: mast)])
+  tab = open_with(Design { ..design, setup: Setup { gap_limit: 3, tick_ms: 50 } })
+  expect tab.texts(css("#findings-lowered .finding")) == [
+    "left side, 135° to 45° No lamp is ever seen",
+    "right side, 46° to 134° Dark for up to 4 ticks (200 ms)",
+  ]
+  expect tab.texts(css("#summary-peak.fine small")) == ["Within 8.00 A"]
+
+  tab.click(css("#findings-lowered .long"))
+  expect tab.texts(css("#seen .gap span")) == ["1", "4"]
+  expect styled(tab, "#seen .long.runs-off", "left") == 75.0
+  expect styled(tab, "#seen .long.runs-on", "width") == 25.0
+}
+
+test "a pose with nothing wrong says so" {
+  tab = open_with(plow_with([lamp("#.")]))
+  expect tab.texts(css("#findings-lowered p")) == ["Within the limit from every side."]
+  expect tab.texts(css("#summary-lowered.fine dd")) == ["1 tick"]
+}
+
+test "a vehicle with no lamps is blind from every side" {
+  tab = open_with(plow_with([]))
+  expect tab.texts(css(".finding b")) == ["every side", "every side"]
+  expect tab.texts(css(".summary dd")) == ["Blind", "Blind", "0.00 A"]
+  expect tab.is_visible("There are no lamps yet. Double-click the outline to place one.")
+}

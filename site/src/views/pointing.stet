@@ -1,0 +1,103 @@
+// What the pointer does on the view from above.
+import ../rules/design { Lamp }
+import ../rules/fitting { Fitting }
+import ../rules/placing
+import ../state/editor
+import ../state/viewer
+import ./plan_shapes { Dot, from_above, half_size, middle, ring_radius }
+
+// These are centimeters on the drawing. A press that moves less than `wobble` is just a click.
+const grab_radius = 45.0
+const aim_reach = 130.0
+const wobble = 10.0
+
+type Grip = eye(pointer: Int) | lamp(index: Size, from: Dot) | aim(index: Size)
+
+var grip: Grip? = none
+
+pub fn dot_of(fitting: Fitting) -> Dot { from_above(fitting.place(viewer.scene)) }
+
+// A lamp that shines every way has no handle to aim it by.
+pub fn aim_handle(fitting: Fitting) -> Dot? {
+  if fitting.beam < 360 { dot_of(fitting).toward(F64(fitting.aim), aim_reach) } else { none }
+}
+
+fn dot_under(event: PointerEvent) -> Dot {
+  scale = half_size * 2.0 / event.width
+  Dot { x: event.x * scale - half_size, y: event.y * scale - half_size }
+}
+
+// The nearest lamp or handle. Of lamps that are stacked one above another, the selected one wins.
+fn grip_at(dot: Dot) -> Grip? {
+  var choices = List<(Grip, Dot)>()
+  for index, lamp in editor.design.lamps {
+    is_selected = editor.selected == index
+    choices.insert(
+      if is_selected { 0 } else { choices.size },
+      (:lamp(index, dot), dot_of(lamp.fitting)),
+    )
+    if is_selected and aim_handle(lamp.fitting) is some(handle) {
+      choices.push((:aim(index), handle))
+    }
+  }
+
+  (nearest, place) = try choices.min_by(choice => choice.1.distance_to(dot).to_int_clamped())
+  if place.distance_to(dot) <= grab_radius { nearest } else { none }
+}
+
+pub fn press(event: PointerEvent) {
+  if event.button != 0 { return }
+  dot = dot_under(event)
+  @grip = grip_at(dot)
+  if @grip is some(:lamp(index, _) | :aim(index)) {
+    editor.select(index)
+    editor.begin_drag(event)
+  } else if middle.distance_to(dot) >= ring_radius {
+    @grip = :eye(event.id)
+    move(event)
+  }
+}
+
+pub fn move(event: PointerEvent) {
+  dot = dot_under(event)
+  match @grip {
+    some(:eye(pointer)) if pointer == event.id => viewer.stand_at(middle.bearing_to(dot))
+    some(:lamp(index, from)) if editor.is_dragged_by(event) => {
+      if editor.design == editor.saved and from.distance_to(dot) < wobble { return }
+      refit(index, it => placing.moved_from_above(it, viewer.scene, from.y - dot.y, dot.x - from.x))
+    }
+    some(:aim(index)) if editor.is_dragged_by(event) =>
+      refit(index, it => Fitting { ..it, aim: dot_of(it).bearing_to(dot) })
+    else => {}
+  }
+}
+
+// Drafts a change to a lamp's fitting, starting from how it was when the drag began.
+pub fn refit(index: Size, changed: fn(Fitting) -> Fitting) {
+  lamp = editor.saved.lamps[index]
+  editor.drag_to(editor.saved.with_lamp(index, Lamp { ..lamp, fitting: changed(lamp.fitting) }))
+}
+
+pub fn release(event: PointerEvent) {
+  editor.end_drag(event)
+  @grip = none
+}
+
+pub fn cancel() {
+  editor.cancel_drag()
+  @grip = none
+}
+
+pub fn add_lamp_at(event: PointerEvent) {
+  dot = dot_under(event)
+  if grip_at(dot) is none and middle.distance_to(dot) < ring_radius { add_lamp(-dot.y, dot.x) }
+}
+
+// The tail of the chassis is where a lamp is most often missing.
+pub fn add_lamp_at_tail() { add_lamp(F64(editor.vehicle.hinge.x / 10 - 20), 45.0) }
+
+fn add_lamp(ahead: F64, right: F64) {
+  if not placing.has_room(editor.saved) { return }
+  editor.change(placing.with_new_lamp(editor.saved, ahead, right))
+  editor.select(editor.saved.lamps.size - 1)
+}
