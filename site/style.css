@@ -46,6 +46,14 @@ main { max-width: 110rem; margin-inline: auto; padding: 0 0.75rem 0.75rem; }
 .panel h3 { margin: 0; font-size: 0.82rem; }
 
 .sidebar { grid-area: side; gap: 0.7rem; padding: 0.7rem; }
+.pane { display: grid; gap: 0.65rem; margin: 0; padding: 0; }
+.pane p { margin: 0; }
+.fields { display: grid; grid-template-columns: repeat(3, minmax(0, 1fr)); align-items: end; gap: 0.5rem; }
+.fields label { gap: 0.15rem; font-size: 0.75rem; }
+.fields :is(input, select) { width: 100%; min-width: 0; }
+.fields .double { grid-column: span 2; }
+
+#side-view { width: 100%; max-width: 26rem; margin-inline: auto; border-radius: 0.4rem; background: var(--well); cursor: move; touch-action: none; user-select: none; }
 
 /* A lane is a row of the tracks: a name, a strip that's one loop long, and buttons. */
 .lane { display: grid; grid-template: "name strip buttons" / 15.5rem minmax(0, 1fr) 3rem; column-gap: 0.5rem; }

@@ -52,6 +52,12 @@ pub fn Design.with_lamp(self, index: Size, lamp: Lamp) -> Design {
   Design { ..self, lamps }
 }
 
+pub fn Design.without_lamp(self, index: Size) -> Design {
+  var lamps = copy @lamps
+  _ = lamps.remove(index)
+  Design { ..self, lamps }
+}
+
 pub fn Design.resized(self, length: LoopLength) -> Design {
   lamps = @lamps.map(lamp => Lamp { ..lamp, track: lamp.track.resized(length) })
   Design { ..self, length, lamps }

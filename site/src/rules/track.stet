@@ -69,6 +69,10 @@ pub fn Preset.track(self, length: LoopLength, offset: Tick = 0) -> Track {
   Track { pattern, offset }
 }
 
+pub fn Track.preset(self) -> Preset? {
+  Preset.all.first_where(preset => preset.track(@length()).pattern == @pattern)
+}
+
 // A stretch of ticks in a row.
 pub data Run { start: Int, length: Int }
 

@@ -31,6 +31,12 @@ pub live saved = match @vehicle {
 // A drag changes a draft, which is saved as one step when the pointer is let go.
 type Drag { pointer: Int, draft: Design }
 
+pub table Pane | label: Str {
+  findings     | "Findings"
+  lamp         | "Lamp"
+}
+
+pub var pane = Pane.findings
 var drag: Drag? = none
 var histories = Vehicle.all.map(_ => History<Design>.new())
 var selection: Size? = none
@@ -51,7 +57,12 @@ pub fn choose_vehicle(chosen: Vehicle) {
   @open_vehicle.set(chosen)
 }
 
-pub fn select(index: Size?) { @selection = index }
+pub fn select(index: Size?) {
+  @selection = index
+  @pane = :lamp
+}
+
+pub fn show_pane(chosen: Pane) { @pane = chosen }
 
 // This ends any drag, since its draft was made from the design that's being replaced.
 fn save(next: Design) {

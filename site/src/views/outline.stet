@@ -1,5 +1,6 @@
 // Flat drawings of a vehicle and its lamps, in centimeters.
 import ../rules/parts { Part }
+import ../rules/solid { Point }
 import ./plan_shapes { Dot }
 
 pub view FromAbove(parts: [Part]) {
@@ -15,6 +16,19 @@ pub view FromAbove(parts: [Part]) {
       height={(front - back) / 10}
       rx={if part.finish == :brush { 50 } else { 6 }}
     />
+  }
+}
+
+pub const side_view_width = 1100.0
+pub const side_view_box = "-580 -495 1100 520"
+
+pub fn from_side(point: Point) -> Dot { Dot { x: F64(point.x) / 10.0, y: F64(-point.z) / 10.0 } }
+
+pub view FromSide(parts: [Part]) {
+  <path class="part" d="M -580 0 H 520"/>
+  for i, part in parts.sorted_by(it => it.shape.right) key i {
+    corners = part.shape.outline.map(it => from_side(Point { x: it.x, y: 0, z: it.z }).pair())
+    <polygon class="part {part.finish.name}" points={corners.join(" ")}/>
   }
 }
 

@@ -17,6 +17,11 @@ pub fn open_with(design: Design) -> BrowserTab {
   tab
 }
 
+pub fn enter(tab: BrowserTab, field: Str, text: Str) {
+  tab.type(field, text)
+  tab.press("enter")
+}
+
 // Reads a percentage back from an element's style.
 pub fn styled(tab: BrowserTab, selector: Str, property: Str) -> F64 {
   style = tab.attribute(css(selector), "style") else panic("{selector} has no style")

@@ -1,8 +1,35 @@
+import widgets/tabs
+import ../state/editor { Pane }
 import ./checks
+import ./lamp_form { LampForm }
 
 pub view Sidebar() {
   <aside class="panel sidebar" aria-label="Checks and settings">
     <checks.Summary/>
-    <checks.Findings/>
+    <tabs.Tabs
+      id="panes"
+      aria-label="Details"
+      items={Pane.all}
+      selected={editor.pane}
+      on.select={editor.show_pane(value)}
+    >
+      view label(pane) { {pane.label} }
+    </tabs.Tabs>
+    <tabs.Panel id="panes" class="pane">
+      match editor.pane {
+        :findings => <checks.Findings/>
+        :lamp => <SelectedLamp/>
+      }
+    </tabs.Panel>
   </aside>
+}
+
+view SelectedLamp() {
+  if editor.selected is some(index) {
+    <LampForm key={index} index={index}/>
+  } else {
+    <p class="empty">
+      "Pick a lamp on the outline or in the tracks. Double-click the outline to place a new one."
+    </p>
+  }
 }

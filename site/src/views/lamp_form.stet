@@ -1,0 +1,163 @@
+// The selected lamp's settings.
+import icons { Icon }
+import ../rules/design { Lamp, Link }
+import ../rules/fitting { Fitting }
+import ../rules/placing
+import ../rules/track { Preset, Track }
+import ../rules/vehicle { Pose, Scene }
+import ../state/editor { change_lamp }
+import ./amps_field { AmpsField }
+import ./side_view { SideView }
+
+pub view LampForm(index: Size) {
+  lamp = editor.design.lamps.get(index) else return
+
+  <div class="fields">
+    <label class="double">
+      "Name of lamp {index + 1}"
+      <input value={lamp.name} on.change={change_lamp(index, it => it.name = value.trim())}/>
+    </label>
+    <AmpsField
+      label="Draw (A)"
+      current={lamp.draw}
+      on.change={change_lamp(index, it => it.draw = value)}
+    />
+  </div>
+  <SideView index={index} fitting={lamp.fitting}/>
+  <Mounting index={index} fitting={lamp.fitting}/>
+  <Beam index={index} fitting={lamp.fitting}/>
+  <Timing index={index} lamp={lamp}/>
+  <Buttons index={index}/>
+}
+
+view Mounting(index: Size, fitting: Fitting) {
+  live burials = Pose.all.filter_map(pose => {
+    scene = Scene(editor.vehicle, pose)
+    scene.part_around(fitting.place(scene)).map(part => (pose, part))
+  })
+
+  <div class="fields">
+    <label>
+      "Ahead (cm)"
+      <input
+        type="number"
+        value={fitting.x}
+        on.change={change_lamp(index, it => it.fitting.x = value)}
+      />
+    </label>
+    <label>
+      "Right (cm)"
+      <input
+        type="number"
+        value={fitting.y}
+        on.change={change_lamp(index, it => it.fitting.y = value)}
+      />
+    </label>
+    <label>
+      "Height (cm)"
+      <input
+        type="number"
+        value={fitting.z}
+        on.change={change_lamp(index, it => it.fitting.z = value)}
+      />
+    </label>
+  </div>
+  <label>
+    <input
+      type="checkbox"
+      role="switch"
+      checked={fitting.rides_body}
+      on.change={change_lamp(index, it => it.fitting.rides_body = checked)}
+    />
+    "Tips with the body"
+  </label>
+  if @burials.first() is some((pose, part)) {
+    <p class="alert warning" role="status">"{pose.label}, this lamp is inside the {part}."</p>
+  }
+}
+
+view Beam(index: Size, fitting: Fitting) {
+  <div class="fields">
+    <label>
+      "Beam (°)"
+      <input
+        type="number"
+        value={fitting.beam}
+        on.change={change_lamp(index, it => it.fitting.beam = value)}
+      />
+    </label>
+    <label>
+      "Aim (°)"
+      <input
+        type="number"
+        disabled={fitting.beam == 360}
+        value={Int(fitting.aim)}
+        on.change={change_lamp(index, it => it.fitting.aim = value.floor_mod(360))}
+      />
+    </label>
+    <small class="muted">
+      if fitting.beam == 360 { "It shines every way." } else { "0° is ahead, 90° is right." }
+    </small>
+  </div>
+}
+
+view Timing(index: Size, lamp: Lamp) {
+  live length = lamp.track.length()
+
+  fn choose(preset: Preset?) {
+    chosen = preset else return
+    change_lamp(index, it => it.track = chosen.track(it.track.length(), offset: it.track.offset))
+  }
+
+  // An offset that's past either end of the loop wraps round.
+  fn set_offset(ticks: Int) {
+    change_lamp(index, it => it.track = Track { ..it.track, offset: ticks.floor_mod(@length) })
+  }
+
+  <div class="fields">
+    <label>
+      "Pattern"
+      <select value={lamp.track.preset()} on.change={choose(value)}>
+        <option value="" disabled>"Custom"</option>
+        for preset in Preset.all { <option value={preset.name}>{preset.label}</option> }
+      </select>
+    </label>
+    <label data-tip="Delays this lamp alone, even if it's linked">
+      "Offset (ticks)"
+      <input type="number" value={Int(lamp.track.offset)} on.change={set_offset(value)}/>
+    </label>
+    <label data-tip="Lamps that share a link slide together, and suggestions keep them in step">
+      "Link"
+      <select value={lamp.link} on.change={change_lamp(index, it => it.link = value)}>
+        <option value="">"None"</option>
+        for link in Link.all { <option value={link.name}>{link.label}</option> }
+      </select>
+    </label>
+  </div>
+}
+
+view Buttons(index: Size) {
+  fn add_twin() {
+    editor.change(placing.with_twin(editor.saved, index))
+    editor.select(editor.saved.lamps.size - 1)
+  }
+
+  fn remove() {
+    editor.change(editor.saved.without_lamp(index))
+    editor.select(none)
+  }
+
+  <div class="row">
+    <button
+      class="small"
+      disabled={not placing.has_room(editor.design)}
+      data-tip="Adds a twin on the other side, half a loop later"
+      on.click={add_twin()}
+    >
+      <Icon name={icons.copy_plus}/>"Mirror"
+    </button>
+    <button class="small ghost end" on.click={remove()}>
+      <Icon name={icons.trash_2}/>"Remove"
+    </button>
+  </div>
+}

@@ -1,0 +1,93 @@
+import test_tabs { BrowserTab, css }
+import ./pages { enter, open_paused, track_of }
+
+with test_tabs
+
+fn place(tab: BrowserTab) -> List<Text> {
+  ["Ahead (cm)", "Right (cm)", "Height (cm)"].map(field => tab.value(field))
+}
+
+test "a lamp on the tail of the chassis cures the raised body's blind spot" {
+  tab = open_paused()
+  tab.click("Add lamp")
+  expect place(tab) == ["-340", "45", "90"] and tab.value("Aim (°)") == "180"
+  enter(tab, "Ahead (cm)", "-380")
+  expect tab.texts(css(".summary dd")) == ["16 ticks", "20 ticks", "10.00 A"]
+  enter(tab, "Beam (°)", "20")
+  expect tab.texts(css("#summary-raised dd")) == ["Blind"]
+}
+
+test "a draw is added to the peak, and one that makes no sense is turned down" {
+  tab = open_paused()
+  tab.click("Lamp 1: Roof beacon")
+  enter(tab, "Draw (A)", "0.45")
+  for mistake in ["-1", "100", "lots", ""] { enter(tab, "Draw (A)", mistake) }
+  expect tab.texts(css("#summary-peak dd")) == ["6.05 A"]
+}
+
+test "a pattern keeps its offset, and an offset moves one lamp of a link and wraps round" {
+  tab = open_paused()
+  tab.click("Lamp 3: Grille right")
+  tab.type("Pattern", "Single")
+  expect track_of(tab, 3) == "................########........"
+  enter(tab, "Offset (ticks)", "-2")
+  expect track_of(tab, 3) == "######........................##"
+  expect track_of(tab, 2) == "####..######...................."
+  expect tab.value("Offset (ticks)") == "30"
+}
+
+test "a lamp that's taken out of its link no longer slides with it" {
+  tab = open_paused()
+  tab.click("Lamp 3: Grille right")
+  tab.type("Link", "None")
+  tab.click("Slide lamp 2 later")
+  expect tab.value("Offset (ticks)") == "16"
+}
+
+test "an entry that's left half done goes to its own lamp when another is picked" {
+  tab = open_paused()
+  tab.click("Lamp 1: Roof beacon")
+  tab.type("Name of lamp 1", "Big bubble")
+  tab.point_at(css("#plan"), 65.0, -330.0)
+  tab.pointer_down()
+  tab.pointer_up()
+  expect tab.value("Name of lamp 3") == "Grille right"
+  expect tab.is_visible("Lamp 1: Big bubble")
+}
+
+test "the side view drags a lamp along and up" {
+  tab = open_paused()
+  tab.click("Lamp 1: Roof beacon")
+  tab.point_at(css("#side-view"), 110.0, -290.0)
+  tab.pointer_down()
+  tab.point_at(css("#side-view"), 150.0, -350.0)
+  tab.pointer_up()
+  expect place(tab) == ["150", "0", "350"]
+}
+
+test "a lamp that's typed into the cab gets a warning" {
+  tab = open_paused()
+  tab.click("Lamp 1: Roof beacon")
+  enter(tab, "Height (cm)", "200")
+  expect tab.is_visible("Body down, this lamp is inside the cab.")
+}
+
+test "a lamp stays behind when it no longer tips with the body" {
+  tab = open_paused()
+  tab.click("Body raised")
+  tab.click("Lamp 7: Tailgate right")
+  expect tab.attribute(css("#side-view .marker"), "transform") == "translate(-406.0 -167.0)"
+  tab.click("Tips with the body")
+  expect tab.attribute(css("#side-view .marker"), "transform") == "translate(-330.0 -215.0)"
+}
+
+test "Remove takes away one lamp, and Mirror makes its twin again" {
+  tab = open_paused()
+  tab.click("Lamp 3: Grille right")
+  tab.click("Remove")
+  expect tab.count(css("#plan .marker")) == 6 and not tab.is_visible("Remove")
+  tab.click("Lamp 2: Grille left")
+  tab.click("Mirror")
+  expect tab.value("Name of lamp 7") == "Grille right" and place(tab) == ["330", "65", "150"]
+  expect tab.value("Offset (ticks)") == "16" and tab.value("Aim (°)") == "15"
+}
