@@ -51,6 +51,8 @@ main { max-width: 110rem; margin-inline: auto; padding: 0 0.75rem 0.75rem; }
 .fields { display: grid; grid-template-columns: repeat(3, minmax(0, 1fr)); align-items: end; gap: 0.5rem; }
 .fields label { gap: 0.15rem; font-size: 0.75rem; }
 .fields :is(input, select) { width: 100%; min-width: 0; }
+.fields.two { grid-template-columns: repeat(2, minmax(0, 1fr)); }
+.fields h3 { margin-top: 0.5rem; }
 .fields .double { grid-column: span 2; }
 
 #side-view { width: 100%; max-width: 26rem; margin-inline: auto; border-radius: 0.4rem; background: var(--well); cursor: move; touch-action: none; user-select: none; }

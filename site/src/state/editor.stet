@@ -1,7 +1,7 @@
 // The design that's being worked on. Every change to it comes through here, to be saved and undone.
 import storage
 import extra/undo { History }
-import ../rules/design { Design, Lamp }
+import ../rules/design { Design, Lamp, Setup }
 import ../rules/stock
 import ../rules/vehicle { Vehicle }
 
@@ -34,6 +34,7 @@ type Drag { pointer: Int, draft: Design }
 pub table Pane | label: Str {
   findings     | "Findings"
   lamp         | "Lamp"
+  setup | "Setup"
 }
 
 pub var pane = Pane.findings
@@ -90,6 +91,12 @@ pub fn change_lamp(index: Size, make_change: fn(edit Lamp)) {
   var lamp = copy @saved.lamps[index]
   make_change(edit lamp)
   change(@saved.with_lamp(index, lamp))
+}
+
+pub fn change_setup(make_change: fn(edit Setup)) {
+  var setup = copy @saved.setup
+  make_change(edit setup)
+  change(Design { ..@saved, setup })
 }
 
 pub fn undo() {

@@ -2,6 +2,7 @@ import widgets/tabs
 import ../state/editor { Pane }
 import ./checks
 import ./lamp_form { LampForm }
+import ./setup_form { SetupForm }
 
 pub view Sidebar() {
   <aside class="panel sidebar" aria-label="Checks and settings">
@@ -19,6 +20,7 @@ pub view Sidebar() {
       match editor.pane {
         :findings => <checks.Findings/>
         :lamp => <SelectedLamp/>
+        :setup => <SetupForm key={editor.vehicle}/>
       }
     </tabs.Panel>
   </aside>
