@@ -42,8 +42,8 @@ main { max-width: 110rem; margin-inline: auto; padding: 0 0.75rem 0.75rem; }
 }
 
 .panel > header { display: flex; flex-wrap: wrap; align-items: center; gap: 0.4rem 0.6rem; min-height: 2.75rem; padding: 0.35rem 0.8rem; }
-.panel h2 { margin: 0; font-size: 0.9rem; }
-.panel h3 { margin: 0; font-size: 0.82rem; }
+.panel > header h2 { margin: 0; font-size: 0.9rem; }
+.pane h3 { margin: 0; font-size: 0.82rem; }
 
 .sidebar { grid-area: side; gap: 0.7rem; padding: 0.7rem; }
 .pane { display: grid; gap: 0.65rem; margin: 0; padding: 0; }

@@ -51,6 +51,13 @@ pub fn all_around(design: Design, scene: Scene) -> List<Spot> {
   List.filled_by(360, bearing => spot(design, scene, design.setup.walk.eye(bearing)))
 }
 
+pub fn darkest(spots: [Spot]) -> Spot {
+  require spots.size > 0
+  claim spots.has(result) and every spot in spots { spot.gap <= result.gap }
+
+  spots.max_by(spot => spot.gap) else panic("there are no spots")
+}
+
 pub type Verdict = fine | long | blind
 
 // A spot that never sees light is dark for ever, so no limit is loose enough to pass it.

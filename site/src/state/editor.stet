@@ -34,7 +34,7 @@ type Drag { pointer: Int, draft: Design }
 pub table Pane | label: Str {
   findings     | "Findings"
   lamp         | "Lamp"
-  setup | "Setup"
+  setup        | "Setup"
 }
 
 pub var pane = Pane.findings

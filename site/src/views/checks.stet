@@ -2,6 +2,7 @@
 import icons { Icon }
 import ../rules/current
 import ../rules/findings { Finding }
+import ../rules/survey
 import ../rules/vehicle { Pose }
 import ../state/editor
 import ../state/viewer
@@ -13,12 +14,10 @@ pub view Summary() {
 
   <dl class="summary">
     for pose in Pose.all {
-      darkest = viewer.spots_in(pose).max_by(spot => spot.gap) else continue
+      darkest = survey.darkest(viewer.spots_in(pose))
       <div id="summary-{pose.name}" class="{darkest.verdict(editor.design.setup.gap_limit).name}">
         <dt>"Longest gap"<small>{pose.label}</small></dt>
-        <dd>
-          if darkest.gap == editor.design.length { "Blind" } else { {words.ticks(darkest.gap)} }
-        </dd>
+        <dd>{words.for_gap(darkest)}</dd>
       </div>
     }
     <div id="summary-peak" class={if @peak > @limit { "over" } else { "fine" }}>

@@ -3,10 +3,12 @@ import ../state/editor { Pane }
 import ./checks
 import ./lamp_form { LampForm }
 import ./setup_form { SetupForm }
+import ./suggesting { SuggestButton }
 
 pub view Sidebar() {
   <aside class="panel sidebar" aria-label="Checks and settings">
     <checks.Summary/>
+    <SuggestButton/>
     <tabs.Tabs
       id="panes"
       aria-label="Details"

@@ -2,6 +2,7 @@
 import ../rules/design { Design }
 import ../rules/findings { Finding }
 import ../rules/sight { Sight }
+import ../rules/survey { Spot }
 
 pub fn amps(centiamps: Int) -> Text { "{centiamps / 100}.{(centiamps % 100).zero_pad(2)} A" }
 
@@ -9,6 +10,10 @@ pub fn ticks(count: Int) -> Text { count.with_noun("tick", "ticks") }
 
 pub fn ticks_and_time(count: Int, design: Design) -> Text {
   "{ticks(count)} ({(count * design.setup.tick_ms).with_commas()} ms)"
+}
+
+pub fn for_gap(spot: Spot) -> Text {
+  if spot.seen.has(true) { ticks(spot.gap) } else { "Blind" }
 }
 
 pub fn for_sight(sight: Sight) -> Text {

@@ -1,0 +1,44 @@
+import test_tabs { css }
+import ../rules/samples { lamp, plow_with }
+import ./pages { open_paused, open_with, track_of }
+
+with test_tabs
+
+test "a suggestion shows what it will change, and changes just that" {
+  tab = open_with(plow_with([
+    lamp("##..", draw: 300),
+    lamp("##..", link: :a),
+    lamp(".#..", link: :a),
+  ]))
+  tab.click("Suggest offsets")
+  expect tab.is_visible("Lower the peak by 2.00 A")
+  expect tab.texts(css(".outcome b"))
+    == ["5.00 A", "2 ticks", "Blind", "3.00 A", "0 ticks", "Blind"]
+  expect tab.texts(css("dialog tbody tr")) == ["1 Lamp – 0 2"]
+
+  tab.click("Apply offsets")
+  expect [1, 2, 3].map(number => track_of(tab, number, length: 4)) == ["..##", "##..", ".#.."]
+  expect tab.texts(css("#summary-peak dd")) == ["3.00 A"]
+
+  tab.click("Suggest offsets")
+  expect tab.is_visible("No lower peak was found")
+  tab.click("Close")
+  tab.click("Undo")
+  expect tab.texts(css("#summary-peak dd")) == ["5.00 A"]
+}
+
+test "a suggestion that's turned down changes nothing" {
+  tab = open_paused()
+  tab.click("Suggest offsets")
+  tab.click("Keep mine")
+  expect tab.texts(css("#summary-peak dd")) == ["8.80 A"] and tab.is_disabled("Undo")
+}
+
+test "an open suggestion doesn't bring back a lamp that another tab has removed" {
+  (tab, other) = (open_paused(), open_paused())
+  tab.click("Suggest offsets")
+  other.click("Lamp 7: Tailgate right")
+  other.click("Remove")
+  tab.click("Apply offsets")
+  expect tab.count(css("#plan .marker")) == 6
+}
