@@ -79,3 +79,9 @@ main { max-width: 110rem; margin-inline: auto; padding: 0 0.75rem 0.75rem; }
   main { padding-inline: 0.4rem; }
   .bench { grid-template: "preview" "plan" "tracks" "side" / minmax(0, 1fr); }
 }
+
+/* Only the sheet of settings goes on paper. */
+@media print {
+  .bench, .top-bar > :not(.tools), .tools > :not(dialog), dialog:not(.settings-sheet) { display: none; }
+  :focus-visible { outline: none; }
+}

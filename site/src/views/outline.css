@@ -1,9 +1,10 @@
-.part { fill: #2a3444; stroke: #8494ab; stroke-width: 2.5; stroke-linejoin: round; }
-.paint { fill: #46546a; }
-.glass { fill: #55677f; }
-.ribbed { fill: #364357; }
-.tire { fill: #10151d; }
-.blade, .brush { fill: #5b5140; }
+/* A printout sets --part, to save ink. */
+.part { fill: var(--part, #2a3444); stroke: #8494ab; stroke-width: 2.5; stroke-linejoin: round; }
+.paint { fill: var(--part, #46546a); }
+.glass { fill: var(--part, #55677f); }
+.ribbed { fill: var(--part, #364357); }
+.tire { fill: var(--part, #10151d); }
+.blade, .brush { fill: var(--part, #5b5140); }
 
 .marker { cursor: grab; }
 .marker circle { fill: #3a2a0c; stroke: var(--amber); stroke-width: 3; }

@@ -2,6 +2,7 @@ import icons { Icon }
 import widgets/tabs
 import ../rules/vehicle { Vehicle }
 import ../state/editor
+import ./sheet { PrintButton }
 
 pub view TopBar() {
   <header class="top-bar">
@@ -34,6 +35,7 @@ pub view TopBar() {
       >
         <Icon name={icons.redo_2}/>
       </button>
+      <PrintButton/>
     </div>
   </header>
 }

@@ -1,8 +1,10 @@
 // How figures are put into words, so that the page and the printout say them alike.
 import ../rules/design { Design }
 import ../rules/findings { Finding }
+import ../rules/fitting { Fitting }
 import ../rules/sight { Sight }
 import ../rules/survey { Spot }
+import ../rules/track { runs }
 
 pub fn amps(centiamps: Int) -> Text { "{centiamps / 100}.{(centiamps % 100).zero_pad(2)} A" }
 
@@ -39,3 +41,28 @@ pub fn for_darkness(finding: Finding, design: Design) -> Text {
   if finding.verdict == :blind { return "No lamp is ever seen" }
   "Dark for up to {ticks_and_time(finding.gap, design)}"
 }
+
+pub fn title(design: Design) -> Text {
+  if design.setup.unit.is_blank() {
+    design.vehicle.label
+  } else {
+    "{design.setup.unit} ({design.vehicle.label})"
+  }
+}
+
+pub fn for_place(fitting: Fitting) -> Text {
+  along = if fitting.x < 0 { "{-fitting.x} back" } else { "{fitting.x} ahead" }
+  if fitting.y == 0 { return "{along}, centered" }
+  if fitting.y < 0 { "{along}, {-fitting.y} left" } else { "{along}, {fitting.y} right" }
+}
+
+pub fn for_pattern(pattern: [Bool]) -> Text {
+  flashes = runs(pattern).map(run => {
+    if run.length == 1 { "{run.start}" } else { "{run.start}–{run.start + run.length - 1}" }
+  })
+
+  if flashes.is_empty() { "never" } else { flashes.join(", ") }
+}
+
+expect for_pattern([true, false, true, true]) == "0, 2–3"
+expect for_pattern([false, false]) == "never"

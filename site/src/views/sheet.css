@@ -1,0 +1,26 @@
+.settings-sheet { --well: #f1f3f7; --rule: #d3d9e3; --flash: #1b2230; --part: white; font-size: 0.85rem; }
+
+@media screen {
+  .settings-sheet { width: 56rem; max-width: calc(100vw - 1rem); }
+}
+
+@media print {
+  button { display: none; }
+  .settings-sheet { padding: 0; background: white; }
+}
+
+.settings-sheet :global(td) { padding-block: 0.3rem; }
+.settings-sheet :global(td:not(.wrap)) { white-space: nowrap; }
+.settings-sheet :global(td.wrap) { min-width: 6rem; overflow-wrap: anywhere; }
+.settings-sheet :global(.part) { stroke: #46546a; stroke-width: 4; }
+
+h2 { overflow-wrap: anywhere; }
+h3 { font-size: 0.9rem; }
+small { display: block; color: var(--muted-foreground); }
+ul { margin-block: 0; }
+
+.overview { display: flex; flex-wrap: wrap; align-items: center; justify-content: space-between; gap: 1rem; }
+.facts { padding: 0; list-style: none; }
+.side { width: 17rem; }
+.top { width: 5.5rem; }
+.played { position: relative; width: 8rem; height: 1.2rem; }

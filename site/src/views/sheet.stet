@@ -1,0 +1,164 @@
+// The printed sheet, which has all that's needed to fit the lamps and program the flasher.
+import fields
+import icons { Icon }
+import extra/data_table { column }
+import widgets/dialog
+import ../rules/current
+import ../rules/design { Design, Lamp }
+import ../rules/findings
+import ../rules/survey
+import ../rules/vehicle { Pose, Scene }
+import ../state/editor
+import ./outline { from_side, side_view_box }
+import ./plan_shapes { from_above }
+import ./strips
+import ./words
+
+pub view PrintButton() {
+  var is_open = false
+
+  // An open dialog is printed in place of the page, so the browser's own Print gets the sheet too.
+  task open_to_print {
+    loop {
+      await Window.wait_for(["beforeprint"])
+      @is_open = true
+    }
+  }
+
+  <button on.click={@is_open = true}><Icon name={icons.printer}/>"Print settings"</button>
+  if @is_open {
+    <dialog.Dialog
+      class="light settings-sheet"
+      aria-label="Lamp settings"
+      on.close={@is_open = false}
+    >
+      <header class="row">
+        <h2>"Lamp settings: {words.title(editor.saved)}"</h2>
+        <button class="end" on.click={@is_open = false}>"Close"</button>
+        <button class="primary" autofocus on.click={Window.print()}>"Print"</button>
+      </header>
+      <Overview design={editor.saved}/>
+      <Lamps design={editor.saved}/>
+      <Warnings design={editor.saved}/>
+    </dialog.Dialog>
+  }
+}
+
+view Overview(design: Design) {
+  live scene = Scene(design.vehicle, :lowered)
+  live peak = current.peak(design)
+  live limit = design.setup.current_limit
+
+  <div class="overview">
+    <ul class="facts">
+      <li><b>"Tick: "</b>"{design.setup.tick_ms} ms"</li>
+      <li><b>"Loop: "</b>{words.ticks_and_time(design.length, design)}</li>
+      <li>
+        <b>"Peak: "</b>"{words.amps(@peak)}, "
+        if @peak > @limit { <b>"over"</b> } else { "within" }
+        " the {words.amps(@limit)} limit"
+      </li>
+      <li><b>"Average: "</b>{words.amps(current.average(design))}</li>
+    </ul>
+    <svg class="side" viewBox={side_view_box} role="img" aria-label="The lamps from the right">
+      <outline.FromSide parts={design.vehicle.parts(:lowered)}/>
+      for i, lamp in design.lamps key i {
+        if lamp.fitting.y < 0 { continue }
+        <outline.LampMarker
+          number={i + 1}
+          at={from_side(lamp.fitting.place(@scene))}
+          radius={32.0}
+          is_lit
+        />
+      }
+    </svg>
+    <svg class="top" viewBox="-250 -480 500 960" role="img" aria-label="The lamps from above">
+      <outline.FromAbove parts={design.vehicle.parts(:lowered)}/>
+      for i, lamp in design.lamps key i {
+        <outline.LampMarker
+          number={i + 1}
+          at={from_above(lamp.fitting.place(@scene))}
+          radius={44.0}
+          is_lit
+        />
+      }
+    </svg>
+  </div>
+}
+
+pub data Row { number: Int }
+pub Row is fields.Fields
+
+const columns: List<data_table.Column> = [
+  column("number", "No.", has_data: false),
+  column("name", "Lamp", cell_class: "wrap", has_data: false),
+  column("place", "Place (cm)", has_data: false),
+  column("beam", "Beam", has_data: false),
+  column("pattern", "On at steps", cell_class: "wrap", has_data: false),
+  column("offset", "Offset", has_data: false),
+  column("played", "As played", has_data: false),
+]
+
+view Lamps(design: Design) {
+  live rows = List.filled_by(design.lamps.size, i => Row { number: i + 1 })
+  live table = data_table.table(@rows, row => "{row.number}", columns)
+
+  <data_table.Table
+    table={@table}
+    label="Each lamp's settings"
+    empty="There are no lamps."
+    cards={false}
+  >
+    view cell(row, field) {
+      lamp = design.lamps.get(row.number - 1) else return
+      if field == "number" { "{row.number}" } else { <Setting lamp={lamp} field={field}/> }
+    }
+  </data_table.Table>
+  <small>
+    "Steps count from 0, and the offset delays them by that many ticks. Places are measured with the body down, "
+    "from the road on the center line, {-design.vehicle.rear_axle} cm ahead of the rear axle. "
+    "Aims run clockwise from straight ahead."
+  </small>
+}
+
+view Setting(lamp: Lamp, field: Str) {
+  live fitting = lamp.fitting
+
+  match field {
+    "name" => <div><b>{lamp.name}</b><small>{words.amps(lamp.draw)}</small></div>
+    "place" => <div>
+      {words.for_place(@fitting)}
+      <small>
+        "{@fitting.z} high, on the " if @fitting.rides_body { "body" } else { "chassis" }
+      </small>
+    </div>
+    "beam" => <div>
+      "{@fitting.beam}°" if @fitting.beam < 360 { <small>"aim {@fitting.aim}°"</small> }
+    </div>
+    "pattern" => <div>{words.for_pattern(lamp.track.pattern)}</div>
+    "offset" => <div>
+      <b>"{lamp.track.offset}"</b>
+      if lamp.link is some(link) { <small>"link {link.label}"</small> }
+    </div>
+    else => <div class="played"><strips.Flashes lit={lamp.track.played()}/></div>
+  }
+}
+
+view Warnings(design: Design) {
+  live setup = design.setup
+
+  <h3>
+    "{@setup.walk.viewer.label} at {@setup.walk.distance} m, with gaps of up to {words.ticks(@setup.gap_limit)} allowed"
+  </h3>
+  <ul class="warnings">
+    for pose in Pose.all {
+      found = findings.of(survey.all_around(design, Scene(design.vehicle, pose)), @setup.gap_limit)
+      if found.is_empty() { <li>"{pose.label}: Within the limit from every side"</li> }
+      for finding in found key finding.first {
+        <li>
+          "{pose.label}, {words.for_arc(finding)}: "<b>{words.for_darkness(finding, design)}</b>
+        </li>
+      }
+    }
+  </ul>
+}

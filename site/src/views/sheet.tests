@@ -1,0 +1,47 @@
+import test_tabs { css }
+import ./pages { drawn, enter, open_paused }
+
+with test_tabs
+
+test "the sheet has each lamp's settings" {
+  tab = open_paused()
+  tab.click("Print settings")
+  rows = tab.texts(css("dialog tbody tr"))
+  expect rows.size == 7
+  expect rows[0]
+    == "1 Roof beacon 3.20 A 110 ahead, centered 290 high, on the chassis 360° 0–1, 4–5, 8–9, 12–15 0"
+  expect rows[1]
+    == "2 Grille left 1.20 A 330 ahead, 65 left 150 high, on the chassis 100° aim 345° 0–3, 6–11 0 link A"
+  expect rows[6]
+    == "7 Tailgate right 2.00 A 330 back, 95 right 215 high, on the body 90° aim 170° 0–3, 6–11 16 link C"
+  expect drawn(tab, "dialog tbody tr:nth-of-type(7)") == "................####..######...."
+}
+
+// The lamps add up to 12 A, and each is lit for 10 ticks of the 32.
+test "the sheet names the unit, and owns up to what's still wrong" {
+  tab = open_paused()
+  on_screen = tab.count(css(".finding"))
+  tab.click("Setup")
+  enter(tab, "Unit, for the printout", "No. 14")
+  tab.click("Print settings")
+  expect tab.is_visible("Lamp settings: No. 14 (Plow truck)")
+  expect tab.texts(css(".facts li")) == [
+    "Tick: 25 ms",
+    "Loop: 32 ticks (800 ms)",
+    "Peak: 8.80 A, over the 8.00 A limit",
+    "Average: 3.75 A",
+  ]
+  warnings = tab.texts(css(".warnings li"))
+  expect warnings.size == on_screen
+  expect warnings.any(
+    it => it.starts_with("Body raised, rear,") and it.ends_with("No lamp is ever seen")
+  )
+}
+
+test "the browser's own Print prints the sheet, which fits the paper's width" {
+  tab = open_paused()
+  tab.resize(720, 1000)
+  tab.set_printing(true)
+  expect tab.is_visible("Lamp settings: Plow truck") and not tab.is_visible(css(".bench"))
+  expect tab.bounding_box(css("dialog table")).width <= 720.0
+}
