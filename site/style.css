@@ -21,7 +21,7 @@ main { max-width: 110rem; margin-inline: auto; padding: 0 0.75rem 0.75rem; }
 .top-bar { display: flex; flex-wrap: wrap; align-items: center; gap: 0.25rem 1.75rem; padding: 0.5rem 0.25rem; }
 .top-bar h1 { display: flex; align-items: center; gap: 0.5rem; margin: 0; font-size: 1.15rem; }
 .top-bar h1 svg { color: var(--amber); width: 1.5rem; height: 1.5rem; }
-.top-bar .tools { display: flex; gap: 0.25rem; margin-left: auto; }
+.top-bar .tools { display: flex; flex-wrap: wrap; gap: 0.25rem; margin-left: auto; }
 
 .bench {
   display: grid;

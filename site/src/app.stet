@@ -1,5 +1,6 @@
 // A flash pattern editor for a work truck's amber lamps.
 import widgets/tabs
+import widgets/toasts
 import widgets/tooltips
 import ./views/keys
 import ./views/plan { Plan }
@@ -17,6 +18,7 @@ view Page() {
       <Tracks/>
       <Sidebar/>
     </tabs.Panel>
+    <toasts.ToastList/>
     <tooltips.Tooltips/>
   </main>
 }

@@ -28,6 +28,12 @@ pub live saved = match @vehicle {
   :leaf_truck => @leaf_truck.value
 }
 
+pub live is_unreadable = match @vehicle {
+  :plow => @plow.is_unreadable
+  :sweeper => @sweeper.is_unreadable
+  :leaf_truck => @leaf_truck.is_unreadable
+}
+
 // A drag changes a draft, which is saved as one step when the pointer is let go.
 type Drag { pointer: Int, draft: Design }
 

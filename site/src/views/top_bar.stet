@@ -2,6 +2,7 @@ import icons { Icon }
 import widgets/tabs
 import ../rules/vehicle { Vehicle }
 import ../state/editor
+import ./filing { FileButtons }
 import ./sheet { PrintButton }
 
 pub view TopBar() {
@@ -35,7 +36,11 @@ pub view TopBar() {
       >
         <Icon name={icons.redo_2}/>
       </button>
+      <FileButtons/>
       <PrintButton/>
     </div>
   </header>
+  if editor.is_unreadable {
+    <p class="alert warning" role="alert">"This vehicle's saved design couldn't be read, so these are its stock lamps."</p>
+  }
 }
