@@ -59,7 +59,7 @@ pub const sweeper: List<Part> = [
   prism("gutter broom", :brush, [(20, 0), (130, 0), (105, 35), (45, 35)], (-175, -75)),
   prism("gutter broom", :brush, [(20, 0), (130, 0), (105, 35), (45, 35)], (75, 175)),
   tipping(prism("hopper", :ribbed, [(-280, 105), (60, 105), (60, 270), (-255, 270)], (-115, 115))),
-  tipping(box("suction hose", :steel, (-315, -290), (40, 65), (135, 275))),
+  tipping(prism("hose", :steel, [(-300, 138), (-275, 138), (-255, 270), (-280, 270)], (40, 65))),
 ]
 
 pub const leaf_truck: List<Part> = [

@@ -1,11 +1,14 @@
 // Putting lamps on a vehicle, and moving them about on it.
 import ./design { Design, Lamp, Link, max_lamps }
 import ./fitting { Fitting, highest_reach, longest_reach, widest_reach }
+import ./parts { Part }
 import ./track { Preset }
 import ./vehicle { Pose, Scene, Vehicle }
 
 // A lamp that's put no more than this many centimeters into a part's side is meant for that side.
 const snap_depth = 25
+const bumper_height = 80
+const post_height = 20
 
 fn whole(centimeters: F64, least: Int, most: Int) -> Int {
   centimeters.round().to_int_clamped(least, most)
@@ -59,25 +62,53 @@ pub fn moved_from_side(fitting: Fitting, scene: Scene, ahead: F64, up: F64) -> F
 
 pub fn has_room(design: Design) -> Bool { design.lamps.size < max_lamps }
 
-// A new lamp goes on the chassis, at about the height of a bumper, and faces outward.
+// The part that a lamp is most likely bolted to, going by the box around each.
+pub fn nearest_part(fitting: Fitting, vehicle: Vehicle) -> Part {
+  nearest = vehicle.parts(:lowered).min_by(part => {
+    outside(fitting.x, part.shape.outline.map(corner => Int(corner.x)))
+      + outside(fitting.y, [part.shape.left, part.shape.right])
+      + outside(fitting.z, part.shape.outline.map(corner => Int(corner.z)))
+  })
+
+  nearest else panic("a vehicle has parts")
+}
+
+// How many millimeters a place is beyond the furthest of some edges.
+fn outside(centimeters: Int, edges: [Int]) -> Int {
+  place = centimeters * 10
+  (place - place.clamp(edges.min() else place, edges.max() else place)).abs()
+}
+
 pub fn with_new_lamp(design: Design, ahead: F64, right: F64) -> Design {
   require has_room(design)
 
-  aim = if right.abs() * 2.5 > ahead.abs() {
-    if right > 0.0 { 90 } else { 270 }
-  } else {
-    if ahead > 0.0 { 0 } else { 180 }
-  }
-
-  wanted = shifted(Fitting { x: 0, y: 0, z: 90, aim, beam: 120 }, x: ahead, y: right)
-  lamp = Lamp {
-    name: "New lamp",
-    fitting: surfaced(wanted, design.vehicle),
-    draw: 120,
-    track: Preset.double.track(design.length),
-  }
-
+  place = shifted(Fitting { x: 0, y: 0, z: bumper_height }, x: ahead, y: right)
+  var fitting = beacon_on_top(place, design.vehicle) else facing_out(place)
+  fitting.rides_body = nearest_part(fitting, design.vehicle).tips
+  lamp = Lamp { name: "New lamp", fitting, draw: 120, track: Preset.double.track(design.length) }
   Design { ..design, lamps: design.lamps + [lamp] }
+}
+
+// A place that's inside the outline gets a beacon, on a short post above whatever is there.
+fn beacon_on_top(place: Fitting, vehicle: Vehicle) -> Fitting? {
+  scene = Scene(vehicle, :lowered)
+  column = List.filled_by(highest_reach, z => Fitting { ..place, z })
+  topmost = try column.last_where(it => scene.part_around(it.place(scene)) is not none)
+  shifted(topmost, z: F64(post_height + 1))
+}
+
+fn facing_out(place: Fitting) -> Fitting {
+  // A vehicle is about three times as long as it's wide.
+  is_beside = place.y.abs() * 3 > place.x.abs()
+  aim = if is_beside {
+    if place.y > 0 { 90 } else { 270 }
+  } else if place.x > 0 {
+    0
+  } else {
+    180
+  }
+
+  Fitting { ..place, aim, beam: 120 }
 }
 
 // Adds a lamp's twin on the other side, to alternate with it. They're linked if a link is free.

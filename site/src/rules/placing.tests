@@ -42,3 +42,17 @@ test "a twin mirrors its lamp, alternates with it and shares the first free link
   expect written(design.lamps[2].track.played()) == ".#.."
   expect design.lamps[1].link == :b and design.lamps[2].link == :b
 }
+
+test "a new lamp stands on what's under it, or else faces out from the chassis" {
+  on_body = with_new_lamp(plow_with([]), -200.0, 50.0).lamps[0].fitting
+  expect on_body == Fitting { x: -200, y: 50, z: 255, rides_body: true }
+  beside = with_new_lamp(plow_with([]), 100.0, -120.0).lamps[0].fitting
+  expect beside == Fitting { x: 100, y: -120, z: 80, aim: 270, beam: 120 }
+}
+
+test "each stock lamp tips just if the part that it's on does" {
+  vehicle = each(Vehicle.all)
+  for it in stock.for_vehicle(vehicle).lamps {
+    expect nearest_part(it.fitting, vehicle).tips == it.fitting.rides_body
+  }
+}

@@ -22,7 +22,7 @@ pub fn for_vehicle(vehicle: Vehicle) -> Design {
     :sweeper => beacon(230, 265)
       + pair("Front", Fitting { x: 320, y: 85, z: 130, aim: 20, beam: 100 }, 120, :a)
       + pair("Broom", Fitting { x: 110, y: 100, z: 120, aim: 90, beam: 140 }, 150, :b)
-      + pair("Hopper", on_tailgate(-280, 240), 200, :c, right_offset: 16)
+      + pair("Hopper", on_tailgate(-260, 237), 200, :c, right_offset: 16)
     :leaf_truck => beacon(70, 230)
       + pair("Grille", Fitting { x: 305, y: 70, z: 110, aim: 30, beam: 120 }, 120, :a)
       + pair("Leaf box", on_tailgate(-300, 235), 200, :b)

@@ -31,6 +31,7 @@ pub view LampForm(index: Size) {
 }
 
 view Mounting(index: Size, fitting: Fitting) {
+  live support = placing.nearest_part(fitting, editor.vehicle)
   live burials = Pose.all.filter_map(pose => {
     scene = Scene(editor.vehicle, pose)
     scene.part_around(fitting.place(scene)).map(part => (pose, part))
@@ -73,6 +74,12 @@ view Mounting(index: Size, fitting: Fitting) {
   </label>
   if @burials.first() is some((pose, part)) {
     <p class="alert warning" role="status">"{pose.label}, this lamp is inside the {part}."</p>
+  }
+  if @support.tips != fitting.rides_body {
+    does = if @support.tips { "tips" } else { "stays put" }
+    <p class="alert warning" role="status">
+      "The nearest part is the {@support.name}, which {does}. Should this lamp?"
+    </p>
   }
 }
 

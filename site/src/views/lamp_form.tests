@@ -10,8 +10,7 @@ fn place(tab: BrowserTab) -> List<Text> {
 test "a lamp on the tail of the chassis cures the raised body's blind spot" {
   tab = open_paused()
   tab.click("Add lamp")
-  expect place(tab) == ["-340", "45", "90"] and tab.value("Aim (°)") == "180"
-  enter(tab, "Ahead (cm)", "-380")
+  expect place(tab) == ["-380", "45", "80"] and tab.value("Aim (°)") == "180"
   expect tab.texts(css(".summary dd")) == ["16 ticks", "20 ticks", "10.00 A"]
   enter(tab, "Beam (°)", "20")
   expect tab.texts(css("#summary-raised dd")) == ["Blind"]
@@ -79,6 +78,7 @@ test "a lamp stays behind when it no longer tips with the body" {
   expect tab.attribute(css("#side-view .marker"), "transform") == "translate(-406.0 -167.0)"
   tab.click("Tips with the body")
   expect tab.attribute(css("#side-view .marker"), "transform") == "translate(-330.0 -215.0)"
+  expect tab.is_visible("The nearest part is the dump body, which tips. Should this lamp?")
 }
 
 test "Remove takes away one lamp, and Mirror makes its twin again" {

@@ -94,7 +94,7 @@ pub fn add_lamp_at(event: PointerEvent) {
 }
 
 // The tail of the chassis is where a lamp is most often missing.
-pub fn add_lamp_at_tail() { add_lamp(F64(editor.vehicle.hinge.x / 10 - 20), 45.0) }
+pub fn add_lamp_at_tail() { add_lamp(F64(editor.vehicle.hinge.x / 10 - 60), 45.0) }
 
 fn add_lamp(ahead: F64, right: F64) {
   if not placing.has_room(editor.saved) { return }

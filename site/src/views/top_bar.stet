@@ -41,6 +41,8 @@ pub view TopBar() {
     </div>
   </header>
   if editor.is_unreadable {
-    <p class="alert warning" role="alert">"This vehicle's saved design couldn't be read, so these are its stock lamps."</p>
+    <p class="alert warning" role="alert">
+      "This vehicle's saved design couldn't be read, so these are its stock lamps."
+    </p>
   }
 }
