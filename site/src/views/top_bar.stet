@@ -3,6 +3,7 @@ import widgets/tabs
 import ../rules/vehicle { Vehicle }
 import ../state/editor
 import ./filing { FileButtons }
+import ./help { HelpButton }
 import ./sheet { PrintButton }
 
 pub view TopBar() {
@@ -37,6 +38,7 @@ pub view TopBar() {
         <Icon name={icons.redo_2}/>
       </button>
       <FileButtons/>
+      <HelpButton/>
       <PrintButton/>
     </div>
   </header>

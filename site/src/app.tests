@@ -1,0 +1,57 @@
+import test_tabs { css }
+import ./views/pages { open_paused }
+
+with test_tabs
+
+test "a mechanic takes the stock plow truck to a clean sheet" {
+  tab = open_paused()
+
+  // One more flash breaks up the beacon's long rest.
+  tab.click("Lamp 1: Roof beacon")
+  tab.type("Tick", "24")
+  tab.press_in("Track 1", "enter")
+
+  // An alternating pair on the tail shows while the body is raised.
+  tab.click("Add lamp")
+  tab.click("Mirror")
+  tab.click("Suggest offsets")
+  tab.click("Apply offsets")
+  expect tab.count(css(".summary .fine")) == 3
+
+  tab.click("Print settings")
+  expect tab.texts(css(".warnings li")) == [
+    "Body down: Within the limit from every side",
+    "Body raised: Within the limit from every side",
+  ]
+}
+
+test "the shortcuts do what the help says, except while a name is being typed" {
+  tab = open_paused()
+  tab.click("Help")
+  expect tab.is_visible("Raise or lower the body")
+  tab.click("Close")
+  for key in [".", ".", ",", "b"] { tab.press(key) }
+  expect tab.texts(css("#tick")) == ["Tick 1"]
+  expect tab.attribute("Body raised", "aria-pressed") == "true"
+
+  tab.click("Lamp 1: Roof beacon")
+  tab.type("Name of lamp 1", "top")
+  expect tab.is_visible("Play")
+  tab.press_in("Help", "p")
+  tab.press("w")
+  expect tab.is_visible("Pause") and tab.attribute("Walk around", "aria-pressed") == "true"
+}
+
+test "the page fits a phone and a tablet" {
+  tab = open_paused()
+  tab.click("Lamp 7: Tailgate right")
+  for width in [360, 800] {
+    tab.resize(width, 800)
+    expect not tab.overflows_horizontally(css("html"))
+  }
+}
+
+test "random use never breaks the page" {
+  set_time_limit(120s)
+  open_paused().run_random_steps(60)
+}

@@ -1,0 +1,2 @@
+li + li { margin-top: 0.5rem; }
+b { color: var(--amber); }
