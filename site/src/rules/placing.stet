@@ -64,13 +64,13 @@ pub fn has_room(design: Design) -> Bool { design.lamps.size < max_lamps }
 
 // The part that a lamp is most likely bolted to, going by the box around each.
 pub fn nearest_part(fitting: Fitting, vehicle: Vehicle) -> Part {
-  nearest = vehicle.parts(:lowered).min_by(part => {
-    outside(fitting.x, part.shape.outline.map(corner => Int(corner.x)))
-      + outside(fitting.y, [part.shape.left, part.shape.right])
-      + outside(fitting.z, part.shape.outline.map(corner => Int(corner.z)))
-  })
+  vehicle.parts(:lowered).min_by(part => distance(fitting, part)) else panic("a vehicle has parts")
+}
 
-  nearest else panic("a vehicle has parts")
+fn distance(fitting: Fitting, part: Part) -> Int {
+  outside(fitting.x, part.shape.outline.map(corner => Int(corner.x)))
+    + outside(fitting.y, [part.shape.left, part.shape.right])
+    + outside(fitting.z, part.shape.outline.map(corner => Int(corner.z)))
 }
 
 // How many millimeters a place is beyond the furthest of some edges.

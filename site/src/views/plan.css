@@ -1,6 +1,6 @@
 .plan { grid-area: plan; }
 header button { margin-left: auto; }
-svg { width: min(100%, max(42vh, 20rem)); margin: auto; touch-action: none; user-select: none; }
+svg { width: min(100%, max(100vh - 29rem, 21rem)); margin: auto; touch-action: none; user-select: none; }
 footer { display: flex; flex-wrap: wrap; justify-content: center; gap: 0 0.75rem; padding: 0 0.5rem 0.6rem; }
 footer { font-size: 0.75rem; color: var(--muted-foreground); }
 

@@ -6,7 +6,7 @@
 
 @media print {
   button { display: none; }
-  .settings-sheet { padding: 0; background: white; }
+  .settings-sheet { padding: 0 0.75rem; background: white; }
 }
 
 .settings-sheet :global(td) { padding-block: 0.3rem; }
