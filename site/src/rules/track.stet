@@ -69,8 +69,15 @@ pub fn Preset.track(self, length: LoopLength, offset: Tick = 0) -> Track {
   Track { pattern, offset }
 }
 
+// In too short a loop, a preset's flashes would run together.
+pub fn Preset.fits(self, length: LoopLength) -> Bool {
+  runs(@track(length).pattern).size == runs(@track(max_ticks).pattern).size
+}
+
 pub fn Track.preset(self) -> Preset? {
-  Preset.all.first_where(preset => preset.track(@length()).pattern == @pattern)
+  Preset.all.first_where(
+    preset => preset.fits(@length()) and preset.track(@length()).pattern == @pattern
+  )
 }
 
 // A stretch of ticks in a row.

@@ -22,3 +22,8 @@ test "a delay moves every flash by just that much" (
   expected.rotate_right(delay % length)
   expect track.delayed(delay).played() == expected
 }
+
+test "every preset fits sixteen ticks or more, but four flashes don't fit in eight" {
+  expect each(Preset.all).fits(each(16..=64))
+  expect Preset.single.fits(8) and not Preset.quad.fits(8)
+}

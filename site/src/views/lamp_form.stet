@@ -126,7 +126,9 @@ view Timing(index: Size, lamp: Lamp) {
       "Pattern"
       <select value={lamp.track.preset()} on.change={choose(value)}>
         <option value="" disabled>"Custom"</option>
-        for preset in Preset.all { <option value={preset.name}>{preset.label}</option> }
+        for preset in Preset.all.filter(it => it.fits(@length)) {
+          <option value={preset.name}>{preset.label}</option>
+        }
       </select>
     </label>
     <label data-tip="Delays this lamp alone, even if it's linked">
