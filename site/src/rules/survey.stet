@@ -48,6 +48,14 @@ pub fn spot(design: Design, scene: Scene, eye: Point) -> Spot {
 
 // A spot for each bearing, in order.
 pub fn all_around(design: Design, scene: Scene) -> List<Spot> {
+  claim result.size == 360
+  claim every bearing, found in result {
+    found.seen.size == design.length and every tick in 0..design.length {
+      found.seen[tick]
+        == any lamp in design.lamps { counts(lamp, scene, design.setup.walk.eye(bearing), tick) }
+    }
+  }
+
   List.filled_by(360, bearing => spot(design, scene, design.setup.walk.eye(bearing)))
 }
 
