@@ -29,6 +29,15 @@ test "current isn't saved by opening a gap that's over the limit" {
   expect peak_after(Design { ..design, setup: Setup { gap_limit: 0 } }) is none
 }
 
+// The steady roof beacon covers for the pair on the tail, until the raised body hides it.
+test "nor by opening a gap that shows only with the body raised" {
+  buried = lamp("#.", draw: 500, fitting: Fitting { x: 100, y: 0, z: 150 })
+  tail = Fitting { x: -400, y: 0, z: 80 }
+  design = plow_with([buried, lamp("##"), lamp("#.", fitting: tail), lamp(".#", fitting: tail)])
+  expect peak_after(Design { ..design, setup: Setup { gap_limit: 1 } }) == 600
+  expect peak_after(Design { ..design, setup: Setup { gap_limit: 0 } }) is none
+}
+
 type Choice { fitting: Fitting, preset: Preset, offset: Tick, draw: Centiamps, link: Link? }
 
 test "no bearing that passed fails after a suggestion, and none gets worse" (choices: [Choice; 4]) {

@@ -1,5 +1,8 @@
 import test_tabs { BrowserTab, css, open_tab }
-import ./pages { open_paused }
+import ../rules/design { Design, Setup }
+import ../rules/fitting { Fitting }
+import ../rules/samples { lamp, plow_with }
+import ./pages { open_paused, open_with }
 
 with test_tabs
 
@@ -63,4 +66,23 @@ test "a double click adds a lamp, unless it's on one or there are sixteen alread
   tab.point_at(css("#plan"), 300.0, 100.0)
   tab.double_click(css("#plan"))
   expect tab.count(css("#plan .marker")) == 16 and tab.is_disabled("Add lamp")
+}
+
+fn path_of(tab: BrowserTab, selector: Str) -> Text {
+  tab.attribute(css(selector), "d") else panic("{selector} isn't a path")
+}
+
+// The lamp is seen from 46° to 134°, so its arcs begin at 45.5°. Its gap is half the loop, which
+// puts the ring's edge 543 from the middle. The beam is 230 long, and runs from 45° to 135°.
+test "the ring, the limit, the beam and its reach are drawn where the figures say" {
+  mast = Fitting { x: 0, y: 0, z: 420, aim: 90, beam: 90 }
+  design = plow_with([lamp("####....", fitting: mast)])
+  tab = open_with(Design { ..design, setup: Setup { gap_limit: 2 } })
+  tab.click("Lamp 1: Lamp")
+  expect path_of(tab, ".band.long").starts_with("M 387.3 -380.6 ")
+  expect path_of(tab, ".band.long").contains(" 387.3 380.6 L")
+  expect path_of(tab, ".reach").starts_with("M 340.9 -335.0 ")
+  expect path_of(tab, ".beam").starts_with("M 162.6 -162.6 ")
+  expect path_of(tab, ".beam").contains(" 162.6 162.6 L")
+  expect tab.attribute(css("#plan .limit"), "r") == "520.5"
 }

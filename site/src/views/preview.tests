@@ -41,3 +41,12 @@ test "the viewer walks on past straight ahead, until they're put somewhere" {
   wait(300ms)
   expect tab.texts(css("#bearing")) == ["200°, rear"]
 }
+
+// The beacon is 1.1 m ahead of the middle, which from 20 m is 81.97 of the picture's 800 pixels.
+test "the picture is taken from where the viewer stands" {
+  tab = open_paused()
+  for (bearing, start) in [("90", "translate(481.97"), ("270", "translate(318.02")] {
+    tab.type("Viewer's bearing", bearing)
+    expect (tab.attribute(css("#street .lamp", text: "1"), "transform") else "").starts_with(start)
+  }
+}

@@ -25,9 +25,11 @@ test "a gap or a peak that's right at its limit passes" {
   enter(tab, "Longest gap (ticks)", "15")
   enter(tab, "Peak current (A)", "8.79")
   expect tab.texts(css(".summary .fine dd")) == []
+  expect tab.count(css("#seen .long")) == 1 and tab.count(css("#current .over")) == 4
   enter(tab, "Longest gap (ticks)", "16")
   enter(tab, "Peak current (A)", "8.8")
   expect tab.texts(css(".summary .fine dd")) == ["16 ticks", "8.80 A"]
+  expect tab.count(css("#seen .long")) == 0 and tab.count(css("#current .over")) == 0
 }
 
 test "close behind, a truck's driver sees the beacon that a car's driver can't" {
