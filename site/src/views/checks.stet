@@ -36,7 +36,8 @@ pub view Findings() {
   live limit = editor.design.setup.gap_limit
 
   <p class="muted intro">
-    "Where a viewer sees no lamp, or is in the dark for over {words.ticks_and_time(@limit, editor.design)}. Pick one to stand there."
+    "Where a viewer sees no lamp, or is in the dark for over {words.ticks_and_time(@limit, editor.design)}. "
+    "Pick one to stand there."
   </p>
   for pose in Pose.all {
     found = findings.of(viewer.spots_in(pose), @limit)

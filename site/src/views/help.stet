@@ -25,8 +25,10 @@ pub view HelpButton() {
         </li>
         <li>
           <b>"Walk around. "</b>
-          "Drag the eye round the ring, which is thickest where the dark lasts longest. The dashed circle is your limit. "
-          "A lamp counts only when it's lit, facing the viewer and unobstructed. Try it with the body raised."
+          "Drag the eye round the ring, which is thickest where the dark lasts longest. "
+          "The dashed circle is your limit. "
+          "A lamp counts only when it's lit, facing the viewer and unobstructed. "
+          "Try it with the body raised."
         </li>
         <li><b>"Lower the peak. "</b>"Apply the suggested offsets, and print the settings."</li>
       </ol>

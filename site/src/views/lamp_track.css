@@ -2,9 +2,22 @@
 .lane:hover { background: #1a2230; }
 .lane.selected { background: #27344a; }
 
-.lamp-number { flex: none; width: 1.2rem; color: var(--amber); font-weight: 700; text-align: center; }
+.lamp-number {
+  flex: none;
+  width: 1.2rem;
+  color: var(--amber);
+  font-weight: 700;
+  text-align: center;
+}
 .name { overflow: hidden; text-overflow: ellipsis; }
-.link-tag { display: flex; align-items: center; gap: 2px; color: #9dbbe6; font-size: 0.7rem; font-weight: 700; }
+.link-tag {
+  display: flex;
+  align-items: center;
+  gap: 2px;
+  color: #9dbbe6;
+  font-size: 0.7rem;
+  font-weight: 700;
+}
 .link-tag :global(svg) { width: 0.7rem; height: 0.7rem; }
 .lane-name .sight { flex-shrink: 9; overflow: hidden; text-overflow: ellipsis; }
 .lane-name .sight.clear { color: #ffd68a; }
@@ -13,7 +26,12 @@
 .lane-strip { cursor: cell; touch-action: pan-y; user-select: none; }
 
 .slide { grid-area: buttons; display: flex; }
-.slide button { display: grid; place-content: center; width: 1.5rem; color: var(--muted-foreground); }
+.slide button {
+  display: grid;
+  place-content: center;
+  width: 1.5rem;
+  color: var(--muted-foreground);
+}
 .slide button:hover { color: var(--amber); }
 
 @media (max-width: 44rem) {

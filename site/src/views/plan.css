@@ -1,15 +1,32 @@
 .plan { grid-area: plan; }
 header button { margin-left: auto; }
-svg { width: min(100%, max(100vh - 29rem, 21rem)); margin: auto; touch-action: none; user-select: none; }
-footer { display: flex; flex-wrap: wrap; justify-content: center; gap: 0 0.75rem; padding: 0 0.5rem 0.6rem; }
-footer { font-size: 0.75rem; color: var(--muted-foreground); }
+svg {
+  width: min(100%, max(100vh - 29rem, 21rem));
+  margin: auto;
+  touch-action: none;
+  user-select: none;
+}
+footer {
+  display: flex;
+  flex-wrap: wrap;
+  justify-content: center;
+  gap: 0 0.75rem;
+  padding: 0 0.5rem 0.6rem;
+  font-size: 0.75rem;
+  color: var(--muted-foreground);
+}
 
 .yard { fill: var(--well); }
 .band { fill: var(--verdict); cursor: pointer; }
 .band.fine { opacity: 0.6; }
 .limit { fill: none; stroke: #dfe7f3; stroke-width: 2.5; stroke-dasharray: 8 12; opacity: 0.6; }
-.side-name { fill: var(--muted-foreground); font-size: 34px; letter-spacing: 6px; }
-.side-name { text-anchor: middle; dominant-baseline: central; }
+.side-name {
+  fill: var(--muted-foreground);
+  font-size: 34px;
+  letter-spacing: 6px;
+  text-anchor: middle;
+  dominant-baseline: central;
+}
 
 .beam { opacity: 0.18; pointer-events: none; }
 .beam.lit { opacity: 1; }

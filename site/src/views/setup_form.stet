@@ -68,7 +68,8 @@ pub view SetupForm() {
       />
     </label>
     <small class="double muted">
-      "Every check is made from this distance, with the eye {@setup.walk.viewer.eye_height} cm above the road."
+      "Every check is made from this distance, "
+      "with the eye {@setup.walk.viewer.eye_height} cm above the road."
     </small>
   </div>
 }

@@ -1,4 +1,10 @@
-.settings-sheet { --well: #f1f3f7; --rule: #d3d9e3; --flash: #1b2230; --part: white; font-size: 0.85rem; }
+.settings-sheet {
+  --well: #f1f3f7;
+  --rule: #d3d9e3;
+  --flash: #1b2230;
+  --part: white;
+  font-size: 0.85rem;
+}
 
 @media screen {
   .settings-sheet { width: 56rem; max-width: calc(100vw - 1rem); }
@@ -19,7 +25,13 @@ h3 { font-size: 0.9rem; }
 small { display: block; color: var(--muted-foreground); }
 ul { margin-block: 0; }
 
-.overview { display: flex; flex-wrap: wrap; align-items: center; justify-content: space-between; gap: 1rem; }
+.overview {
+  display: flex;
+  flex-wrap: wrap;
+  align-items: center;
+  justify-content: space-between;
+  gap: 1rem;
+}
 .facts { padding: 0; list-style: none; }
 .side { width: 17rem; }
 .top { width: 5.5rem; }

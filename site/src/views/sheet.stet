@@ -115,7 +115,8 @@ view Lamps(design: Design) {
     }
   </data_table.Table>
   <small>
-    "Steps count from 0, and the offset delays them by that many ticks. Places are measured with the body down, "
+    "Steps count from 0, and the offset delays them by that many ticks. "
+    "Places are measured with the body down, "
     "from the road on the center line, {-design.vehicle.rear_axle} cm ahead of the rear axle. "
     "Aims run clockwise from straight ahead."
   </small>
@@ -148,7 +149,8 @@ view Warnings(design: Design) {
   live setup = design.setup
 
   <h3>
-    "{@setup.walk.viewer.label} at {@setup.walk.distance} m, with gaps of up to {words.ticks(@setup.gap_limit)} allowed"
+    "{@setup.walk.viewer.label} at {@setup.walk.distance} m, "
+    "with gaps of up to {words.ticks(@setup.gap_limit)} allowed"
   </h3>
   <ul class="warnings">
     for pose in Pose.all {

@@ -7,7 +7,12 @@
     linear-gradient(to right, transparent 50%, rgb(140 160 190 / 0.07) 50%);
 }
 
-.flash { position: absolute; inset-block: 2px; border-radius: 3px; background: var(--flash, var(--amber)); }
+.flash {
+  position: absolute;
+  inset-block: 2px;
+  border-radius: 3px;
+  background: var(--flash, var(--amber));
+}
 .dimmed .flash { background: #5c4519; box-shadow: inset 0 0 0 1px #a87a20; }
 
 .gap {
