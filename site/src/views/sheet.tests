@@ -1,5 +1,7 @@
 import test_tabs { css }
-import ./pages { drawn, enter, open_paused }
+import ../rules/design { Lamp }
+import ../rules/samples { lamp, plow_with }
+import ./pages { drawn, enter, open_paused, open_with }
 
 with test_tabs
 
@@ -44,4 +46,13 @@ test "the browser's own Print prints the sheet, which fits the paper's width" {
   tab.set_printing(true)
   expect tab.is_visible("Lamp settings: Plow truck") and not tab.is_visible(css(".bench"))
   expect tab.bounding_box(css("dialog table")).width <= 720.0
+}
+
+test "the largest design prints every lamp, and fits too" {
+  busy = Lamp { ..lamp("#.".repeat(32)), name: "W".repeat(80) }
+  tab = open_with(plow_with(List.filled(16, busy)))
+  tab.resize(720, 1000)
+  tab.set_printing(true)
+  expect tab.count(css("dialog .played")) == 16
+  expect not tab.overflows_horizontally(css("html"))
 }
