@@ -1,4 +1,4 @@
-import ./vehicle { Pose }
+import ./vehicle { Pose, Vehicle }
 
 fn from(bearing: Bearing, fitting: Fitting, pose: Pose = :lowered, walk: Walk = Walk {}) -> Sight {
   of(fitting, Scene(:plow, pose), walk.eye(bearing))
@@ -48,4 +48,12 @@ test "a lamp that's flush with the tailgate stays on its surface when it tips" {
 
 test "a lamp inside a part can't be seen from anywhere" {
   expect from(each(0..360), Fitting { x: 100, y: 0, z: 150 }) is :hidden(_)
+}
+
+// The lamp is on the back of the cab, and the line to the eye passes through just that one part.
+test "the sweeper's hopper and the leaf truck's box hide a lamp from behind" {
+  (vehicle, x, body) = each((Vehicle.sweeper, 70, "hopper"), (Vehicle.leaf_truck, 15, "leaf box"))
+  scene = Scene(vehicle, :lowered)
+  expect of(Fitting { x, y: 0, z: 200 }, scene, Walk {}.eye(180)) == :hidden(body)
+  expect of(Fitting { x, y: 0, z: 320 }, scene, Walk {}.eye(180)) == :clear
 }

@@ -1,7 +1,7 @@
 // The garage's vehicles, each with a body that tips.
 import json { Json }
 import ./parts { Part }
-import ./solid { Corner, Point, Solid }
+import ./solid { Corner, Point, Prism, Solid }
 
 // The rear axle's place is in centimeters, and gives the mechanic something to measure from.
 pub table Vehicle | label: Str   | hinge: Corner                | rear_axle: Int {
@@ -28,13 +28,26 @@ pub fn Vehicle.tipped(self, pose: Pose, corner: Corner) -> Corner {
   }
 }
 
-pub fn Vehicle.parts(self, pose: Pose) -> List<Part> {
-  var posed = match self {
+fn Vehicle.parts_as_built(self) -> List<Part> {
+  match self {
     :plow => parts.plow
     :sweeper => parts.sweeper
     :leaf_truck => parts.leaf_truck
   }
+}
 
+pub fn Vehicle.parts(self, pose: Pose) -> List<Part> {
+  // No part is lost, and just those that tip are moved.
+  claim result.size == @parts_as_built().size
+  claim every i, built in @parts_as_built() {
+    Part { ..result[i], shape: Prism { ..result[i].shape, outline: built.shape.outline } } == built
+      and result[i].shape.outline.size == built.shape.outline.size
+      and every k, corner in built.shape.outline {
+        result[i].shape.outline[k] == if built.tips { @tipped(pose, corner) } else { corner }
+      }
+  }
+
+  var posed = @parts_as_built()
   for edit part in posed {
     if part.tips {
       part.shape.outline = part.shape.outline.map(corner => @tipped(pose, corner))
@@ -52,8 +65,15 @@ pub type Scene {
   pub readonly pose: Pose,
   pub readonly obstacles: List<Obstacle>,
 }
+  // Every part is in the way of the light, and nothing else is.
+  claim @obstacles.size == @vehicle.parts(@pose).size
+  claim every i, part in @vehicle.parts(@pose) {
+    @obstacles[i].name == part.name and identical(@obstacles[i].solid, part.shape.solid())
+  }
 
 pub fn Scene.new(vehicle: Vehicle, pose: Pose) -> Scene {
+  claim result.vehicle == vehicle and result.pose == pose
+
   obstacles =
     vehicle.parts(pose).map(part => Obstacle { name: part.name, solid: part.shape.solid() })
   Scene { vehicle, pose, obstacles }
