@@ -33,7 +33,7 @@ pub type Sight = clear | turned_away | hidden(behind: Text)
 // No place between the lamp and the eye is inside any part of the vehicle.
 pub spec fn is_unobstructed(fitting: Fitting, scene: Scene, eye: Point) -> Bool {
   every part in scene.vehicle.parts(scene.pose) {
-    not any along: Fraction { part.shape.solid().is_met(fitting.place(scene), eye, along) }
+    not any along: Fraction { part.shape.is_met(fitting.place(scene), eye, along) }
   }
 }
 

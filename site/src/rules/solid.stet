@@ -28,23 +28,68 @@ fn Wall.depth(self, point: Point) -> Int {
 pub type Solid { walls: List<Wall> }
 
 pub fn Prism.solid(self) -> Solid {
+  claim result.has_shape(self)
+
   var walls: List<Wall> = [
     Wall { on: Point { x: 0, y: @left, z: 0 }, y: 1 },
     Wall { on: Point { x: 0, y: @right, z: 0 }, y: -1 },
   ]
-  for i, from in @outline {
-    to = @outline[(i + 1) % @outline.size]
-    on = Point { x: from.x, y: 0, z: from.z }
-    walls.push(Wall { on, x: from.z - to.z, z: to.x - from.x })
+  spec (left, right) = (walls[0], walls[1])
+  for i, corner in @outline {
+    invariant walls.size == i + 2 and walls[0] == left and walls[1] == right
+    invariant every k in 0..i { walls[k + 2] == wall_along(@outline[k], @corner_after(k)) }
+
+    walls.push(wall_along(corner, @corner_after(i)))
+  }
+
+  prove every k in 2..walls.size {
+    walls[k] == wall_along(@outline[k - 2], @corner_after(k - 2))
   }
 
   Solid { walls }
+}
+
+fn Prism.corner_after(self, index: Size) -> Corner { @outline[(index + 1) % @outline.size] }
+
+fn wall_along(a: Corner, b: Corner) -> Wall {
+  claim every from: Point {
+    every to: Point {
+      every along: Fraction {
+        is_deep(result.depth(from), result.depth(to), along) == is_left_of(a, b, from, to, along)
+      }
+    }
+  }
+
+  Wall { on: Point { x: a.x, y: 0, z: a.z }, x: a.z - b.z, z: b.x - a.x }
 }
 
 pub fn Solid.contains(self, point: Point) -> Bool { @walls.all(wall => wall.depth(point) > 0) }
 
 // Any fraction of the way along a line, however fine.
 pub spec data Fraction { part: Int, whole: Int }
+
+// A coordinate this far from `start` to `end`. It's multiplied by `along.whole`, to keep it exact.
+spec fn between(start: Int, end: Int, along: Fraction) -> Int {
+  start * (along.whole - along.part) + end * along.part
+}
+
+// Whether the place this far between two points is on the left of the edge from `a` to `b`.
+spec fn is_left_of(a: Corner, b: Corner, from: Point, to: Point, along: Fraction) -> Bool {
+  opaque
+
+  (b.x - a.x) * (between(from.z, to.z, along) - a.z * along.whole)
+    > (b.z - a.z) * (between(from.x, to.x, along) - a.x * along.whole)
+}
+
+// Whether the place this far between two points is between the prism's sides and inside its
+// outline.
+pub spec fn Prism.is_met(self, from: Point, to: Point, along: Fraction) -> Bool {
+  0 < along.part < along.whole
+    and @left * along.whole < between(from.y, to.y, along) < @right * along.whole
+    and every i, corner in @outline {
+      is_left_of(corner, @outline[(i + 1) % @outline.size], from, to, along)
+    }
+}
 
 // Whether a depth that goes evenly from `start` to `end` is positive this far along.
 spec fn is_deep(start: Int, end: Int, along: Fraction) -> Bool {
@@ -55,6 +100,15 @@ spec fn is_deep(start: Int, end: Int, along: Fraction) -> Bool {
 pub spec fn Solid.is_met(self, from: Point, to: Point, along: Fraction) -> Bool {
   0 < along.part < along.whole
     and every wall in @walls { is_deep(wall.depth(from), wall.depth(to), along) }
+}
+
+// The walls enclose just the shape that's drawn, at every place on every line.
+pub spec fn Solid.has_shape(self, shape: Prism) -> Bool {
+  every from: Point {
+    every to: Point {
+      every along: Fraction { @is_met(from, to, along) == shape.is_met(from, to, along) }
+    }
+  }
 }
 
 // Whether the straight line between two points goes through the solid. Each wall trims one end of

@@ -68,7 +68,7 @@ pub type Scene {
   // Every part is in the way of the light, and nothing else is.
   claim @obstacles.size == @vehicle.parts(@pose).size
   claim every i, part in @vehicle.parts(@pose) {
-    @obstacles[i].name == part.name and identical(@obstacles[i].solid, part.shape.solid())
+    @obstacles[i].name == part.name and @obstacles[i].solid.has_shape(part.shape)
   }
 
 pub fn Scene.new(vehicle: Vehicle, pose: Pose) -> Scene {
