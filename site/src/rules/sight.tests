@@ -57,3 +57,46 @@ test "the sweeper's hopper and the leaf truck's box hide a lamp from behind" {
   expect of(Fitting { x, y: 0, z: 200 }, scene, Walk {}.eye(180)) == :hidden(body)
   expect of(Fitting { x, y: 0, z: 320 }, scene, Walk {}.eye(180)) == :clear
 }
+
+test "the eye is at the viewer's height, and within a millimeter of its bearing and distance" {
+  (viewer, height) =
+    each((Viewer.car_driver, 1100), (Viewer.pedestrian, 1650), (Viewer.truck_driver, 2400))
+  for distance in 8..=60 {
+    for bearing in 0..360 {
+      eye = Walk { distance, viewer }.eye(bearing)
+      radius = F64(eye.x).hypot(F64(eye.y))
+      angle = F64(if bearing > 180 { bearing - 360 } else { bearing }).to_radians()
+      expect eye.z == height and radius.is_near(F64(distance * 1000), 1.0)
+      expect (F64(eye.y).atan2(F64(eye.x)) - angle).abs() * radius < 1.0
+    }
+  }
+}
+
+// A plain model, which leaves the lamp where it's bolted and swings the eye back about the hinge.
+fn degrees_off_aim(fitting: Fitting, vehicle: Vehicle, pose: Pose, eye: Point) -> F64 {
+  tip = if fitting.rides_body and pose == :raised { F64(4).atan2(3.0) } else { 0.0 }
+  (ahead, above) = (F64(eye.x - vehicle.hinge.x), F64(eye.z - vehicle.hinge.z))
+  (reach, slope) = (ahead.hypot(above), above.atan2(ahead) - tip)
+  x = F64(vehicle.hinge.x) + reach * slope.cos() - F64(fitting.x * 10)
+  y = F64(eye.y - fitting.y * 10)
+  z = F64(vehicle.hinge.z) + reach * slope.sin() - F64(fitting.z * 10)
+  (sideways, upward) = (y.atan2(x) - F64(fitting.aim).to_radians(), z.atan2(x.hypot(y)))
+  (sideways.cos() * upward.cos()).acos().to_degrees()
+}
+
+test "a lamp faces just the eyes that are within half its beam of its aim" (
+  fitting: Fitting,
+  vehicle: Vehicle,
+  walk: Walk,
+) {
+  for pose in Pose.all {
+    scene = Scene(vehicle, pose)
+    for bearing in 0..360 {
+      eye = walk.eye(bearing)
+      to_spare = F64(fitting.beam) / 2.0 - degrees_off_aim(fitting, vehicle, pose, eye)
+
+      // The very edge has a test of its own, above.
+      if to_spare.abs() > 0.0001 { expect fitting.faces(scene, eye) == (to_spare > 0.0) }
+    }
+  }
+}

@@ -21,11 +21,31 @@ pub table Pose | label: Str    | cosine_tenths: Int | sine_tenths: Int {
 
 // Where a point of the body is in this pose.
 pub fn Vehicle.tipped(self, pose: Pose, corner: Corner) -> Corner {
+  claim if pose == :lowered or corner == @hinge { result == corner }
+
   (ahead, above) = (corner.x - @hinge.x, corner.z - @hinge.z)
   Corner {
     x: @hinge.x + (ahead * pose.cosine_tenths - above * pose.sine_tenths) / 10,
     z: @hinge.z + (ahead * pose.sine_tenths + above * pose.cosine_tenths) / 10,
   }
+}
+
+spec fn squared_distance(a: Corner, b: Corner) -> Int {
+  (a.x - b.x) * (a.x - b.x) + (a.z - b.z) * (a.z - b.z)
+}
+
+// Lamps and parts are placed in whole centimeters, and well within 10 m of the middle.
+pub spec fn is_on_grid(corner: Corner) -> Bool {
+  corner.x % 10 == 0
+    and corner.z % 10 == 0
+    and corner.x.abs() <= 10_000
+    and corner.z.abs() <= 10_000
+}
+
+// Rounding never stretches the body, or sinks a lamp into it.
+pub proof fn tipping_keeps_distances(vehicle: Vehicle, pose: Pose, a: Corner, b: Corner) {
+  require is_on_grid(a) and is_on_grid(b)
+  claim squared_distance(vehicle.tipped(pose, a), vehicle.tipped(pose, b)) == squared_distance(a, b)
 }
 
 fn Vehicle.parts_as_built(self) -> List<Part> {

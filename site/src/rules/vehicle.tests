@@ -34,3 +34,16 @@ test "raising the body lifts its front about the hinge" {
 test "a point on the seam between the cab's two halves is buried" {
   expect Scene(:plow, :lowered).part_around(Point { x: 1000, y: 0, z: 1850 }) == "cab"
 }
+
+// Each height is of the body's top front corner: the hinge's, plus 0.8 of how far the corner is
+// ahead of the hinge, plus 0.6 of how far it's above.
+test "just the body and what's on it tip, up to the height that's worked out by hand" {
+  (vehicle, moving, height) = each(
+    (Vehicle.plow, "dump body, dump body", 1150 + 2760 + 882),
+    (Vehicle.sweeper, "hopper, hose", 1050 + 2640 + 990),
+    (Vehicle.leaf_truck, "dump body, leaf box", 950 + 2360 + 930),
+  )
+  moved = vehicle.parts(:raised).filter(part => not vehicle.parts(:lowered).has(part))
+  expect moved.map(part => part.name).join(", ") == moving
+  expect moved.flat_map(part => part.shape.outline).map(corner => Int(corner.z)).max() == height
+}
