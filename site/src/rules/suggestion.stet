@@ -4,7 +4,7 @@ import ./design { Design, keeps_links, only_offsets_differ }
 import ./gaps
 import ./search
 import ./survey
-import ./vehicle { Pose, Scene }
+import ./vehicle { Pose }
 
 // The design with better offsets, or none if no better ones were found.
 pub fn for_design(before: Design) -> Design? {
@@ -21,7 +21,7 @@ pub fn for_design(before: Design) -> Design? {
 fn sightings(design: Design) -> List<List<Bool>> {
   var found = List<List<Bool>>()
   for pose in Pose.all {
-    for spot in survey.all_around(design, Scene(design.vehicle, pose)) {
+    for spot in survey.all_around(design, pose) {
       if not found.has(spot.in_sight) { found.push(spot.in_sight) }
     }
   }

@@ -55,8 +55,8 @@ test "no bearing that passed fails after a suggestion, and none gets worse" (cho
   )
   after = for_design(before) else return
   for pose in Pose.all {
-    spots_before = survey.all_around(before, Scene(:plow, pose))
-    for bearing, spot in survey.all_around(after, Scene(:plow, pose)) {
+    spots_before = survey.all_around(before, pose)
+    for bearing, spot in survey.all_around(after, pose) {
       expect spot.verdict(12) == :fine or spot.gap <= spots_before[bearing].gap
     }
   }

@@ -1,17 +1,28 @@
 // What a viewer sees from each whole degree of a walk around the vehicle.
 import ./design { Design, Lamp }
-import ./fitting { Bearing }
+import ./fitting { Bearing, Fitting }
 import ./gaps
 import ./sight
 import ./solid { Point }
 import ./track { Tick }
-import ./vehicle { Scene }
+import ./vehicle { Pose, Scene }
+
+pub spec fn is_in_sight(fitting: Fitting, scene: Scene, eye: Point) -> Bool {
+  opaque
+
+  fitting.faces(scene, eye) and sight.is_unobstructed(fitting, scene, eye)
+}
 
 // A lamp counts only when it's lit, facing the viewer and unobstructed.
 pub spec fn counts(lamp: Lamp, scene: Scene, eye: Point, tick: Tick) -> Bool {
-  lamp.track.is_lit(tick)
-    and lamp.fitting.faces(scene, eye)
-    and sight.is_unobstructed(lamp.fitting, scene, eye)
+  lamp.track.is_lit(tick) and is_in_sight(lamp.fitting, scene, eye)
+}
+
+// Whether any lamp counts, on the design's own vehicle and for the design's own viewer.
+pub spec fn sees_light(design: Design, pose: Pose, bearing: Bearing, tick: Tick) -> Bool {
+  any lamp in design.lamps {
+    counts(lamp, Scene(design.vehicle, pose), design.setup.walk.eye(bearing), tick)
+  }
 }
 
 // `in_sight` has an entry for each lamp, and `seen` has one for each tick. `gap` is the longest.
@@ -35,8 +46,12 @@ pub fn seen_ticks(design: Design, in_sight: [Bool]) -> List<Bool> {
   })
 }
 
-pub fn spot(design: Design, scene: Scene, eye: Point) -> Spot {
+fn spot(design: Design, scene: Scene, eye: Point) -> Spot {
   claim result.seen.size == design.length and result.in_sight.size == design.lamps.size
+  claim every i, lamp in design.lamps {
+    result.in_sight[i] == is_in_sight(lamp.fitting, scene, eye)
+  }
+
   claim every tick in 0..design.length {
     result.seen[tick] == any lamp in design.lamps { counts(lamp, scene, eye, tick) }
   }
@@ -47,15 +62,22 @@ pub fn spot(design: Design, scene: Scene, eye: Point) -> Spot {
 }
 
 // A spot for each bearing, in order.
-pub fn all_around(design: Design, scene: Scene) -> List<Spot> {
+pub fn all_around(design: Design, pose: Pose) -> List<Spot> {
   claim result.size == 360
   claim every bearing, found in result {
-    found.seen.size == design.length and every tick in 0..design.length {
-      found.seen[tick]
-        == any lamp in design.lamps { counts(lamp, scene, design.setup.walk.eye(bearing), tick) }
+    found.in_sight.size == design.lamps.size and every i, lamp in design.lamps {
+      found.in_sight[i]
+        == is_in_sight(lamp.fitting, Scene(design.vehicle, pose), design.setup.walk.eye(bearing))
     }
   }
 
+  claim every bearing, found in result {
+    found.seen.size == design.length and every tick in 0..design.length {
+      found.seen[tick] == sees_light(design, pose, bearing, tick)
+    }
+  }
+
+  scene = Scene(design.vehicle, pose)
   List.filled_by(360, bearing => spot(design, scene, design.setup.walk.eye(bearing)))
 }
 

@@ -8,13 +8,13 @@ const tailgate = Fitting { x: -330, y: 0, z: 200, aim: 180, beam: 90, rides_body
 test "only lamps that are lit, facing and unobstructed are seen" {
   design =
     plow_with([lamp("#....."), lamp("..#...", fitting: grille), lamp("...#..", fitting: tailgate)])
-  lowered = all_around(design, Scene(:plow, :lowered))
+  lowered = all_around(design, :lowered)
   expect written(lowered[0].seen) == "#.#..." and lowered[0].gap == 3
   expect written(lowered[90].seen) == "#....." and lowered[90].gap == 5
   expect written(lowered[180].seen) == "#..#.." and lowered[180].gap == 2
   expect lowered[0].verdict(3) == :fine and lowered[0].verdict(2) == :long
 
-  behind_raised = all_around(design, Scene(:plow, :raised))[180]
+  behind_raised = all_around(design, :raised)[180]
   expect written(behind_raised.seen) == "......"
   expect behind_raised.verdict(64) == :blind
 }
@@ -39,7 +39,7 @@ test "an arc that crosses straight ahead is one finding" {
 }
 
 test "a vehicle with no lamps is blind all round" {
-  spots = all_around(plow_with([]), Scene(:plow, :lowered))
+  spots = all_around(plow_with([]), :lowered)
   expect findings.of(spots, 64)
     == [Finding { verdict: :blind, first: 0, last: 359, worst: 180, gap: 8 }]
 }

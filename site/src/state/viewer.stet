@@ -14,8 +14,8 @@ pub var is_walking = false
 pub live scene = Scene(editor.vehicle, @pose)
 pub live eye = editor.design.setup.walk.eye(@bearing)
 
-pub live lowered_spots = survey.all_around(editor.design, Scene(editor.vehicle, :lowered))
-pub live raised_spots = survey.all_around(editor.design, Scene(editor.vehicle, :raised))
+pub live lowered_spots = survey.all_around(editor.design, :lowered)
+pub live raised_spots = survey.all_around(editor.design, :raised)
 pub live spots = spots_in(@pose)
 pub live spot = @spots[@bearing]
 

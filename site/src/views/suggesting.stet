@@ -7,7 +7,7 @@ import ../rules/current
 import ../rules/design { Design }
 import ../rules/suggestion
 import ../rules/survey
-import ../rules/vehicle { Pose, Scene }
+import ../rules/vehicle { Pose }
 import ../state/editor
 import ./strips
 import ./words
@@ -63,7 +63,7 @@ view Outcome(title: Str, design: Design, top: Int) {
     <h3>"{title} "<b>{words.amps(current.peak(design))}</b></h3>
     <div class="chart"><strips.CurrentBars design={design} top={top}/></div>
     for pose in Pose.all {
-      spots = survey.all_around(design, Scene(design.vehicle, pose))
+      spots = survey.all_around(design, pose)
       <p>"Longest gap, {pose.label.lower_ascii()} "<b>{words.for_gap(survey.darkest(spots))}</b></p>
     }
   </div>
