@@ -33,6 +33,12 @@ pub fn longest(seen: [Bool]) -> Size {
   most
 }
 
+pub proof fn lengths_of_gaps(seen: [Bool], length: Size) {
+  require seen.size > 0
+  claim (any start in 0..seen.size { is_dark(seen, start, length) })
+    == (length <= longest(seen) or not seen.has(true))
+}
+
 // Every gap, in the order that they start. One that crosses the loop's end is listed once.
 pub fn all(seen: [Bool]) -> List<Run> {
   if not seen.has(true) { return [Run { start: 0, length: seen.size }] }

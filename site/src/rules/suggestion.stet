@@ -1,10 +1,14 @@
 // Timing offsets that lower the peak current. The search only proposes, and this file decides.
 import ./current
 import ./design { Design, keeps_links, only_offsets_differ }
+import ./fitting { Bearing }
 import ./gaps
 import ./search
-import ./survey
-import ./vehicle { Pose }
+import ./solid { Point }
+import ./survey { Spot, has_gap }
+import ./vehicle { Pose, Scene }
+
+part proofs/suggestion
 
 // The design with better offsets, or none if no better ones were found.
 pub fn for_design(before: Design) -> Design? {
@@ -14,19 +18,87 @@ pub fn for_design(before: Design) -> Design? {
       and only_offsets_differ(before, after)
   }
 
-  retimed(before, sightings(before))
+  // Wherever the viewer stands on the design's own walk, and however its body stands.
+  claim if result is some(after) {
+    every pose: Pose {
+      every bearing: Bearing {
+        is_no_darker(before, after, Scene(before.vehicle, pose), before.setup.walk.eye(bearing))
+      }
+    }
+  }
+
+  sighted = sightings(before)
+  after = try retimed(before, sighted)
+  prove every pose: Pose {
+    every bearing: Bearing {
+      is_no_darker(before, after, Scene(before.vehicle, pose), before.setup.walk.eye(bearing))
+    }
+  } by {
+    (scene, eye) = (Scene(before.vehicle, pose), before.setup.walk.eye(bearing))
+    no_darker_where_sighted(before, after, sighted, scene, eye)
+  }
+
+  after
+}
+
+// A gap that's over the limit was at least as long before. So a spot that passed still does, and
+// one that wasn't blind still isn't.
+pub spec fn is_no_darker(before: Design, after: Design, scene: Scene, eye: Point) -> Bool {
+  opaque
+
+  every length: Size {
+    if length > before.setup.gap_limit and has_gap(after, scene, eye, length) {
+      has_gap(before, scene, eye, length)
+    }
+  }
 }
 
 // Each different set of lamps that's in sight from somewhere on the walk, in either pose.
 fn sightings(design: Design) -> List<List<Bool>> {
+  claim every in_sight in result { in_sight.size == design.lamps.size }
+  claim every pose: Pose {
+    every bearing: Bearing {
+      has_sighting(result, design, Scene(design.vehicle, pose), design.setup.walk.eye(bearing))
+    }
+  }
+
   var found = List<List<Bool>>()
-  for pose in Pose.all {
-    for spot in survey.all_around(design, pose) {
-      if not found.has(spot.in_sight) { found.push(spot.in_sight) }
+  for done, pose in Pose.all {
+    invariant every in_sight in found { in_sight.size == design.lamps.size }
+    invariant every earlier in Pose.all[..done] {
+      every bearing: Bearing {
+        has_sighting(found, design, Scene(design.vehicle, earlier), design.setup.walk.eye(bearing))
+      }
+    }
+
+    spots = survey.all_around(design, pose)
+    add_sightings(edit found, spots)
+    prove every bearing: Bearing {
+      has_sighting(found, design, Scene(design.vehicle, pose), design.setup.walk.eye(bearing))
+    } by {
+      prove found.has(spots[bearing].in_sight)
     }
   }
 
   found
+}
+
+spec fn has_sighting(sightings: [List<Bool>], design: Design, scene: Scene, eye: Point) -> Bool {
+  opaque
+
+  any in_sight in sightings { survey.is_sighted_from(in_sight, design, scene, eye) }
+}
+
+fn add_sightings(edit found: List<List<Bool>>, spots: [Spot]) {
+  claim every in_sight in old found { found.has(in_sight) }
+  claim every spot in spots { found.has(spot.in_sight) }
+  claim every in_sight in found {
+    (old found).has(in_sight) or any spot in spots { spot.in_sight == in_sight }
+  }
+
+  for spot in spots {
+    if not found.has(spot.in_sight) { found.push(spot.in_sight) }
+  }
 }
 
 fn retimed(before: Design, sightings: [List<Bool>]) -> Design? {

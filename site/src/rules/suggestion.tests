@@ -1,7 +1,9 @@
 import ./design { Centiamps, Link, Setup }
 import ./fitting { Fitting }
 import ./samples { lamp, plow_with }
+import ./sight { Walk }
 import ./track { Preset, Tick }
+import ./vehicle { Vehicle }
 
 fn peak_after(design: Design) -> Int? { for_design(design).map(after => current.peak(after)) }
 
@@ -36,6 +38,28 @@ test "nor by opening a gap that shows only with the body raised" {
   design = plow_with([buried, lamp("##"), lamp("#.", fitting: tail), lamp(".#", fitting: tail)])
   expect peak_after(Design { ..design, setup: Setup { gap_limit: 1 } }) == 600
   expect peak_after(Design { ..design, setup: Setup { gap_limit: 0 } }) is none
+}
+
+// As above, the peak falls only if the pair stops taking turns. That's fine if nobody can see them.
+fn with_pair(fitting: Fitting, vehicle: Vehicle = :plow, walk: Walk = Walk {}) -> Design {
+  buried = lamp("#.", draw: 500, fitting: Fitting { x: 100, y: 0, z: 150 })
+  design = plow_with([buried, lamp("#.", fitting: fitting), lamp(".#", fitting: fitting)])
+  Design { ..design, vehicle, setup: Setup { gap_limit: 0, walk } }
+}
+
+test "the gaps that matter are those around the design's own vehicle" {
+  in_dump_body = Fitting { x: -315, y: 0, z: 200, rides_body: true }
+  expect peak_after(with_pair(in_dump_body)) == 500
+  expect peak_after(with_pair(in_dump_body, vehicle: :sweeper)) is none
+  expect peak_after(with_pair(in_dump_body, vehicle: :leaf_truck)) is none
+}
+
+// The beam reaches 5° down, and a car's driver at 20 m is 5.5° below it.
+test "and those on its own walk" {
+  narrow = Fitting { x: 430, y: 0, z: 260, beam: 10 }
+  expect peak_after(with_pair(narrow)) == 500
+  expect peak_after(with_pair(narrow, walk: Walk { distance: 30 })) is none
+  expect peak_after(with_pair(narrow, walk: Walk { viewer: :pedestrian })) is none
 }
 
 type Choice { fitting: Fitting, preset: Preset, offset: Tick, draw: Centiamps, link: Link? }

@@ -7,6 +7,8 @@ import ./solid { Point }
 import ./track { Tick }
 import ./vehicle { Pose, Scene }
 
+part proofs/survey
+
 pub spec fn is_in_sight(fitting: Fitting, scene: Scene, eye: Point) -> Bool {
   opaque
 
@@ -18,11 +20,33 @@ pub spec fn counts(lamp: Lamp, scene: Scene, eye: Point, tick: Tick) -> Bool {
   lamp.track.is_lit(tick) and is_in_sight(lamp.fitting, scene, eye)
 }
 
-// Whether any lamp counts, on the design's own vehicle and for the design's own viewer.
-pub spec fn sees_light(design: Design, pose: Pose, bearing: Bearing, tick: Tick) -> Bool {
-  any lamp in design.lamps {
-    counts(lamp, Scene(design.vehicle, pose), design.setup.walk.eye(bearing), tick)
+pub spec fn sees_light(design: Design, scene: Scene, eye: Point, tick: Tick) -> Bool {
+  opaque
+
+  any lamp in design.lamps { counts(lamp, scene, eye, tick) }
+}
+
+// Whether the viewer sees nothing for `length` ticks in a row, which may cross the loop's end.
+pub spec fn has_gap(design: Design, scene: Scene, eye: Point, length: Int) -> Bool {
+  opaque
+
+  any start in 0..design.length {
+    every tick in start..start + length {
+      not sees_light(design, scene, eye, tick.floor_mod(design.length))
+    }
   }
+}
+
+// Whether `in_sight` marks just the lamps that this eye would see, if they were lit.
+pub spec fn is_sighted_from(in_sight: [Bool], design: Design, scene: Scene, eye: Point) -> Bool {
+  in_sight.size == design.lamps.size
+    and every i, lamp in design.lamps { in_sight[i] == is_in_sight(lamp.fitting, scene, eye) }
+}
+
+// Whether `seen` is what this eye sees, tick by tick.
+pub spec fn is_seen_from(seen: [Bool], design: Design, scene: Scene, eye: Point) -> Bool {
+  seen.size == design.length
+    and every tick in 0..design.length { seen[tick] == sees_light(design, scene, eye, tick) }
 }
 
 // `in_sight` has an entry for each lamp, and `seen` has one for each tick. `gap` is the longest.
@@ -47,34 +71,21 @@ pub fn seen_ticks(design: Design, in_sight: [Bool]) -> List<Bool> {
 }
 
 fn spot(design: Design, scene: Scene, eye: Point) -> Spot {
-  claim result.seen.size == design.length and result.in_sight.size == design.lamps.size
-  claim every i, lamp in design.lamps {
-    result.in_sight[i] == is_in_sight(lamp.fitting, scene, eye)
-  }
-
-  claim every tick in 0..design.length {
-    result.seen[tick] == any lamp in design.lamps { counts(lamp, scene, eye, tick) }
-  }
+  claim is_sighted_from(result.in_sight, design, scene, eye)
+  claim is_seen_from(result.seen, design, scene, eye)
 
   in_sight = design.lamps.map(lamp => sight.of(lamp.fitting, scene, eye) is :clear)
   seen = seen_ticks(design, in_sight)
   Spot { gap: gaps.longest(seen), in_sight, seen }
 }
 
-// A spot for each bearing, in order.
+// A spot for each bearing, in order, on the design's own vehicle and for its own viewer.
 pub fn all_around(design: Design, pose: Pose) -> List<Spot> {
   claim result.size == 360
   claim every bearing, found in result {
-    found.in_sight.size == design.lamps.size and every i, lamp in design.lamps {
-      found.in_sight[i]
-        == is_in_sight(lamp.fitting, Scene(design.vehicle, pose), design.setup.walk.eye(bearing))
-    }
-  }
-
-  claim every bearing, found in result {
-    found.seen.size == design.length and every tick in 0..design.length {
-      found.seen[tick] == sees_light(design, pose, bearing, tick)
-    }
+    (posed, eye) = (Scene(design.vehicle, pose), design.setup.walk.eye(bearing))
+    is_sighted_from(found.in_sight, design, posed, eye)
+      and is_seen_from(found.seen, design, posed, eye)
   }
 
   scene = Scene(design.vehicle, pose)
