@@ -43,3 +43,12 @@ test "a vehicle with no lamps is blind all round" {
   expect findings.of(spots, 64)
     == [Finding { verdict: :blind, first: 0, last: 359, worst: 180, gap: 8 }]
 }
+
+test "each side's name covers the 45° around its own bearing" {
+  names = [
+    "front", "front right", "right side", "rear right", "rear", "rear left", "left side",
+    "front left",
+  ]
+  bearing = each(0..360)
+  expect findings.side_name(bearing) == names[(bearing + 22) / 45 % 8]
+}

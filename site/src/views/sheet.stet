@@ -154,7 +154,7 @@ view Warnings(design: Design) {
   </h3>
   <ul class="warnings">
     for pose in Pose.all {
-      found = findings.of(survey.all_around(design, pose), @setup.gap_limit)
+      found = findings.for_design(design, pose)
       if found.is_empty() { <li>"{pose.label}: Within the limit from every side"</li> }
       for finding in found key finding.first {
         <li>

@@ -24,3 +24,11 @@ proof fn gap_has_a_start(seen: [Bool], lit: Int, tick: Int) {
     gap_has_a_start(seen, lit, previous)
   }
 }
+
+pub proof fn covered_ticks_are_dark(seen: [Bool], gap: Run, tick: Int) {
+  require is_gap(seen, gap) and 0 <= tick < seen.size and covers(gap, tick, seen.size)
+  claim not seen[tick]
+
+  unwrapped = if tick >= gap.start { tick } else { tick + seen.size }
+  prove not seen[unwrapped.floor_mod(seen.size)]
+}
