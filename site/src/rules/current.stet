@@ -4,10 +4,14 @@ import ./track { Tick }
 
 // A lit lamp draws its current whether or not anyone can see it.
 pub fn at(design: Design, tick: Tick) -> Int {
+  claim result == design.lamps.filter(lamp => lamp.track.is_lit(tick)).sum(lamp => Int(lamp.draw))
+
   design.lamps.sum(lamp => if lamp.track.is_lit(tick) { Int(lamp.draw) } else { 0 })
 }
 
 pub fn over_loop(design: Design) -> List<Int> {
+  claim result.size == design.length and every tick, drawn in result { drawn == at(design, tick) }
+
   List.filled_by(design.length, tick => at(design, tick))
 }
 

@@ -47,18 +47,32 @@ pub data Design { vehicle: Vehicle, length: LoopLength, lamps: List<Lamp>, setup
 pub Design is Json
 
 pub fn Design.with_lamp(self, index: Size, lamp: Lamp) -> Design {
+  claim only_lamps_differ(self, result) and result.lamps.size == @lamps.size
+  claim every i, kept in @lamps {
+    result.lamps[i] == if i == index { lamp } else { kept }
+  }
+
   var lamps = copy @lamps
   lamps[index] = lamp
   Design { ..self, lamps }
 }
 
 pub fn Design.without_lamp(self, index: Size) -> Design {
+  claim only_lamps_differ(self, result) and result.lamps == @lamps[..index] + @lamps[index + 1..]
+
   var lamps = copy @lamps
   _ = lamps.remove(index)
   Design { ..self, lamps }
 }
 
 pub fn Design.resized(self, length: LoopLength) -> Design {
+  claim (result.vehicle, result.length, result.setup) == (@vehicle, length, @setup)
+  claim result.lamps.size == @lamps.size and every i, lamp in @lamps {
+    Lamp { ..result.lamps[i], track: lamp.track } == lamp and every tick in 0..length {
+      result.lamps[i].track.is_lit(tick) == (tick < @length and lamp.track.is_lit(tick))
+    }
+  }
+
   lamps = @lamps.map(lamp => Lamp { ..lamp, track: lamp.track.resized(length) })
   Design { ..self, length, lamps }
 }
@@ -80,6 +94,9 @@ pub fn Design.delayed(self, delays: [Tick]) -> Design {
   require delays.size == group_count
   claim only_offsets_differ(self, result)
   claim keeps_links(self, result)
+  claim every i, lamp in @lamps {
+    result.lamps[i].track.offset == (lamp.track.offset + delays[@group_of(i)]) % @length
+  }
 
   lamps = List.filled_by(@lamps.size, i => @lamps[i].delayed(delays[@group_of(i)]))
   Design { ..self, lamps }
@@ -87,13 +104,24 @@ pub fn Design.delayed(self, delays: [Tick]) -> Design {
 
 // Slides a lamp along the loop, either way, with any lamps that are linked to it.
 pub fn Design.slid(self, index: Size, ticks: Int) -> Design {
+  claim only_offsets_differ(self, result)
+  claim every i, lamp in @lamps {
+    moves = i == index or (lamp.link is some(link) and @lamps[index].link == link)
+    result.lamps[i].track.offset
+      == (lamp.track.offset + if moves { ticks } else { 0 }).floor_mod(@length)
+  }
+
   var delays = List<Tick>.filled(group_count, 0)
   delays[@group_of(index)] = ticks.floor_mod(@length)
   @delayed(delays)
 }
 
-pub spec fn only_offsets_differ(before: Design, after: Design) -> Bool {
+pub spec fn only_lamps_differ(before: Design, after: Design) -> Bool {
   (after.vehicle, after.length, after.setup) == (before.vehicle, before.length, before.setup)
+}
+
+pub spec fn only_offsets_differ(before: Design, after: Design) -> Bool {
+  only_lamps_differ(before, after)
     and after.lamps.size == before.lamps.size
     and every i, lamp in before.lamps {
       Lamp { ..after.lamps[i], track: lamp.track } == lamp

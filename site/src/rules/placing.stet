@@ -1,5 +1,5 @@
 // Putting lamps on a vehicle, and moving them about on it.
-import ./design { Design, Lamp, Link, max_lamps }
+import ./design { Design, Lamp, Link, max_lamps, only_lamps_differ }
 import ./fitting { Fitting, highest_reach, longest_reach, widest_reach }
 import ./parts { Part }
 import ./track { Preset }
@@ -81,6 +81,8 @@ fn outside(centimeters: Int, edges: [Int]) -> Int {
 
 pub fn with_new_lamp(design: Design, ahead: F64, right: F64) -> Design {
   require has_room(design)
+  claim only_lamps_differ(design, result) and result.lamps.size == design.lamps.size + 1
+  claim every i, kept in design.lamps { result.lamps[i] == kept }
 
   place = shifted(Fitting { x: 0, y: 0, z: bumper_height }, x: ahead, y: right)
   var fitting = beacon_on_top(place, design.vehicle) else facing_out(place)
@@ -114,6 +116,16 @@ fn facing_out(place: Fitting) -> Fitting {
 // Adds a lamp's twin on the other side, to alternate with it. They're linked if a link is free.
 pub fn with_twin(design: Design, index: Size) -> Design {
   require has_room(design)
+  claim only_lamps_differ(design, result) and result.lamps.size == design.lamps.size + 1
+
+  // The only change to the lamps that were there is that this one may gain a link.
+  claim every i, kept in design.lamps {
+    if i == index and kept.link is none {
+      Lamp { ..result.lamps[i], link: none } == kept
+    } else {
+      result.lamps[i] == kept
+    }
+  }
 
   lamp = design.lamps[index]
   free_link = Link.all.first_where(link => not design.lamps.any(other => other.link == link))

@@ -17,10 +17,21 @@ pub fn Track.length(self) -> LoopLength { @pattern.size }
 
 fn Track.step_at(self, tick: Tick) -> Tick { (tick - @offset).floor_mod(@length()) }
 
-pub fn Track.is_lit(self, tick: Tick) -> Bool { @pattern[@step_at(tick)] }
+pub fn Track.is_lit(self, tick: Tick) -> Bool {
+  // So a flasher that's given the sheet's steps and offset plays what was checked.
+  claim every step, is_on in @pattern {
+    if (step + @offset) % @length() == tick { result == is_on }
+  }
+
+  @pattern[@step_at(tick)]
+}
 
 // Whether the lamp is lit at each tick of the loop.
-pub fn Track.played(self) -> List<Bool> { List.filled_by(@length(), tick => @is_lit(tick)) }
+pub fn Track.played(self) -> List<Bool> {
+  claim result.size == @length() and every tick, is_on in result { is_on == @is_lit(tick) }
+
+  List.filled_by(@length(), tick => @is_lit(tick))
+}
 
 pub fn Track.delayed(self, delay: Tick) -> Track {
   claim result.pattern == @pattern
