@@ -1,6 +1,8 @@
-import ./design { Centiamps, Design, Lamp, Link }
+import ./design { Centiamps, Design, Lamp, Link, Setup }
 import ./fitting { Fitting }
+import ./sight { Walk }
 import ./track { Tick, Track }
+import ./vehicle { Vehicle }
 
 // Tests write a loop as text, with "#" for a lit tick and "." for a dark one.
 pub fn marks(text: Str) -> List<Bool> { text.bytes.map(mark => mark == '#') }
@@ -27,4 +29,16 @@ pub fn lamp(
 
 pub fn plow_with(lamps: List<Lamp>) -> Design {
   Design { vehicle: :plow, length: lamps.first()?.track.length() else 8, lamps }
+}
+
+// A design with no setting left at its default. Its one lamp is behind the body and level with the
+// eye, and both its gap of 4 ticks and its peak are just over their limits.
+pub fn tail_mast(vehicle: Vehicle) -> Design {
+  walk = Walk { distance: 10, viewer: :truck_driver }
+  Design {
+    vehicle,
+    length: 8,
+    lamps: [lamp("..##.#..", draw: 250, fitting: Fitting { x: -430, y: 0, z: 240 })],
+    setup: Setup { unit: "No. 9", tick_ms: 50, gap_limit: 3, current_limit: 249, walk },
+  }
 }

@@ -1,7 +1,8 @@
 import test_tabs { css }
 import ../rules/design { Design, Setup }
 import ../rules/fitting { Fitting }
-import ../rules/samples { lamp, plow_with }
+import ../rules/samples { lamp, plow_with, tail_mast }
+import ../rules/vehicle { Vehicle }
 import ./pages { open_paused, open_with, styled }
 
 with test_tabs
@@ -48,4 +49,33 @@ test "a vehicle with no lamps is blind from every side" {
   expect tab.texts(css(".finding b")) == ["every side", "every side"]
   expect tab.texts(css(".summary dd")) == ["Blind", "Blind", "0.00 A"]
   expect tab.is_visible("There are no lamps yet. Double-click the outline to place one.")
+}
+
+// Level with the lamp, the leaf box is 130 cm ahead and reaches 110 to each side, so its shadow
+// spreads by atan(110 / 130) = 40.2°. That meets the walk at 40.2° + asin(0.43 sin 40.2°) = 56.4°.
+// The hopper is 170 ahead and reaches 115. When they're raised, both are 55 ahead.
+test "each vehicle's findings are of its own shadow, on its own walk, against its own limits" {
+  (vehicle, lowered, raised) = each((Vehicle.sweeper, 47, 87), (Vehicle.leaf_truck, 56, 86))
+  tab = open_with(tail_mast(vehicle))
+  for (pose, edge) in [("lowered", lowered), ("raised", raised)] {
+    expect tab.texts(css("#findings-{pose} .finding")) == [
+      "front, {360 - edge}° to {edge}° No lamp is ever seen",
+      "rear, {edge + 1}° to {359 - edge}° Dark for up to 4 ticks (200 ms)",
+    ]
+  }
+
+  expect tab.texts(css("#summary-peak.over small")) == ["Over 2.49 A"]
+}
+
+test "the preview and the tracks agree with the findings on each side of the shadow's edge" {
+  tab = open_with(tail_mast(:leaf_truck))
+  for (pose, edge) in [("Body down", 56), ("Body raised", 86)] {
+    tab.click(pose)
+    tab.type("Viewer's bearing", "{edge}")
+    expect tab.texts(css(".sight")) == ["behind leaf box"] and tab.count(css("#street .lamp")) == 0
+    expect tab.count(css("#gap-here.blind")) == 1
+    tab.type("Viewer's bearing", "{edge + 1}")
+    expect tab.texts(css(".sight")) == ["in sight"] and tab.count(css("#street .lamp")) == 1
+    expect tab.texts(css("#gap-here.long")) == ["Dark for up to 4 ticks (200 ms)"]
+  }
 }

@@ -13,7 +13,8 @@ pub fn open_paused() -> BrowserTab {
 
 pub fn open_with(design: Design) -> BrowserTab {
   tab = open_paused()
-  tab.store(:local, "plow", json.encode(design))
+  tab.store(:local, design.vehicle.name.replace("_", "-"), json.encode(design))
+  tab.click(design.vehicle.label)
   tab
 }
 

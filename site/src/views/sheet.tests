@@ -1,6 +1,7 @@
 import test_tabs { css }
 import ../rules/design { Lamp }
-import ../rules/samples { lamp, plow_with }
+import ../rules/samples { lamp, plow_with, tail_mast }
+import ../rules/vehicle { Vehicle }
 import ./pages { drawn, enter, open_paused, open_with }
 
 with test_tabs
@@ -38,6 +39,37 @@ test "the sheet names the unit, and owns up to what's still wrong" {
   expect warnings.any(
     it => it.starts_with("Body raised, rear,") and it.ends_with("No lamp is ever seen")
   )
+}
+
+// The edges of the shadows are worked out in checks.tests.
+test "the sheet warns of the design's own vehicle, on its own walk, against its own limits" {
+  (vehicle, lowered, raised) = each((Vehicle.sweeper, 47, 87), (Vehicle.leaf_truck, 56, 86))
+  tab = open_with(tail_mast(vehicle))
+  tab.click("Print settings")
+  expect tab.is_visible("Lamp settings: No. 9 ({vehicle.label})")
+  expect tab.texts(css(".facts li")) == [
+    "Tick: 50 ms",
+    "Loop: 8 ticks (400 ms)",
+    "Peak: 2.50 A, over the 2.49 A limit",
+    "Average: 0.94 A",
+  ]
+  expect tab.is_visible("Truck driver at 10 m, with gaps of up to 3 ticks allowed")
+  expect tab.texts(css(".warnings li")) == [
+    "Body down, front, {360 - lowered}° to {lowered}°: No lamp is ever seen",
+    "Body down, rear, {lowered + 1}° to {359 - lowered}°: Dark for up to 4 ticks (200 ms)",
+    "Body raised, front, {360 - raised}° to {raised}°: No lamp is ever seen",
+    "Body raised, rear, {raised + 1}° to {359 - raised}°: Dark for up to 4 ticks (200 ms)",
+  ]
+}
+
+test "a gap or a peak that's right at its limit passes on the sheet too" {
+  tab = open_with(tail_mast(:leaf_truck))
+  tab.click("Setup")
+  enter(tab, "Longest gap (ticks)", "4")
+  enter(tab, "Peak current (A)", "2.5")
+  tab.click("Print settings")
+  expect tab.texts(css(".facts li"))[2] == "Peak: 2.50 A, within the 2.50 A limit"
+  expect tab.texts(css(".warnings b")) == ["No lamp is ever seen", "No lamp is ever seen"]
 }
 
 test "the browser's own Print prints the sheet, which fits the paper's width" {

@@ -1,4 +1,4 @@
-import test_tabs { css }
+import test_tabs { BrowserTab, css }
 import ../rules/samples { lamp, plow_with }
 import ./pages { open_paused, open_with, track_of }
 
@@ -25,6 +25,20 @@ test "a suggestion shows what it will change, and changes just that" {
   tab.click("Close")
   tab.click("Undo")
   expect tab.texts(css("#summary-peak dd")) == ["5.00 A"]
+}
+
+test "a suggestion's figures are the summary's, before and after, on each vehicle" {
+  tab = open_paused()
+  tab.click(each("Plow truck", "Sweeper", "Leaf truck"))
+  before = summary(tab)
+  tab.click("Suggest offsets")
+  promised = tab.texts(css(".outcome b"))
+  tab.click("Apply offsets")
+  expect promised == before + summary(tab) and promised[3] == "5.60 A"
+}
+
+fn summary(tab: BrowserTab) -> List<Text> {
+  ["peak", "lowered", "raised"].flat_map(figure => tab.texts(css("#summary-{figure} dd")))
 }
 
 test "a suggestion that's turned down changes nothing" {
