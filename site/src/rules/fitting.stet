@@ -61,8 +61,9 @@ pub fn Fitting.axis(self, pose: Pose) -> Axis {
   }
 }
 
-// An eye that's right on a beam's edge is inside it, whichever way the floats were rounded.
-const rounding_margin = 1e-9
+// An eye that's right on a beam's edge is inside it. Its place is rounded to whole millimeters,
+// which may put it just outside, so the cone is this many millimeters wider all round.
+const rounding_margin = 1.0
 
 // Whether the eye is inside the cone of light.
 pub fn Fitting.faces(self, scene: Scene, eye: Point) -> Bool {
@@ -71,6 +72,6 @@ pub fn Fitting.faces(self, scene: Scene, eye: Point) -> Bool {
   (place, axis) = (@place(scene), @axis(scene.pose))
   (x, y, z) = (F64(eye.x - place.x), F64(eye.y - place.y), F64(eye.z - place.z))
   along_beam = axis.x * x + axis.y * y + axis.z * z
-  edge_cosine = (F64(@beam) / 2.0).to_radians().cos()
-  along_beam >= (x * x + y * y + z * z).sqrt() * (edge_cosine - rounding_margin)
+  edge = (F64(@beam) / 2.0).to_radians()
+  along_beam >= (x * x + y * y + z * z).sqrt() * edge.cos() - rounding_margin * edge.sin()
 }

@@ -28,6 +28,20 @@ test "a beam reaches half its angle each way, across straight ahead too" {
   expect fitting.faces(scene, Walk {}.eye(bearing)) == (bearing <= 45 or bearing >= 315)
 }
 
+test "both edges of a beam are inside it, whatever its aim and width" {
+  scene = Scene(:plow, :lowered)
+  walk = Walk { distance: each(8, 20, 60) }
+  for aim in 0..360 {
+    for half in 5..=179 {
+      fitting = Fitting { x: 0, y: 0, z: 110, aim, beam: half * 2 }
+      for way in [-1, 1] {
+        expect fitting.faces(scene, walk.eye((aim + way * half).floor_mod(360)))
+        expect not fitting.faces(scene, walk.eye((aim + way * (half + 1)).floor_mod(360)))
+      }
+    }
+  }
+}
+
 test "a lamp on the right faces right" {
   fitting = Fitting { x: -150, y: 122, z: 200, aim: 90, beam: 60 }
   expect from(90, fitting) == :clear and from(270, fitting) == :turned_away
@@ -73,7 +87,7 @@ test "the eye is at the viewer's height, and within a millimeter of its bearing 
 }
 
 // A plain model, which leaves the lamp where it's bolted and swings the eye back about the hinge.
-fn degrees_off_aim(fitting: Fitting, vehicle: Vehicle, pose: Pose, eye: Point) -> F64 {
+fn millimeters_outside_beam(fitting: Fitting, vehicle: Vehicle, pose: Pose, eye: Point) -> F64 {
   tip = if fitting.rides_body and pose == :raised { F64(4).atan2(3.0) } else { 0.0 }
   (ahead, above) = (F64(eye.x - vehicle.hinge.x), F64(eye.z - vehicle.hinge.z))
   (reach, slope) = (ahead.hypot(above), above.atan2(ahead) - tip)
@@ -81,7 +95,8 @@ fn degrees_off_aim(fitting: Fitting, vehicle: Vehicle, pose: Pose, eye: Point) -
   y = F64(eye.y - fitting.y * 10)
   z = F64(vehicle.hinge.z) + reach * slope.sin() - F64(fitting.z * 10)
   (sideways, upward) = (y.atan2(x) - F64(fitting.aim).to_radians(), z.atan2(x.hypot(y)))
-  (sideways.cos() * upward.cos()).acos().to_degrees()
+  off_aim = (sideways.cos() * upward.cos()).acos()
+  (off_aim - (F64(fitting.beam) / 2.0).to_radians()) * x.hypot(y).hypot(z)
 }
 
 test "a lamp faces just the eyes that are within half its beam of its aim" (
@@ -93,10 +108,10 @@ test "a lamp faces just the eyes that are within half its beam of its aim" (
     scene = Scene(vehicle, pose)
     for bearing in 0..360 {
       eye = walk.eye(bearing)
-      to_spare = F64(fitting.beam) / 2.0 - degrees_off_aim(fitting, vehicle, pose, eye)
+      outside = millimeters_outside_beam(fitting, vehicle, pose, eye)
 
-      // The very edge has a test of its own, above.
-      if to_spare.abs() > 0.0001 { expect fitting.faces(scene, eye) == (to_spare > 0.0) }
+      // A millimeter is allowed for rounding. Right at that line, either answer will do.
+      if not outside.is_near(1.0, 0.03) { expect fitting.faces(scene, eye) == (outside < 1.0) }
     }
   }
 }

@@ -79,3 +79,11 @@ test "the preview and the tracks agree with the findings on each side of the sha
     expect tab.texts(css("#gap-here.long")) == ["Dark for up to 4 ticks (200 ms)"]
   }
 }
+
+// From the mast, a beam of 180° reaches just 90° to each side of its aim.
+test "a single blind degree is a finding" {
+  lamps = [89, 271].map(aim => lamp("##", fitting: Fitting { x: 0, y: 0, z: 420, aim, beam: 180 }))
+  tab = open_with(plow_with(lamps))
+  expect tab.texts(css("#findings-lowered .finding")) == ["rear, at 180° No lamp is ever seen"]
+  expect tab.texts(css("#summary-lowered.blind dd")) == ["Blind"]
+}
