@@ -1,5 +1,6 @@
 import test_tabs { BrowserTab, css }
-import ./pages { enter, open_paused, track_of }
+import ../rules/samples { tail_mast }
+import ./pages { enter, open_paused, open_with, track_of }
 
 with test_tabs
 
@@ -69,6 +70,14 @@ test "a lamp that's typed into the cab gets a warning" {
   tab.click("Lamp 1: Roof beacon")
   enter(tab, "Height (cm)", "200")
   expect tab.is_visible("Body down, this lamp is inside the cab.")
+}
+
+test "so does one that the vehicle's own body would swing onto" {
+  tab = open_with(tail_mast(:leaf_truck))
+  tab.click("Lamp 1: Lamp")
+  expect not tab.has_text(css(".sidebar"), "is inside")
+  enter(tab, "Ahead (cm)", "-340")
+  expect tab.is_visible("Body raised, this lamp is inside the leaf box.")
 }
 
 test "a lamp stays behind when it no longer tips with the body" {
