@@ -1,4 +1,9 @@
+import json
 import test_tabs { BrowserTab, css, wait }
+import ../rules/design { Design }
+import ../rules/samples { tail_mast }
+import ../rules/stock
+import ../rules/vehicle { Vehicle }
 import ./pages { open_paused, track_of }
 
 with test_tabs
@@ -30,6 +35,16 @@ test "a saved file opens on its own vehicle, and leaves the others alone" {
   expect tab.count(css("#plan .marker")) == 7
 }
 
+test "every setting survives being opened, reloaded and saved again" {
+  vehicle = each(Vehicle.all)
+  design = Design { ..stock.for_vehicle(vehicle), setup: tail_mast(vehicle).setup }
+  tab = open_paused()
+  open_as_file(tab, json.encode(design))
+  tab.reload()
+  tab.click("Save file")
+  expect json.try_decode<Design>(tab.downloads()[0].body.utf8_lossy()) == design
+}
+
 test "a file that isn't a design changes nothing" {
   tab = open_paused()
   open_as_file(tab, each("", "hello", `{"vehicle":"plow","length":0,"lamps":[]}`))
@@ -51,4 +66,27 @@ test "with no room to store anything, editing goes on" {
   tab.click("Add lamp")
   tab.click("Add lamp")
   expect tab.count(css("#plan .marker")) == 7 and tab.is_visible("Lamp 5: Leaf box right")
+}
+
+fn lamps_shown(tab: BrowserTab, vehicle: Vehicle) -> Int {
+  tab.click(vehicle.label)
+  tab.count(css("#plan .marker"))
+}
+
+test "each vehicle is saved on its own, and no tab can undo another's work on it" {
+  changed = each(Vehicle.all)
+  (first, second) = (open_paused(), open_paused())
+  for vehicle in Vehicle.all {
+    first.click(vehicle.label)
+    first.click("Add lamp")
+  }
+
+  second.click(changed.label)
+  second.click("Add lamp")
+  second.reload()
+  for (vehicle, in_stock) in [(Vehicle.plow, 7), (Vehicle.sweeper, 7), (Vehicle.leaf_truck, 5)] {
+    expected = in_stock + if vehicle == changed { 2 } else { 1 }
+    expect lamps_shown(first, vehicle) == expected and lamps_shown(second, vehicle) == expected
+    expect first.is_disabled("Undo") == (vehicle == changed)
+  }
 }

@@ -88,3 +88,12 @@ test "the largest design prints every lamp, and fits too" {
   expect tab.count(css("dialog .played")) == 16
   expect not tab.overflows_horizontally(css("html"))
 }
+
+test "the browser's own Print leaves out a suggestion that's open but not applied" {
+  tab = open_paused()
+  tab.click("Suggest offsets")
+  expect tab.is_visible("Lower the peak by 3.20 A")
+  tab.set_printing(true)
+  expect tab.is_visible("Lamp settings: Plow truck")
+    and not tab.is_visible("Lower the peak by 3.20 A")
+}

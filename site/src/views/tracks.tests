@@ -1,5 +1,6 @@
 import test_tabs { css, open_blank_tab, wait }
-import ./pages { drawn, open_paused, styled, track_of }
+import ../rules/samples { tail_mast }
+import ./pages { drawn, open_paused, open_with, styled, track_of }
 
 with test_tabs
 
@@ -52,6 +53,14 @@ test "the loop plays at the tick's length, wraps round, and stays put while it's
   tab.click("Play")
   wait(1050ms)
   expect tab.texts(css("#tick")) == ["Tick 18"]
+}
+
+test "another design plays at its own tick's length, round its own loop" {
+  tab = open_with(tail_mast(:sweeper))
+  tab.set_frame_rate(200)
+  tab.click("Play")
+  wait(575ms)
+  expect tab.texts(css("#tick")) == ["Tick 3"]
 }
 
 test "nothing flashes at first for someone who asked for less motion" {
