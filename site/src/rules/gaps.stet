@@ -70,7 +70,6 @@ pub fn all(seen: [Bool]) -> List<Run> {
   var gaps = List<Run>()
   for start in 0..seen.size {
     invariant every gap in gaps { is_gap(seen, gap) and gap.start < start }
-    invariant every i in 1..gaps.size { gaps[i - 1].start < gaps[i].start }
     invariant every tick in 0..start {
       if starts_gap(seen, tick) { gaps.has(Run { start: tick, length: dark_from(seen, tick) }) }
     }

@@ -34,8 +34,10 @@ pub fn for_design(before: Design) -> Design? {
       is_no_darker(before, after, Scene(before.vehicle, pose), before.setup.walk.eye(bearing))
     }
   } by {
+    in_sight = survey.all_around(before, pose)[bearing].in_sight
     (scene, eye) = (Scene(before.vehicle, pose), before.setup.walk.eye(bearing))
-    no_darker_where_sighted(before, after, sighted, scene, eye)
+    prove sighted.has(in_sight)
+    no_darker_from(before, after, in_sight, scene, eye)
   }
 
   after
@@ -57,36 +59,20 @@ pub spec fn is_no_darker(before: Design, after: Design, scene: Scene, eye: Point
 fn sightings(design: Design) -> List<List<Bool>> {
   claim every in_sight in result { in_sight.size == design.lamps.size }
   claim every pose: Pose {
-    every bearing: Bearing {
-      has_sighting(result, design, Scene(design.vehicle, pose), design.setup.walk.eye(bearing))
-    }
+    every spot in survey.all_around(design, pose) { result.has(spot.in_sight) }
   }
 
   var found = List<List<Bool>>()
   for done, pose in Pose.all {
     invariant every in_sight in found { in_sight.size == design.lamps.size }
     invariant every earlier in Pose.all[..done] {
-      every bearing: Bearing {
-        has_sighting(found, design, Scene(design.vehicle, earlier), design.setup.walk.eye(bearing))
-      }
+      every spot in survey.all_around(design, earlier) { found.has(spot.in_sight) }
     }
 
-    spots = survey.all_around(design, pose)
-    add_sightings(edit found, spots)
-    prove every bearing: Bearing {
-      has_sighting(found, design, Scene(design.vehicle, pose), design.setup.walk.eye(bearing))
-    } by {
-      prove found.has(spots[bearing].in_sight)
-    }
+    add_sightings(edit found, survey.all_around(design, pose))
   }
 
   found
-}
-
-spec fn has_sighting(sightings: [List<Bool>], design: Design, scene: Scene, eye: Point) -> Bool {
-  opaque
-
-  any in_sight in sightings { survey.is_sighted_from(in_sight, design, scene, eye) }
 }
 
 fn add_sightings(edit found: List<List<Bool>>, spots: [Spot]) {

@@ -1,11 +1,5 @@
 part of gaps
 
-pub proof fn lengths_of_gaps(seen: [Bool], length: Size) {
-  require seen.size > 0
-  claim (any start in 0..seen.size { is_dark(seen, start, length) })
-    == (length <= longest(seen) or not seen.has(true))
-}
-
 // Stepping back from a dark tick reaches the start of its gap, at the latest just after `lit`.
 proof fn gap_has_a_start(seen: [Bool], lit: Int, tick: Int) {
   require 0 <= lit < seen.size and 0 <= tick < seen.size and seen[lit] and not seen[tick]
@@ -17,12 +11,7 @@ proof fn gap_has_a_start(seen: [Bool], lit: Int, tick: Int) {
   decreases if tick > lit { tick - lit } else { tick + seen.size - lit }
 
   previous = if tick == 0 { seen.size - 1 } else { tick - 1 }
-  if seen[previous] {
-    prove starts_gap(seen, tick)
-      and covers(Run { start: tick, length: dark_from(seen, tick) }, tick, seen.size)
-  } else {
-    gap_has_a_start(seen, lit, previous)
-  }
+  if not seen[previous] { gap_has_a_start(seen, lit, previous) }
 }
 
 pub proof fn covered_ticks_are_dark(seen: [Bool], gap: Run, tick: Int) {

@@ -1,30 +1,6 @@
 part of suggestion
 
 // Checking one set of lamps covers every eye that has just those lamps in sight.
-proof fn no_darker_where_sighted(
-  before: Design,
-  after: Design,
-  sighted: [List<Bool>],
-  scene: Scene,
-  eye: Point,
-) {
-  require only_offsets_differ(before, after) and has_sighting(sighted, before, scene, eye)
-  require every in_sight in sighted {
-    in_sight.size == before.lamps.size
-      and gap(after, in_sight) <= max(before.setup.gap_limit, gap(before, in_sight))
-  }
-
-  claim is_no_darker(before, after, scene, eye)
-
-  prove every in_sight in sighted {
-    if survey.is_sighted_from(in_sight, before, scene, eye) {
-      is_no_darker(before, after, scene, eye)
-    }
-  } by {
-    no_darker_from(before, after, in_sight, scene, eye)
-  }
-}
-
 proof fn no_darker_from(before: Design, after: Design, in_sight: [Bool], scene: Scene, eye: Point) {
   require only_offsets_differ(before, after)
     and survey.is_sighted_from(in_sight, before, scene, eye)
@@ -35,6 +11,8 @@ proof fn no_darker_from(before: Design, after: Design, in_sight: [Bool], scene: 
   survey.sighted_lamps_are_seen(in_sight, before, scene, eye)
   survey.sighted_lamps_are_seen(in_sight, after, scene, eye)
   nobody_is_blinded(before, after, in_sight)
+
+  // On both sides, the longest gap settles which lengths of gap there are.
   prove every length: Size {
     if length > before.setup.gap_limit and has_gap(after, scene, eye, length) {
       has_gap(before, scene, eye, length)
@@ -59,6 +37,5 @@ proof fn nobody_is_blinded(before: Design, after: Design, in_sight: [Bool]) {
   } by {
     later = (tick - lamp.track.offset + after.lamps[i].track.offset).floor_mod(before.length)
     prove after.lamps[i].track.is_lit(later)
-    prove seen[later]
   }
 }

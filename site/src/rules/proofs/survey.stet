@@ -10,7 +10,6 @@ pub proof fn gaps_from(seen: [Bool], design: Design, scene: Scene, eye: Point, l
   require is_seen_from(seen, design, scene, eye)
   claim has_gap(design, scene, eye, length) == (length <= gaps.longest(seen) or not seen.has(true))
 
-  gaps.lengths_of_gaps(seen, length)
   prove every start in 0..design.length {
     gaps.is_dark(seen, start, length) == every tick in start..start + length {
       not sees_light(design, scene, eye, tick.floor_mod(design.length))
