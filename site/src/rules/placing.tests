@@ -27,6 +27,8 @@ test "no drag leaves a lamp inside the lowered vehicle" (
   scene = Scene(vehicle, :lowered)
   moved = moved_from_above(fitting, scene, F64(ahead), F64(right))
   expect scene.part_around(moved.place(scene)) is none
+  lifted = moved_from_side(fitting, scene, F64(ahead), F64(right))
+  expect scene.part_around(lifted.place(scene)) is none
 }
 
 test "no stock lamp is buried" {
@@ -48,6 +50,12 @@ test "a new lamp stands on what's under it, or else faces out from the chassis" 
   expect on_body == Fitting { x: -200, y: 50, z: 255, rides_body: true }
   beside = with_new_lamp(plow_with([]), 100.0, -120.0).lamps[0].fitting
   expect beside == Fitting { x: 100, y: -120, z: 80, aim: 270, beam: 120 }
+}
+
+test "on the other vehicles, it stands on their own bodies" {
+  (vehicle, z) = each((Vehicle.sweeper, 290), (Vehicle.leaf_truck, 270))
+  added = with_new_lamp(Design { ..plow_with([]), vehicle }, -200.0, 0.0).lamps[0].fitting
+  expect added == Fitting { x: -200, y: 0, z, rides_body: true }
 }
 
 test "each stock lamp tips just if the part that it's on does" {

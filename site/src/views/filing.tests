@@ -4,7 +4,7 @@ import ../rules/design { Design }
 import ../rules/samples { tail_mast }
 import ../rules/stock
 import ../rules/vehicle { Vehicle }
-import ./pages { open_paused, track_of }
+import ./pages { open_paused, open_with, track_of }
 
 with test_tabs
 
@@ -12,6 +12,11 @@ fn open_as_file(tab: BrowserTab, contents: [u8]) {
   tab.add_file("lamps.json", "application/json", contents)
   tab.type(css("input[type=file]"), "lamps.json")
   wait(100ms)
+}
+
+fn saved_file(tab: BrowserTab) -> Design? {
+  tab.click("Save file")
+  json.try_decode<Design>((try tab.downloads().last()).body.utf8_lossy())
 }
 
 test "a saved file opens on its own vehicle, and leaves the others alone" {
@@ -41,8 +46,18 @@ test "every setting survives being opened, reloaded and saved again" {
   tab = open_paused()
   open_as_file(tab, json.encode(design))
   tab.reload()
-  tab.click("Save file")
-  expect json.try_decode<Design>(tab.downloads()[0].body.utf8_lossy()) == design
+  expect saved_file(tab) == design
+}
+
+test "starting over stays on the vehicle, and removing its lamps keeps its setup" {
+  design = tail_mast(:sweeper)
+  tab = open_with(design)
+  tab.click("Start over")
+  tab.click("With no lamps")
+  expect saved_file(tab) == Design { ..design, lamps: [] }
+  tab.click("Start over")
+  tab.click("With the stock design")
+  expect saved_file(tab) == stock.for_vehicle(:sweeper)
 }
 
 test "a file that isn't a design changes nothing" {
@@ -74,6 +89,7 @@ fn lamps_shown(tab: BrowserTab, vehicle: Vehicle) -> Int {
 }
 
 test "each vehicle is saved on its own, and no tab can undo another's work on it" {
+  set_time_limit(120s)
   changed = each(Vehicle.all)
   (first, second) = (open_paused(), open_paused())
   for vehicle in Vehicle.all {

@@ -100,3 +100,36 @@ test "Remove takes away one lamp, and Mirror makes its twin again" {
   expect tab.value("Name of lamp 7") == "Grille right" and place(tab) == ["330", "65", "150"]
   expect tab.value("Offset (ticks)") == "16" and tab.value("Aim (°)") == "15"
 }
+
+test "what's typed for a lamp is what the sheet prints" {
+  tab = open_with(tail_mast(:sweeper))
+  tab.click("Lamp 1: Lamp")
+  enter(tab, "Name of lamp 1", "Strobe")
+  enter(tab, "Draw (A)", "1.05")
+  enter(tab, "Ahead (cm)", "-12")
+  enter(tab, "Right (cm)", "34")
+  enter(tab, "Height (cm)", "356")
+  enter(tab, "Beam (°)", "78")
+  enter(tab, "Aim (°)", "-20")
+  enter(tab, "Offset (ticks)", "3")
+  tab.type("Link", "D")
+  tab.click("Tips with the body")
+  tab.click("Print settings")
+  expect tab.texts(css("dialog tbody tr"))
+    == ["1 Strobe 1.05 A 12 back, 34 right 356 high, on the body 78° aim 340° 2–3, 5 3 link D"]
+}
+
+test "the form closes when its lamp's number passes to another, by Undo or in another tab" {
+  (tab, other) = (open_paused(), open_paused())
+  tab.click("Lamp 1: Roof beacon")
+  tab.click("Remove")
+  tab.click("Lamp 1: Grille left")
+  tab.click("Undo")
+  expect not tab.is_visible("Remove")
+
+  tab.click("Lamp 2: Grille left")
+  expect tab.is_visible("Remove")
+  other.click("Lamp 1: Roof beacon")
+  other.click("Remove")
+  expect not tab.is_visible("Remove")
+}

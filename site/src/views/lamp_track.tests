@@ -93,3 +93,11 @@ test "two tabs build on each other's changes, and neither can undo the other's" 
   expect track_of(first, 2) == "..####..######.................."
   expect first.is_disabled("Undo") and second.is_enabled("Undo")
 }
+
+test "another tab's change in the middle of a stroke isn't overwritten when the stroke ends" {
+  (tab, other) = (open_paused(), open_paused())
+  stroke(tab, "Track 7", 2, 5)
+  other.click("Slide lamp 2 later")
+  tab.pointer_up()
+  expect track_of(tab, 2) == ".####..######..................." and track_of(tab, 7) == late
+}
