@@ -11,6 +11,12 @@ test "lamps that flash together are spread out" {
   expect peak_after(plow_with([lamp("##....", draw: 300), lamp("##...."), lamp("##....")])) == 300
 }
 
+// A delay of 1, 2 or 3 ticks halves the peak, but only 2 brings the gap within the limit.
+test "of timings with the same peak, the one that's least over the gap limit is chosen" {
+  design = Design { ..plow_with([lamp("#..."), lamp("#...")]), setup: Setup { gap_limit: 1 } }
+  expect for_design(design).map(after => gap(after, [true, true])) == 1
+}
+
 test "linked lamps aren't pulled apart, even though that would save current" {
   expect peak_after(plow_with([lamp("#...", link: :a), lamp("#...", link: :a)])) is none
   expect peak_after(plow_with([lamp("#...", link: :a), lamp("#...", link: :b)])) == 100

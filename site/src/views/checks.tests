@@ -65,6 +65,7 @@ test "each vehicle's findings are of its own shadow, on its own walk, against it
   }
 
   expect tab.texts(css("#summary-peak.over small")) == ["Over 2.49 A"]
+  expect tab.has_text(css(".intro"), "for over 3 ticks (150 ms).")
 }
 
 test "the preview and the tracks agree with the findings on each side of the shadow's edge" {

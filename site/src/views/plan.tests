@@ -86,3 +86,10 @@ test "the ring, the limit, the beam and its reach are drawn where the figures sa
   expect path_of(tab, ".beam").contains(" 162.6 162.6 L")
   expect tab.attribute(css("#plan .limit"), "r") == "520.5"
 }
+
+test "the reach that's drawn is the selected lamp's" {
+  mast = Fitting { x: 0, y: 0, z: 420, aim: 90, beam: 90 }
+  tab = open_with(plow_with([lamp("#."), lamp("#.", fitting: mast)]))
+  tab.click("Lamp 2: Lamp")
+  expect path_of(tab, ".reach").starts_with("M 340.9 -335.0 ")
+}

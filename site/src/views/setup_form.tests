@@ -1,5 +1,5 @@
 import test_tabs { BrowserTab, css }
-import ./pages { enter, open_paused, track_of }
+import ./pages { enter, open_paused, styled, track_of }
 
 with test_tabs
 
@@ -26,10 +26,13 @@ test "a gap or a peak that's right at its limit passes" {
   enter(tab, "Peak current (A)", "8.79")
   expect tab.texts(css(".summary .fine dd")) == []
   expect tab.count(css("#seen .long")) == 1 and tab.count(css("#current .over")) == 4
+  expect tab.count(css("#plan .band.long")) == 2
   enter(tab, "Longest gap (ticks)", "16")
   enter(tab, "Peak current (A)", "8.8")
   expect tab.texts(css(".summary .fine dd")) == ["16 ticks", "8.80 A"]
   expect tab.count(css("#seen .long")) == 0 and tab.count(css("#current .over")) == 0
+  expect tab.count(css("#plan .band.long")) == 0
+  expect styled(tab, "#current .limit", "bottom") == 100.0
 }
 
 test "close behind, a truck's driver sees the beacon that a car's driver can't" {

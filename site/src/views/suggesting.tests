@@ -27,6 +27,18 @@ test "a suggestion shows what it will change, and changes just that" {
   expect tab.texts(css("#summary-peak dd")) == ["5.00 A"]
 }
 
+test "a linked pair that moves is listed with its link and its offsets, and still alternates" {
+  tab = open_with(plow_with([
+    lamp("#.#."),
+    lamp("#.#.", link: :a),
+    lamp("#.#.", link: :a),
+    lamp("#...", draw: 300, link: :b),
+    lamp("#...", draw: 300, offset: 2, link: :b),
+  ]))
+  tab.click("Suggest offsets")
+  expect tab.texts(css("dialog tbody tr")) == ["4 Lamp B 0 3", "5 Lamp B 2 1"]
+}
+
 test "a suggestion's figures are the summary's, before and after, on each vehicle" {
   tab = open_paused()
   tab.click(each("Plow truck", "Sweeper", "Leaf truck"))

@@ -38,6 +38,7 @@ test "the outline lights the lamps that are lit at the playhead" {
   expect tab.texts(css("#plan .marker.lit")) == ["1", "2", "4", "5", "6"]
   tab.type("Tick", "16")
   expect tab.texts(css("#plan .marker.lit")) == ["3", "7"]
+  expect tab.count(css("#plan .beam.lit")) == 2
 }
 
 test "the loop plays at the tick's length, wraps round, and stays put while it's paused" {
