@@ -68,6 +68,15 @@ test "and those on its own walk" {
   expect peak_after(with_pair(narrow, walk: Walk { viewer: :pedestrian })) is none
 }
 
+// The heavy lamp rests only at ticks 0 and 4, so the beacons' gaps of 1 and 5 become 3 and 3.
+test "where a spot fails already, a short gap may grow as long as the longest doesn't" {
+  buried = lamp(".###.###", draw: 500, fitting: Fitting { x: 100, y: 0, z: 150 })
+  design = plow_with([buried, lamp("#......."), lamp("..#.....")])
+  after =
+    for_design(Design { ..design, setup: Setup { gap_limit: 2 } }) else panic("none was found")
+  expect gaps.all(survey.all_around(after, :lowered)[0].seen).map(it => it.length) == [3, 3]
+}
+
 type Choice { fitting: Fitting, preset: Preset, offset: Tick, draw: Centiamps, link: Link? }
 
 test "no bearing that passed fails after a suggestion, and none gets worse" (choices: [Choice; 4]) {

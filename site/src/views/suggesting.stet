@@ -36,7 +36,8 @@ view Suggestion(before: Design, on.close) {
     if @suggested is some(after) {
       <h2>"Lower the peak by {words.amps(current.peak(before) - current.peak(after))}"</h2>
       <p class="muted">
-        "Only offsets change. Linked lamps move together, and no gap on the walk grows past your limit."
+        "Only offsets change. Linked lamps move together, "
+        "and nowhere on the walk does the longest gap grow past your limit."
       </p>
       <div class="comparison">
         <Outcome title="Now" design={before} top={current.peak(before)}/>
@@ -51,7 +52,8 @@ view Suggestion(before: Design, on.close) {
       <h2>"No lower peak was found"</h2>
       <p class="muted">
         "The search found nothing under {words.amps(current.peak(before))} that keeps linked lamps together "
-        "and lets no gap grow past your limit. Shorter flashes or fewer links would give it more room."
+        "and lets no spot's longest gap grow past your limit. "
+        "Shorter flashes or fewer links would give it more room."
       </p>
       <footer class="row"><button class="end" on.click={on.close()}>"Close"</button></footer>
     }
