@@ -21,32 +21,41 @@ Setup has the loop, your limits and the viewer. The browser keeps one design for
 
 ## The rules, and how they're checked
 
+The proofs cover the code in rules/, for calls that return. They don't rule out a panic, and they stop where a view takes an answer and shows it.
+
 **A lamp counts only when it's lit, facing the viewer and unobstructed.**
-- Proved: at each bearing and tick, the viewer sees light exactly when some lamp is all three. A lamp is obstructed exactly when some point on the line to the eye is inside one of the vehicle's solids.
-- Only tested: whether the eye is in a beam's cone, where the eye and a tipped lamp are, and that the solids match the outlines and let no light through their seams.
+- Proved: on the design's own vehicle and walk, at each bearing and tick and in either pose, the viewer sees light exactly when some lamp is all three.
+- Proved: a lamp is lit exactly when its pattern, delayed by its offset, says so. It's obstructed exactly when some point on the line to the eye is inside one of the vehicle's parts, and no part is left out.
+- Proved: a lamp on the body tips just as the body's parts do, any other stays put, and tipping changes no distance between points that are given in whole centimeters.
+- Only tested: whether the eye is in a beam's cone, which uses floats and is compared with a plain model. Also where the eye is, which parts tip and how far, that their outlines are convex, and that no light gets through their seams. The parts' sizes are data, and tests notice a change to only some of them.
 
 **Dark gaps are exact ticks, including across the loop's end.**
-- Proved: the longest gap given for a spot really occurs there, and none is longer, wherever it starts. A spot passes exactly when it sees some light and that gap is within the limit.
-- Only tested: the shorter gaps that are labeled under the tracks, and the grouping of bearings into findings.
+- Proved: the longest gap given for a spot really occurs there, and none is longer, wherever it starts. A spot passes exactly when it sees some light and that gap is within the limit. The list of a spot's gaps has each one once, at its full length.
+- Proved: the findings take in just the bearings that fail, and each gives its arc's verdict, its longest gap and a bearing that has that gap. For the sheet's findings, the proof runs from the design's own lamps, vehicle, walk and limit.
+- Only tested: that the screen passes on the right survey and limit, that neighboring bearings make one finding, and the names of the sides.
 
 **Suggested offsets keep linked lamps together, and never raise the peak current.**
-- Proved: the peak is the most that the lit lamps draw at any tick. A suggestion changes nothing but offsets, and keeps the lag between any two linked lamps.
-- Checked on every call, by code that's proved to let nothing else through: the peak is strictly lower, and for each set of lamps that was found in sight, the longest gap is either within the limit or no longer than it was.
-- Only tested: finding those sets all round the walk in both poses, and that the search finds anything at all. It may miss the lowest possible peak.
+- Proved: the peak is the most that the lit lamps draw at any tick. A suggestion changes nothing but offsets, keeps the lag between any two linked lamps, and makes no spot blind.
+- Checked on every call, by code that's proved to let nothing else through: the peak is strictly lower, and at every bearing of the design's own walk round its own vehicle, in both poses, the longest gap is either within the limit or no longer than it was.
+- Only tested: that the search finds anything at all. Tests set it beside trying every timing. It reaches the lowest possible peak for the stock designs and for generated ones with two groups of lamps. Of 300 designs with up to five groups and eight ticks, it improves all 257 that can be improved, and misses the lowest peak in 7, by at most 0.30 A. It may miss by more on a larger design.
 
-It's also proved that painting a track changes just the ticks that are painted, and that resizing one keeps the ticks that remain. All that's drawn or printed, and dragging, saving and Undo, are only tested.
+**An edit changes only what it's about.**
+- Proved: painting changes just the ticks that are painted, and resizing the loop keeps the ticks that remain and the other settings. Sliding moves just a lamp and those linked to it. Adding, changing or removing a lamp leaves the rest of the design alone, except that a mirrored lamp may gain a link.
+
+All that's drawn or printed, and the forms, dragging, saving and Undo, are only tested. The findings and the sheet are read back on all three vehicles, and for the sweeper and the leaf truck, with no setting at its default and with blind arcs that are worked out by hand.
 
 ## What was decided, and what's left out
 
 - "Together" means that linked lamps are delayed by the same amount, so a pair that alternates goes on alternating.
-- A beam is a cone with a hard edge, and 360° shines every way. A lamp on the body tips with it. Brightness isn't modeled, so this is no check against a lighting standard, and the default limits are only examples.
+- A suggestion answers for each spot's longest gap. Where that's over the limit already, a shorter gap may grow past the limit, as when gaps of 1 and 5 ticks become 3 and 3.
+- A beam is a cone with a hard edge, and 360° shines every way. An eye within a millimeter of the edge is inside it. A lamp on the body tips with it. Brightness isn't modeled, so this is no check against a lighting standard, and the default limits are only examples.
 - The walk is checked at each whole degree, at the one distance and eye height in Setup. The body is either down or raised to 53°.
 - The vehicles are simplified and can't be edited. Glass is opaque, a body counts as full, and a lamp is a point that may be put where there's nothing to bolt it to.
 - A lit lamp draws a steady current, with no inrush, and a dark one draws none.
 
 ## The code
 
-In site/src, rules/ has the rules and their claims, state/ has the vars, street/ has the perspective drawing, and views/ has the rest of what's shown.
+In site/src, rules/ has the rules and their claims, with the lemmas in rules/proofs/, state/ has the vars, street/ has the perspective drawing, and views/ has the rest of what's shown.
 
 The page uses Stet's look, icons, tabs, dialogs, menus, toasts, tooltips, shortcuts, file button, data table and undo history. It leaves out three parts that might seem to fit:
 - extra/sortable, since a lamp's place in the list is its number on the outline and the sheet, and dragging a row already paints it.
