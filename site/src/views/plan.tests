@@ -93,3 +93,18 @@ test "the reach that's drawn is the selected lamp's" {
   tab.click("Lamp 2: Lamp")
   expect path_of(tab, ".reach").starts_with("M 340.9 -335.0 ")
 }
+
+// The hopper is the nearest part, so the lamp tips with it, and ends up 28 cm under the road.
+test "a lamp that the raised body swings under the road doesn't cure the blind spot behind" {
+  tab = open_paused()
+  tab.click("Sweeper")
+  tab.point_at(css("#plan"), 100.0, 420.0)
+  tab.double_click(css("#plan"))
+  tab.type("Viewer's bearing", "180")
+  expect tab.texts(css("[data-lamp='8'] .sight")) == ["in sight"]
+
+  tab.click("Body raised")
+  expect tab.texts(css("#gap-here")) == ["Blind spot: no lamp is ever seen"]
+  expect tab.texts(css("[data-lamp='8'] .sight")) == ["under the road"]
+  expect tab.is_visible("Body raised, this lamp is under the road.")
+}
