@@ -30,9 +30,10 @@ pub fn Walk.eye(self, bearing: Bearing) -> Point {
 
 pub type Sight = clear | turned_away | hidden(behind: Text)
 
-// No place between the lamp and the eye is inside any part of the vehicle.
+// No place between the lamp and the eye is under the road, or inside any part of the vehicle. An
+// eye is always above the road, so the line stays above it unless the lamp is below.
 pub spec fn is_unobstructed(fitting: Fitting, scene: Scene, eye: Point) -> Bool {
-  every part in scene.vehicle.parts(scene.pose) {
+  fitting.place(scene).z >= 0 and every part in scene.vehicle.parts(scene.pose) {
     not any along: Fraction { part.shape.is_met(fitting.place(scene), eye, along) }
   }
 }
