@@ -25,7 +25,7 @@ The proofs cover the code in rules/, for calls that return. They don't rule out 
 
 **A lamp counts only when it's lit, facing the viewer and unobstructed.**
 - Proved: on the design's own vehicle and walk, at each bearing and tick and in either pose, the viewer sees light exactly when some lamp is all three.
-- Proved: a lamp is lit exactly when its pattern, delayed by its offset, says so. It's obstructed exactly when some point on the line to the eye is inside one of the vehicle's parts, and no part is left out.
+- Proved: a lamp is lit exactly when its pattern, delayed by its offset, says so. It's obstructed exactly when it's under the road, or some point on the line to the eye is inside one of the vehicle's parts, and no part is left out.
 - Proved: a lamp on the body tips just as the body's parts do, any other stays put, and tipping changes no distance between points that are given in whole centimeters.
 - Only tested: whether the eye is in a beam's cone, which uses floats and is compared with a plain model. Also where the eye is, which parts tip and how far, that their outlines are convex, and that no light gets through their seams. The parts' sizes are data, and tests notice a change to only some of them.
 

@@ -28,7 +28,7 @@ pub fn Walk.eye(self, bearing: Bearing) -> Point {
   }
 }
 
-pub type Sight = clear | turned_away | hidden(behind: Text)
+pub type Sight = clear | turned_away | under_road | hidden(behind: Text)
 
 // No place between the lamp and the eye is under the road, or inside any part of the vehicle. An
 // eye is always above the road, so the line stays above it unless the lamp is below.
@@ -42,6 +42,7 @@ pub fn of(fitting: Fitting, scene: Scene, eye: Point) -> Sight {
   claim (result is :clear) == (fitting.faces(scene, eye) and is_unobstructed(fitting, scene, eye))
 
   place = fitting.place(scene)
+  if place.is_under_road() { return :under_road }
   if not fitting.faces(scene, eye) { return :turned_away }
   for obstacle in scene.obstacles {
     if obstacle.solid.blocks(place, eye) { return :hidden(obstacle.name) }

@@ -7,6 +7,8 @@ pub type Millimeters = Int where -100_000 <= it <= 100_000
 // From the road under the vehicle's middle, x is forward, y is to the right and z is up.
 pub data Point { x: Millimeters, y: Millimeters, z: Millimeters }
 
+pub fn Point.is_under_road(self) -> Bool { @z < 0 }
+
 // A corner of an outline that's seen from the side.
 pub data Corner { x: Millimeters, z: Millimeters }
 

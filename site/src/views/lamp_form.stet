@@ -34,7 +34,9 @@ view Mounting(index: Size, fitting: Fitting) {
   live support = placing.nearest_part(fitting, editor.vehicle)
   live burials = Pose.all.filter_map(pose => {
     scene = Scene(editor.vehicle, pose)
-    scene.part_around(fitting.place(scene)).map(part => (pose, part))
+    place = fitting.place(scene)
+    if place.is_under_road() { return (pose, "under the road") }
+    scene.part_around(place).map(part => (pose, "inside the {part}"))
   })
 
   <div class="fields">
@@ -72,8 +74,8 @@ view Mounting(index: Size, fitting: Fitting) {
     />
     "Tips with the body"
   </label>
-  if @burials.first() is some((pose, part)) {
-    <p class="alert warning" role="status">"{pose.label}, this lamp is inside the {part}."</p>
+  if @burials.first() is some((pose, burial)) {
+    <p class="alert warning" role="status">"{pose.label}, this lamp is {burial}."</p>
   }
   if @support.tips != fitting.rides_body {
     does = if @support.tips { "tips" } else { "stays put" }

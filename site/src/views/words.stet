@@ -22,6 +22,7 @@ pub fn for_sight(sight: Sight) -> Text {
   match sight {
     :clear => "in sight"
     :turned_away => "faces away"
+    :under_road => "under the road"
     :hidden(part) => "behind {part}"
   }
 }
