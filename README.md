@@ -3,7 +3,7 @@
 A flash pattern editor for a work truck's amber lamps. It checks what can be seen from every side, with the body down and raised, and how much current the lamps draw together. It runs in the browser, with no server. It's written in Stet, whose pages are experimental, and has been tried only in Chromium.
 
     stet run --watch    # serves the page
-    stet test           # runs the tests, some of them in Chromium
+    stet test --scripts # runs the tests, some of them in Chromium, and checks a real printout
     stet prove          # proves the claims
     stet release        # writes the site to site/dist
 

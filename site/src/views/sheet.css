@@ -12,7 +12,9 @@
 
 @media print {
   button { display: none; }
-  .settings-sheet { padding: 0 0.75rem; background: white; }
+
+  /* The browser's own Print opens the sheet, and would catch it as it began to fade in. */
+  .settings-sheet { padding: 0 0.75rem; background: white; animation: none; }
 }
 
 .settings-sheet :global(td) { padding-block: 0.3rem; }
