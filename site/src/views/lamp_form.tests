@@ -55,6 +55,16 @@ test "an entry that's left half done goes to its own lamp when another is picked
   expect tab.is_visible("Lamp 1: Big bubble")
 }
 
+test "so does one that's left when a finger picks another" {
+  tab = open_paused()
+  tab.click("Lamp 1: Roof beacon")
+  tab.type("Draw (A)", "5")
+  tab.finger_down(css("#plan"), 65.0, -330.0)
+  tab.finger_up()
+  expect tab.value("Name of lamp 3") == "Grille right"
+  expect tab.texts(css("#summary-peak dd")) == ["10.60 A"]
+}
+
 test "the side view drags a lamp along and up" {
   tab = open_paused()
   tab.click("Lamp 1: Roof beacon")
