@@ -1,0 +1,53 @@
+import json
+import test_tabs { BrowserTab, css, role }
+import ../views/pages { enter, open_paused }
+
+with test_tabs
+
+// A drag across each thing that can be dragged, while lamp 1 is selected.
+table Gesture | target: Str              | from: (F64, F64) | to: (F64, F64) {
+  this_lamp   | "#plan"                  | (0.0, -110.0)    | (40.0, -150.0)
+  other_lamp  | "#plan"                  | (65.0, -330.0)   | (20.0, -380.0)
+  height      | "#side-view"             | (110.0, -290.0)  | (150.0, -350.0)
+  stroke      | "[aria-label='Track 1']" | (300.0, 10.0)    | (400.0, 10.0)
+}
+
+fn Gesture.begin(self, tab: BrowserTab, finger: Int = 1) {
+  tab.finger_down(css(@target), @from.0, @from.1, finger: finger)
+}
+
+fn Gesture.finish(self, tab: BrowserTab, finger: Int = 1) {
+  tab.finger_move(css(@target), @to.0, @to.1, finger: finger)
+  tab.finger_up(finger: finger)
+}
+
+// The design that some steps leave in storage, starting from the stock one.
+fn saved_after(tab: BrowserTab, steps: fn()) -> Design {
+  tab.store(:local, "plow", json.encode(stock.for_vehicle(:plow)))
+  tab.click("Lamp 1: Roof beacon")
+  steps()
+  tab.focus("Help")
+  json.decode<Design>(tab.stored(:local, "plow") else "")
+}
+
+test "an entry counts as if Enter had been pressed, whatever a finger drags next" {
+  set_time_limit(120s)
+  gesture = each(Gesture.all)
+  tab = open_paused()
+  for (pane, field, text) in [
+    ("Lamp", "Name of lamp 1", "Strobe"),
+    ("Lamp", "Ahead (cm)", "112"),
+    ("Lamp", "Offset (ticks)", "3"),
+    ("Setup", "Loop (ticks)", "12"),
+  ] {
+    if pane == "Setup" and gesture == :height { continue }
+    designs = [true, false].map(presses_enter => saved_after(tab, () => {
+      tab.click(role(:tab, pane))
+      if presses_enter { enter(tab, field, text) } else { tab.type(field, text) }
+      gesture.begin(tab)
+      gesture.finish(tab)
+    }))
+
+    expect designs[0] == designs[1]
+  }
+}
