@@ -1,4 +1,5 @@
 // The design that's being worked on. Every change to it comes through here, to be saved and undone.
+import browser
 import storage
 import extra/undo { History }
 import ../rules/design { Design, Lamp, Setup }
@@ -121,7 +122,15 @@ fn restore(restored: Design) {
   save(restored)
 }
 
-pub fn begin_drag(event: PointerEvent) { @drag = Drag { pointer: event.id, draft: @saved } }
+pub fn begin_drag(event: PointerEvent) {
+  // A mouse's press saves what's being typed, but a finger's or a pen's leaves it in its field.
+  if event.touch or event.pen {
+    document.active_element?.blur()
+    await next_draw()
+  }
+
+  @drag = Drag { pointer: event.id, draft: @saved }
+}
 
 pub fn is_dragged_by(event: PointerEvent) -> Bool { @drag?.pointer == event.id }
 

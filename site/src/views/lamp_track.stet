@@ -39,14 +39,14 @@ view Painter(index: Size, lamp: Lamp, is_dimmed: Bool) {
   var stroke_start: Tick? = none
 
   fn tick_under(event: PointerEvent) -> Tick {
-    length = lamp.track.length()
+    length = editor.saved.length
     (event.x / event.width * F64(length)).floor().to_int_clamped(0, length - 1)
   }
 
   fn begin(event: PointerEvent) {
     if event.button != 0 { return }
+    await editor.begin_drag(event)
     @stroke_start = tick_under(event)
-    editor.begin_drag(event)
     extend(event)
   }
 
@@ -71,7 +71,7 @@ view Painter(index: Size, lamp: Lamp, is_dimmed: Bool) {
     tabindex="0"
     aria-label="Track {index + 1}"
     aria-describedby="track-keys"
-    on.pointerdown={begin(event)}
+    on.pointerdown={await begin(event)}
     on.pointermove={extend(event)}
     on.pointerup={editor.end_drag(event)}
     on.pointercancel={editor.cancel_drag()}

@@ -27,7 +27,7 @@ pub view Plan() {
       viewBox="{-half_size} {-half_size} {half_size * 2.0} {half_size * 2.0}"
       role="img"
       aria-label="The vehicle from above"
-      on.pointerdown={pointing.press(event)}
+      on.pointerdown={await pointing.press(event)}
       on.pointermove={pointing.move(event)}
       on.pointerup={pointing.release(event)}
       on.pointercancel={pointing.cancel()}

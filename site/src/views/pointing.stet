@@ -50,8 +50,8 @@ pub fn press(event: PointerEvent) {
   dot = dot_under(event)
   @grip = grip_at(dot)
   if @grip is some(:lamp(index, _) | :aim(index)) {
+    await editor.begin_drag(event)
     editor.select(index)
-    editor.begin_drag(event)
   } else if middle.distance_to(dot) >= ring_radius {
     @grip = :eye(event.id)
     move(event)

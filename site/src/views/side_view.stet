@@ -25,7 +25,7 @@ pub view SideView(index: Size, fitting: Fitting) {
     on.pointerdown={
       if event.button != 0 { return }
       @pressed_at = (event.x, event.y)
-      editor.begin_drag(event)
+      await editor.begin_drag(event)
     }
     on.pointermove={move(event)}
     on.pointerup={editor.end_drag(event)}
