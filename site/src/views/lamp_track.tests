@@ -51,6 +51,17 @@ test "a touch that's interrupted paints nothing" {
   expect track_of(tab, 3) == late
 }
 
+test "a second finger that brushes another track doesn't take a stroke away" {
+  tab = open_paused()
+  tab.finger_down("Track 3", x_of(tab, 0), 10.0)
+  tab.finger_move("Track 3", x_of(tab, 5), 10.0)
+  tab.finger_down("Track 7", x_of(tab, 0), 10.0, finger: 2)
+  tab.finger_up(finger: 2)
+  tab.finger_up()
+  expect track_of(tab, 3) == "######..........####..######...."
+  expect track_of(tab, 7) == late
+}
+
 test "Undo in the middle of a stroke isn't overwritten when the stroke ends" {
   tab = open_paused()
   tab.click("Slide lamp 2 later")
