@@ -51,3 +51,36 @@ test "an entry counts as if Enter had been pressed, whatever a finger drags next
     expect designs[0] == designs[1]
   }
 }
+
+test "a drag saves the same, whatever a second finger does in the middle of it" {
+  set_time_limit(120s)
+  first = each(Gesture.all)
+  tab = open_paused()
+  alone = saved_after(tab, () => {
+    first.begin(tab)
+    first.finish(tab)
+  })
+
+  expect alone != stock.for_vehicle(:plow)
+  for second in Gesture.all {
+    expect alone == saved_after(tab, () => {
+      first.begin(tab)
+      second.begin(tab, finger: 2)
+      second.finish(tab, finger: 2)
+      first.finish(tab)
+    })
+  }
+}
+
+test "a drag ends when its finger lifts, even if the picture that it began on has gone" {
+  tab = open_paused()
+  kept = saved_after(tab, () => {
+    Gesture.height.begin(tab)
+    tab.finger_move(css("#side-view"), 110.0, -350.0)
+    tab.press_in(role(:tab, "Lamp"), "right")
+    expect not tab.is_visible(css("#side-view"))
+    tab.finger_up()
+  })
+
+  expect kept.lamps[0].fitting.z == 350
+}
