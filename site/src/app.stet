@@ -2,6 +2,7 @@
 import widgets/tabs
 import widgets/toasts
 import widgets/tooltips
+import ./state/editor
 import ./views/keys
 import ./views/plan { Plan }
 import ./views/preview { Preview }
@@ -10,7 +11,13 @@ import ./views/top_bar { TopBar }
 import ./views/tracks { Tracks }
 
 view Page() {
-  <main class="dark" on.keydown={keys.press(event)}>
+  // A drag ends here, since the element that it began on may have gone by then.
+  <main
+    class="dark"
+    on.keydown={keys.press(event)}
+    on.pointerup={editor.end_drag(event)}
+    on.pointercancel={if editor.is_dragged_by(event) { editor.cancel_drag() }}
+  >
     <TopBar/>
     <tabs.Panel id="vehicles" class="bench">
       <Plan/>

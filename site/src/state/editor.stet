@@ -134,6 +134,9 @@ pub fn begin_drag(event: PointerEvent) {
 
 pub fn is_dragged_by(event: PointerEvent) -> Bool { @drag?.pointer == event.id }
 
+// One pointer drags at a time, and any other is ignored until it's done.
+pub fn ignores(event: PointerEvent) -> Bool { @drag is not none and not is_dragged_by(event) }
+
 pub fn drag_to(draft: Design) {
   if @drag is some(held) { @drag = Drag { pointer: held.pointer, draft } }
 }

@@ -44,7 +44,7 @@ view Painter(index: Size, lamp: Lamp, is_dimmed: Bool) {
   }
 
   fn begin(event: PointerEvent) {
-    if event.button != 0 { return }
+    if event.button != 0 or editor.ignores(event) { return }
     await editor.begin_drag(event)
     @stroke_start = tick_under(event)
     extend(event)
@@ -73,8 +73,6 @@ view Painter(index: Size, lamp: Lamp, is_dimmed: Bool) {
     aria-describedby="track-keys"
     on.pointerdown={await begin(event)}
     on.pointermove={extend(event)}
-    on.pointerup={editor.end_drag(event)}
-    on.pointercancel={editor.cancel_drag()}
     on.keydown.left.prevent={playback.pause_at(playback.tick - 1)}
     on.keydown.right.prevent={playback.pause_at(playback.tick + 1)}
     on.keydown.enter={flip(playback.tick)}

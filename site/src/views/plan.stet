@@ -30,7 +30,7 @@ pub view Plan() {
       on.pointerdown={await pointing.press(event)}
       on.pointermove={pointing.move(event)}
       on.pointerup={pointing.release(event)}
-      on.pointercancel={pointing.cancel()}
+      on.pointercancel={pointing.release(event)}
       on.dblclick={pointing.add_lamp_at(event)}
     >
       <circle class="yard" r={ring_radius}/>

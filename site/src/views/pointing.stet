@@ -46,7 +46,7 @@ fn grip_at(dot: Dot) -> Grip? {
 }
 
 pub fn press(event: PointerEvent) {
-  if event.button != 0 { return }
+  if event.button != 0 or editor.ignores(event) { return }
   dot = dot_under(event)
   @grip = grip_at(dot)
   if @grip is some(:lamp(index, _) | :aim(index)) {
@@ -79,13 +79,7 @@ pub fn refit(index: Size, changed: fn(Fitting) -> Fitting) {
 }
 
 pub fn release(event: PointerEvent) {
-  editor.end_drag(event)
-  @grip = none
-}
-
-pub fn cancel() {
-  editor.cancel_drag()
-  @grip = none
+  if not editor.ignores(event) { @grip = none }
 }
 
 pub fn add_lamp_at(event: PointerEvent) {

@@ -23,13 +23,11 @@ pub view SideView(index: Size, fitting: Fitting) {
     role="img"
     aria-label="The vehicle from its right"
     on.pointerdown={
-      if event.button != 0 { return }
+      if event.button != 0 or editor.ignores(event) { return }
       @pressed_at = (event.x, event.y)
       await editor.begin_drag(event)
     }
     on.pointermove={move(event)}
-    on.pointerup={editor.end_drag(event)}
-    on.pointercancel={editor.cancel_drag()}
   >
     <outline.FromSide parts={editor.vehicle.parts(viewer.pose)}/>
     <outline.LampMarker
