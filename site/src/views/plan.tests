@@ -68,6 +68,22 @@ test "a double click adds a lamp, unless it's on one or there are sixteen alread
   expect tab.count(css("#plan .marker")) == 16 and tab.is_disabled("Add lamp")
 }
 
+// On the screen, a pixel is about 4 cm.
+fn is_drawn_at(tab: BrowserTab, marker: Str, x: F64, y: F64) -> Bool {
+  (box, plan) = (tab.bounding_box(css("#plan {marker} circle")), tab.bounding_box(css("#plan")))
+  scale = 1360.0 / plan.width
+  ((box.x + box.width / 2.0 - plan.x) * scale - 680.0).is_near(x, 5.0)
+    and ((box.y + box.height / 2.0 - plan.y) * scale - 680.0).is_near(y, 5.0)
+}
+
+test "a double click on the raised body adds a lamp under the pointer" {
+  tab = open_paused()
+  tab.click("Body raised")
+  tab.point_at(css("#plan"), 0.0, 200.0)
+  tab.double_click(css("#plan"))
+  expect is_drawn_at(tab, "[data-lamp='8']", 0.0, 200.0)
+}
+
 fn path_of(tab: BrowserTab, selector: Str) -> Text {
   tab.attribute(css(selector), "d") else panic("{selector} isn't a path")
 }
