@@ -2,6 +2,7 @@ import test_tabs { BrowserTab, css, open_tab }
 import ../rules/design { Design, Setup }
 import ../rules/fitting { Fitting }
 import ../rules/samples { lamp, plow_with }
+import ../rules/vehicle { Pose, Vehicle }
 import ./pages { open_paused, open_with }
 
 with test_tabs
@@ -82,6 +83,21 @@ test "a double click on the raised body adds a lamp under the pointer" {
   tab.point_at(css("#plan"), 0.0, 200.0)
   tab.double_click(css("#plan"))
   expect is_drawn_at(tab, "[data-lamp='8']", 0.0, 200.0)
+}
+
+// The places run from ahead of the cab to behind the tail, along the middle and beside the wheels.
+test "so does one anywhere else, on any vehicle and in either pose" {
+  set_time_limit(120s)
+  (vehicle, pose) = (each(Vehicle.all), each(Pose.all))
+  tab = open_with(Design { ..plow_with([]), vehicle })
+  for (x, y) in [(0.0, -400.0), (130.0, -100.0), (0.0, 50.0), (-130.0, 150.0), (90.0, 340.0)] {
+    tab.click(pose.label)
+    tab.point_at(css("#plan"), x, y)
+    tab.double_click(css("#plan"))
+    expect is_drawn_at(tab, ".marker.selected", x, y)
+  }
+
+  expect tab.count(css("#plan .marker")) == 5
 }
 
 fn path_of(tab: BrowserTab, selector: Str) -> Text {
