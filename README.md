@@ -51,6 +51,7 @@ All that's drawn or printed, and the forms, dragging, saving and Undo, are only 
 - A beam is a cone with a hard edge, and 360° shines every way. An eye within a millimeter of the edge is inside it. A lamp on the body tips with it. Brightness isn't modeled, so this is no check against a lighting standard, and the default limits are only examples.
 - The walk is checked at each whole degree, at the one distance and eye height in Setup. The body is either down or raised to 53°.
 - The vehicles are simplified and can't be edited. Glass is opaque, a body counts as full, and a lamp is a point that may be put where there's nothing to bolt it to.
+- A lamp's place is measured with the body down, so adding one that tips with the body lowers it.
 - A lit lamp draws a steady current, with no inrush, and a dark one draws none.
 
 ## The code

@@ -100,6 +100,13 @@ test "so does one anywhere else, on any vehicle and in either pose" {
   expect tab.count(css("#plan .marker")) == 5
 }
 
+test "a new lamp on the chassis leaves the body raised" {
+  tab = open_paused()
+  tab.click("Body raised")
+  tab.click("Add lamp")
+  expect tab.attribute("Body raised", "aria-pressed") == "true"
+}
+
 fn path_of(tab: BrowserTab, selector: Str) -> Text {
   tab.attribute(css(selector), "d") else panic("{selector} isn't a path")
 }

@@ -93,5 +93,9 @@ pub fn add_lamp_at_tail() { add_lamp(F64(editor.vehicle.hinge.x / 10 - 60), 45.0
 fn add_lamp(ahead: F64, right: F64) {
   if not placing.has_room(editor.saved) { return }
   editor.change(placing.with_new_lamp(editor.saved, ahead, right))
-  editor.select(editor.saved.lamps.size - 1)
+  added = editor.saved.lamps.size - 1
+  editor.select(added)
+
+  // Places are measured with the body down, so a raised body would carry the lamp somewhere else.
+  if editor.saved.lamps[added].fitting.rides_body { viewer.set_pose(:lowered) }
 }
