@@ -1,4 +1,4 @@
-import test_tabs { BrowserTab, css }
+import test_tabs { BrowserTab, css, role, wait }
 import ../rules/samples { tail_mast }
 import ./pages { enter, open_paused, open_with, track_of }
 
@@ -34,6 +34,14 @@ test "a pattern keeps its offset, and an offset moves one lamp of a link and wra
   expect track_of(tab, 3) == "######........................##"
   expect track_of(tab, 2) == "####..######...................."
   expect tab.value("Offset (ticks)") == "30"
+}
+
+test "the keyboard is told, as the mouse is, that an offset moves one lamp of a link" {
+  tab = open_paused()
+  tab.click("Lamp 3: Grille right")
+  tab.press_in("Pattern", "tab")
+  wait(1s)
+  expect tab.texts(role(:tooltip)) == ["Delays this lamp alone, even if it's linked"]
 }
 
 test "a lamp that's taken out of its link no longer slides with it" {
