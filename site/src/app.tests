@@ -1,4 +1,4 @@
-import test_tabs { css }
+import test_tabs { css, role }
 import ./views/pages { open_paused }
 
 with test_tabs
@@ -40,6 +40,16 @@ test "the shortcuts do what the help says, except while a name is being typed" {
   tab.press_in("Help", "p")
   tab.press("w")
   expect tab.is_visible("Pause") and tab.attribute("Walk around", "aria-pressed") == "true"
+}
+
+test "every tip is on a control, where the keyboard's focus shows it" {
+  tab = open_paused()
+  tab.click("Lamp 3: Grille right")
+  for pane in ["Findings", "Lamp", "Setup"] {
+    tab.click(role(:tab, pane))
+    expect tab.count(css("[data-tip]")) > 0
+    expect tab.texts(css("[data-tip]:not(button, input, select)")) == []
+  }
 }
 
 test "the page fits a phone and a tablet" {
