@@ -133,13 +133,22 @@ view Timing(index: Size, lamp: Lamp) {
         }
       </select>
     </label>
-    <label data-tip="Delays this lamp alone, even if it's linked">
+    <label>
       "Offset (ticks)"
-      <input type="number" value={Int(lamp.track.offset)} on.change={set_offset(value)}/>
+      <input
+        type="number"
+        data-tip="Delays this lamp alone, even if it's linked"
+        value={Int(lamp.track.offset)}
+        on.change={set_offset(value)}
+      />
     </label>
-    <label data-tip="Lamps that share a link slide together, and suggestions keep them in step">
+    <label>
       "Link"
-      <select value={lamp.link} on.change={change_lamp(index, it => it.link = value)}>
+      <select
+        data-tip="Lamps that share a link slide together, and suggestions keep them in step"
+        value={lamp.link}
+        on.change={change_lamp(index, it => it.link = value)}
+      >
         <option value="">"None"</option>
         for link in Link.all { <option value={link.name}>{link.label}</option> }
       </select>
