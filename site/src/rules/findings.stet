@@ -30,6 +30,11 @@ pub fn for_design(design: Design, pose: Pose) -> List<Finding> {
       == survey.has_gap(design, scene, eye, design.setup.gap_limit + 1)
   }
 
+  // And what's said of each arc is true of the design's own survey.
+  claim every finding in result {
+    finding.is_true_of(survey.all_around(design, pose), design.setup.gap_limit)
+  }
+
   spots = survey.all_around(design, pose)
   prove every bearing: Bearing {
     (scene, eye) = (Scene(design.vehicle, pose), design.setup.walk.eye(bearing))
