@@ -35,6 +35,17 @@ test "dragging on the ring moves the viewer" {
   expect tab.attribute(css("#plan .eye"), "transform") == "translate(-445.5 445.5)"
 }
 
+test "the mouse lets go of the viewer even while a finger is painting" {
+  tab = open_paused()
+  tab.point_at(css("#plan"), 600.0, 0.0)
+  tab.pointer_down()
+  tab.finger_down("Track 1", 10.0, 10.0)
+  tab.pointer_up()
+  tab.finger_up()
+  tab.point_at(css("#plan"), -600.0, 0.0)
+  expect tab.texts(css("#bearing")) == ["90°, right side"]
+}
+
 test "a click selects a lamp without moving it, and a drag moves it" {
   tab = open_paused()
   drag(tab, (0.0, -110.0), (4.0, -110.0))

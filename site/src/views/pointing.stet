@@ -79,7 +79,7 @@ pub fn refit(index: Size, changed: fn(Fitting) -> Fitting) {
 }
 
 pub fn release(event: PointerEvent) {
-  if not editor.ignores(event) { @grip = none }
+  if @grip is some(:eye(_)) or not editor.ignores(event) { @grip = none }
 }
 
 pub fn add_lamp_at(event: PointerEvent) {
