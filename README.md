@@ -9,6 +9,16 @@ A flash pattern editor for a work truck's amber lamps. It checks what can be see
 
 **The page shows flashing lights.** It starts paused if your device asks for reduced motion.
 
+## Open questions
+
+The spec doesn't settle these. Each says what the page does today, and what it could do instead.
+
+1. **Should a pass cover more than one walk?** Only the distance and the viewer in Setup are checked. A plow truck that passes at 20 m can be blind for 20° at 8 m. The page could check a range of distances, and all three viewers.
+2. **Should it cover the places between whole degrees?** From 8 m, the stock plow truck with its body raised has a blind sliver about 6 cm wide between 158° and 159°, and no finding calls it blind. Finer steps would narrow such slivers, and only working out each shadow's edges would rule them out.
+3. **May a suggestion add gaps that are over the limit?** It answers only for each spot's longest gap. So where that's too long already, gaps of 1 and 5 ticks may become 3 and 3, and with a limit of 1, the stock plow truck's 2 and 4 become 2, 4 and 2. A stricter rule would turn down more suggestions.
+4. **Should a lamp count if there's nothing to bolt it to?** One that's dragged from the body to the cab's roof still tips, so it floats 5 m up and cures the blind spot behind. The Lamp tab questions it, but the findings and the sheet don't. Dragging could set whether it tips, or the sheet could warn of it.
+5. **Should work be harder to lose?** Open and Start over replace a vehicle's design without asking, and Undo lasts only until a reload or another tab's change. A reload drops an entry that's still being typed, and a browser that's killed can lose up to a minute of edits. The page could ask first, and move its designs to storage that outlasts a crash, where an older build wouldn't find them.
+
 ## Using it
 
 1. Pick the plow truck, the sweeper or the leaf truck. Each starts with lamps that have something wrong with them.
@@ -37,21 +47,21 @@ The proofs cover the code in rules/, for calls that return. They don't rule out 
 **Suggested offsets keep linked lamps together, and never raise the peak current.**
 - Proved: the peak is the most that the lit lamps draw at any tick. A suggestion changes nothing but offsets, keeps the lag between any two linked lamps, and makes no spot blind.
 - Checked on every call, by code that's proved to let nothing else through: the peak is strictly lower, and at every bearing of the design's own walk round its own vehicle, in both poses, the longest gap is either within the limit or no longer than it was.
-- Only tested: that the search finds anything at all. Tests set it beside trying every timing. It reaches the lowest possible peak for the stock designs and for generated ones with two groups of lamps. Of 300 designs with up to five groups and eight ticks, it improves all 257 that can be improved, and misses the lowest peak in 7, by at most 0.30 A. It may miss by more on a larger design.
+- Only tested: that the search finds anything at all. Tests set it beside trying every timing. It reaches the lowest possible peak for the stock designs and for generated ones with two groups of lamps. Of 300 designs with up to five groups and eight ticks, it improves all 257 that can be improved, and misses the lowest peak in 7, by at most 0.30 A. It can miss by far more on a large design: in a trial by hand, with 16 lamps that could all take turns, it stopped at twice the lowest peak in 8 designs of 12. It can also find nothing where a lower peak exists, and the page stands still for up to about 5 seconds while it searches the largest.
 
 **An edit changes only what it's about.**
 - Proved: painting changes just the ticks that are painted, and resizing the loop keeps the ticks that remain and the other settings. Sliding moves just a lamp and those linked to it. Adding, changing or removing a lamp leaves the rest of the design alone, except that a mirrored lamp may gain a link.
 
-All that's drawn or printed, and the forms, dragging, saving and Undo, are only tested. The findings and the sheet are read back on all three vehicles, and for the sweeper and the leaf truck, with no setting at its default and with blind arcs that are worked out by hand.
+All that's drawn or printed, and the forms, dragging, saving and Undo, are only tested. The findings and the sheet are read back on all three vehicles, and for the sweeper and the leaf truck, with no setting at its default and with blind arcs that are worked out by hand. site/test/print.py checks that a real printout has a row for each lamp, in full ink.
 
 ## What was decided, and what's left out
 
 - "Together" means that linked lamps are delayed by the same amount, so a pair that alternates goes on alternating.
-- A suggestion answers for each spot's longest gap. Where that's over the limit already, a shorter gap may grow past the limit, as when gaps of 1 and 5 ticks become 3 and 3.
 - A beam is a cone with a hard edge, and 360° shines every way. An eye within a millimeter of the edge is inside it. A lamp on the body tips with it. Brightness isn't modeled, so this is no check against a lighting standard, and the default limits are only examples.
 - The walk is checked at each whole degree, at the one distance and eye height in Setup. The body is either down or raised to 53°.
 - The vehicles are simplified and can't be edited. Glass is opaque, a body counts as full, and a lamp is a point that may be put where there's nothing to bolt it to.
 - A lamp's place is measured with the body down, so adding one that tips with the body lowers it.
+- One pointer drags at a time, and a second finger is ignored until the first lifts.
 - A lit lamp draws a steady current, with no inrush, and a dark one draws none.
 
 ## The code
