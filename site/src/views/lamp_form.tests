@@ -1,12 +1,8 @@
 import test_tabs { BrowserTab, css, role, wait }
 import ../rules/samples { tail_mast }
-import ./pages { enter, open_paused, open_with, track_of }
+import ./pages { enter, open_paused, open_with, place, track_of }
 
 with test_tabs
-
-fn place(tab: BrowserTab) -> List<Text> {
-  ["Ahead (cm)", "Right (cm)", "Height (cm)"].map(field => tab.value(field))
-}
 
 test "a lamp on the tail of the chassis cures the raised body's blind spot" {
   tab = open_paused()

@@ -23,6 +23,19 @@ pub fn enter(tab: BrowserTab, field: Str, text: Str) {
   tab.press("enter")
 }
 
+// The places are in the picture's own centimeters.
+pub fn drag(tab: BrowserTab, from: (F64, F64), to: (F64, F64), picture: Str = "#plan") {
+  tab.point_at(css(picture), from.0, from.1)
+  tab.pointer_down()
+  tab.point_at(css(picture), to.0, to.1)
+  tab.pointer_up()
+}
+
+// Where the Lamp tab says that its lamp is.
+pub fn place(tab: BrowserTab) -> List<Text> {
+  ["Ahead (cm)", "Right (cm)", "Height (cm)"].map(field => tab.value(field))
+}
+
 // Reads a percentage back from an element's style.
 pub fn styled(tab: BrowserTab, selector: Str, property: Str) -> F64 {
   style = tab.attribute(css(selector), "style") else panic("{selector} has no style")

@@ -3,7 +3,7 @@ import ../rules/design { Design, Setup }
 import ../rules/fitting { Fitting }
 import ../rules/samples { lamp, plow_with }
 import ../rules/vehicle { Pose, Vehicle }
-import ./pages { open_paused, open_with }
+import ./pages { drag, open_paused, open_with }
 
 with test_tabs
 
@@ -14,13 +14,6 @@ test "each vehicle is drawn nose up, with its own lamps" {
   tab.click("Leaf truck")
   expect tab.count(css("#plan .marker")) == 5
   expect tab.attribute(css("#plan [data-lamp='4']"), "transform") == "translate(-95.0 300.0)"
-}
-
-fn drag(tab: BrowserTab, from: (F64, F64), to: (F64, F64)) {
-  tab.point_at(css("#plan"), from.0, from.1)
-  tab.pointer_down()
-  tab.point_at(css("#plan"), to.0, to.1)
-  tab.pointer_up()
 }
 
 fn place_of(tab: BrowserTab, number: Int) -> Text? {
