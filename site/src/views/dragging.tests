@@ -1,6 +1,13 @@
 // What a drag does to "Tips with the body".
+import json
 import test_tabs { BrowserTab, css }
-import ./pages { drag, open_paused, place }
+import ../rules/design { Design }
+import ../rules/fitting { Fitting }
+import ../rules/placing { nearest_part }
+import ../rules/samples { lamp, tail_mast }
+import ../rules/solid { Point }
+import ../rules/vehicle { Pose, Scene }
+import ./pages { drag, enter, open_paused, open_with, place }
 
 with test_tabs
 
@@ -24,4 +31,59 @@ test "a roof beacon that's dragged over the body tips with it" {
   drag(tab, (0.0, -110.0), (0.0, 150.0))
   expect place(tab) == ["-150", "0", "290"] and tips(tab)
   expect tab.texts(css(".alert")) == []
+}
+
+fn drawn_in(picture: Str, point: Point) -> (F64, F64) {
+  (ahead, right, up) = (F64(point.x) / 10.0, F64(point.y) / 10.0, F64(point.z) / 10.0)
+  if picture == "#plan" { (right, -ahead) } else { (ahead, -up) }
+}
+
+fn is_raised(tab: BrowserTab) -> Bool { tab.attribute("Body raised", "aria-pressed") == "true" }
+
+fn leaf_truck_with(fitting: Fitting) -> Design {
+  Design { ..tail_mast(:leaf_truck), lamps: [lamp("####....", fitting: fitting)] }
+}
+
+fn saved_fitting(tab: BrowserTab) -> Fitting {
+  json.decode<Design>(tab.stored(:local, "leaf-truck") else "").lamps[0].fitting
+}
+
+// Each lamp starts on the leaf box or on the cab, with its switch on or off, and goes to either.
+test "the switch follows a drag to the other kind of part, and no other drag, in each view and pose" {
+  set_time_limit(120s)
+  (picture, pose) = (each("#plan", "#side-view"), each(Pose.all))
+  scene = Scene(:leaf_truck, pose)
+  for (x, z) in [(-150, 260), (70, 215)] {
+    for rides_body in [true, false] {
+      before = Fitting { x, y: 0, z, rides_body }
+      tab = open_with(leaf_truck_with(before))
+      tab.click("Lamp 1: Lamp")
+      for target in [Point { x: -2800, y: 0, z: 2800 }, Point { x: 1000, y: 0, z: 2200 }] {
+        tab.click(pose.label)
+        drag(
+          tab,
+          drawn_in(picture, before.place(scene)),
+          drawn_in(picture, target),
+          picture: picture,
+        )
+        after = saved_fitting(tab)
+        (was, now) = (nearest_part(before, :leaf_truck), nearest_part(after, :leaf_truck))
+        expect after != before
+        expect after.rides_body == if was.tips == now.tips { rides_body } else { now.tips }
+        expect is_raised(tab) == (pose == :raised and after.rides_body == rides_body)
+
+        tab.click("Undo")
+        expect saved_fitting(tab) == before and tab.is_disabled("Undo")
+      }
+
+      tab.close()
+    }
+  }
+}
+
+test "a typed place leaves the switch alone" {
+  tab = open_paused()
+  tab.click("Lamp 1: Roof beacon")
+  enter(tab, "Ahead (cm)", "-150")
+  expect place(tab) == ["-150", "0", "290"] and not tips(tab)
 }
