@@ -5,6 +5,7 @@ import widgets/tooltips
 import ./state/editor
 import ./views/keys
 import ./views/plan { Plan }
+import ./views/pointing
 import ./views/preview { Preview }
 import ./views/sidebar { Sidebar }
 import ./views/top_bar { TopBar }
@@ -15,7 +16,7 @@ view Page() {
   <main
     class="dark"
     on.keydown={keys.press(event)}
-    on.pointerup={editor.end_drag(event)}
+    on.pointerup={pointing.end_drag(event)}
     on.pointercancel={if editor.is_dragged_by(event) { editor.cancel_drag() }}
   >
     <TopBar/>

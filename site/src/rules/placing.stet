@@ -60,6 +60,39 @@ pub fn moved_from_side(fitting: Fitting, scene: Scene, ahead: F64, up: F64) -> F
   surfaced(moved, scene.vehicle)
 }
 
+// Ends a drag. A lamp that it took from nearest a part that tips to nearest one that doesn't, or the
+// reverse, moves with its new part. Any other keeps its switch, as a lamp on a cab shield needs to.
+pub fn let_go(before: Design, draft: Design) -> Design {
+  require draft.lamps.size == before.lamps.size
+  claim only_lamps_differ(draft, result) and result.lamps.size == draft.lamps.size
+  claim every i, held in draft.lamps {
+    (was, now) = (before.lamps[i].fitting, result.lamps[i].fitting)
+    is_on_body = is_by_body(held.fitting, before.vehicle)
+    has_crossed = is_on_body != is_by_body(was, before.vehicle)
+    result.lamps[i] == Lamp { ..held, fitting: Fitting { ..held.fitting, rides_body: now.rides_body } }
+      and now.rides_body == if has_crossed { is_on_body } else { was.rides_body }
+  }
+
+  // So no drag leaves a lamp at odds with the part that it's on, unless it was at odds already.
+  claim every i, was in before.lamps {
+    if was.fitting.rides_body == is_by_body(was.fitting, before.vehicle) {
+      result.lamps[i].fitting.rides_body == is_by_body(draft.lamps[i].fitting, before.vehicle)
+    }
+  }
+
+  lamps = List.filled_by(draft.lamps.size, i => {
+    var lamp = copy draft.lamps[i]
+    was = before.lamps[i].fitting
+    tips = is_by_body(lamp.fitting, before.vehicle)
+    lamp.fitting.rides_body = if tips == is_by_body(was, before.vehicle) { was.rides_body } else { tips }
+    lamp
+  })
+
+  Design { ..draft, lamps }
+}
+
+fn is_by_body(fitting: Fitting, vehicle: Vehicle) -> Bool { nearest_part(fitting, vehicle).tips }
+
 pub fn has_room(design: Design) -> Bool { design.lamps.size < max_lamps }
 
 // The part that a lamp is most likely bolted to, going by the box around each.
@@ -86,7 +119,7 @@ pub fn with_new_lamp(design: Design, ahead: F64, right: F64) -> Design {
 
   place = shifted(Fitting { x: 0, y: 0, z: bumper_height }, x: ahead, y: right)
   var fitting = beacon_on_top(place, design.vehicle) else facing_out(place)
-  fitting.rides_body = nearest_part(fitting, design.vehicle).tips
+  fitting.rides_body = is_by_body(fitting, design.vehicle)
   lamp = Lamp { name: "New lamp", fitting, draw: 120, track: Preset.double.track(design.length) }
   Design { ..design, lamps: design.lamps + [lamp] }
 }

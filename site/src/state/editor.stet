@@ -3,6 +3,7 @@ import browser
 import storage
 import extra/undo { History }
 import ../rules/design { Design, Lamp, Setup }
+import ../rules/placing
 import ../rules/stock
 import ../rules/vehicle { Vehicle }
 
@@ -143,7 +144,7 @@ pub fn drag_to(draft: Design) {
 
 pub fn end_drag(event: PointerEvent) {
   if not is_dragged_by(event) { return }
-  change(@design)
+  change(placing.let_go(@saved, @design))
   @drag = none
 }
 

@@ -19,7 +19,7 @@ test "a tailgate lamp that's dragged onto the cab's roof stays put, and leaves t
   expect place(tab) == ["130", "60", "260"] and not tips(tab)
   expect tab.texts(css(".alert")) == []
   tab.click("Findings")
-  expect tab.texts(css("#findings-raised .blind b")) == ["rear, 159° to 201°"]
+  expect tab.texts(css("#findings-raised .blind b")) == ["Rear, 159° to 201°"]
 
   tab.click("Undo")
   tab.click("Lamp")

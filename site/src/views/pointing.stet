@@ -82,6 +82,15 @@ pub fn release(event: PointerEvent) {
   if @grip is some(:eye(_)) or not editor.ignores(event) { @grip = none }
 }
 
+// A lamp that starts or stops tipping is where it was put only while the body is down.
+pub fn end_drag(event: PointerEvent) {
+  before = switches()
+  editor.end_drag(event)
+  if switches() != before { viewer.set_pose(:lowered) }
+}
+
+fn switches() -> List<Bool> { editor.saved.lamps.map(lamp => lamp.fitting.rides_body) }
+
 pub fn add_lamp_at(event: PointerEvent) {
   dot = dot_under(event)
   if grip_at(dot) is none and middle.distance_to(dot) < ring_radius { add_lamp(-dot.y, dot.x) }
