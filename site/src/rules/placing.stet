@@ -50,18 +50,38 @@ fn cosine_and_sine(pose: Pose) -> (F64, F64) {
 // Follows a drag that's seen from above, where a raised body looks shorter than it is.
 pub fn moved_from_above(fitting: Fitting, scene: Scene, ahead: F64, right: F64) -> Fitting {
   (cosine, _) = cosine_and_sine(fitting.tilt(scene.pose))
-  surfaced(shifted(fitting, x: ahead / cosine, y: right), scene.vehicle)
+  along_body = shifted(fitting, x: ahead / cosine, y: right)
+  at_pointer = shifted(fitting, x: swing(fitting, scene).0 + ahead, y: right)
+  landed(fitting, along_body, at_pointer, scene.vehicle)
 }
 
 // Follows a drag that's seen from the side, turning it back by as much as the lamp has tipped.
 pub fn moved_from_side(fitting: Fitting, scene: Scene, ahead: F64, up: F64) -> Fitting {
   (cosine, sine) = cosine_and_sine(fitting.tilt(scene.pose))
-  moved = shifted(fitting, x: ahead * cosine + up * sine, z: up * cosine - ahead * sine)
-  surfaced(moved, scene.vehicle)
+  along_body = shifted(fitting, x: ahead * cosine + up * sine, z: up * cosine - ahead * sine)
+  (swung_ahead, swung_up) = swing(fitting, scene)
+  at_pointer = shifted(fitting, x: swung_ahead + ahead, z: swung_up + up)
+  landed(fitting, along_body, at_pointer, scene.vehicle)
 }
 
-// Ends a drag. A lamp that it took from nearest a part that tips to nearest one that doesn't, or the
-// reverse, moves with its new part. Any other keeps its switch, as a lamp on a cab shield needs to.
+// How many centimeters ahead and up the body has carried a lamp.
+fn swing(fitting: Fitting, scene: Scene) -> (F64, F64) {
+  place = fitting.place(scene)
+  (F64(place.x) / 10.0 - F64(fitting.x), F64(place.z) / 10.0 - F64(fitting.z))
+}
+
+// A lamp that's dragged off the raised body onto a part that stays put goes where the pointer is.
+// Measured along the body, the cab's roof would be out past the hood, or down on the road.
+fn landed(start: Fitting, along_body: Fitting, at_pointer: Fitting, vehicle: Vehicle) -> Fitting {
+  carried = surfaced(along_body, vehicle)
+  if not is_by_body(start, vehicle) or is_by_body(carried, vehicle) { return carried }
+
+  taken_off = surfaced(Fitting { ..at_pointer, rides_body: false }, vehicle)
+  if is_by_body(taken_off, vehicle) { carried } else { taken_off }
+}
+
+// Ends a drag. A lamp that has gone from nearest a part that tips to nearest one that doesn't, or
+// the reverse, moves with its new part. Any other keeps its switch, as for a lamp on a cab shield.
 pub fn let_go(before: Design, draft: Design) -> Design {
   require draft.lamps.size == before.lamps.size
   claim only_lamps_differ(draft, result) and result.lamps.size == draft.lamps.size
@@ -69,7 +89,8 @@ pub fn let_go(before: Design, draft: Design) -> Design {
     (was, now) = (before.lamps[i].fitting, result.lamps[i].fitting)
     is_on_body = is_by_body(held.fitting, before.vehicle)
     has_crossed = is_on_body != is_by_body(was, before.vehicle)
-    result.lamps[i] == Lamp { ..held, fitting: Fitting { ..held.fitting, rides_body: now.rides_body } }
+    result.lamps[i]
+        == Lamp { ..held, fitting: Fitting { ..held.fitting, rides_body: now.rides_body } }
       and now.rides_body == if has_crossed { is_on_body } else { was.rides_body }
   }
 
@@ -83,8 +104,8 @@ pub fn let_go(before: Design, draft: Design) -> Design {
   lamps = List.filled_by(draft.lamps.size, i => {
     var lamp = copy draft.lamps[i]
     was = before.lamps[i].fitting
-    tips = is_by_body(lamp.fitting, before.vehicle)
-    lamp.fitting.rides_body = if tips == is_by_body(was, before.vehicle) { was.rides_body } else { tips }
+    (did_tip, tips) = (is_by_body(was, before.vehicle), is_by_body(lamp.fitting, before.vehicle))
+    lamp.fitting.rides_body = if tips == did_tip { was.rides_body } else { tips }
     lamp
   })
 

@@ -1,4 +1,5 @@
 import ./samples { lamp, plow_with, written }
+import ./solid { Point }
 import ./stock
 
 const door = Fitting { x: 100, y: 110, z: 150 }
@@ -63,4 +64,11 @@ test "each stock lamp tips just if the part that it's on does" {
   for it in stock.for_vehicle(vehicle).lamps {
     expect nearest_part(it.fitting, vehicle).tips == it.fitting.rides_body
   }
+}
+
+test "a lamp that's dragged from the top of the raised body to the roof goes where the pointer is" {
+  scene = Scene(:plow, :raised)
+  on_shield = Fitting { x: 10, y: 0, z: 262, rides_body: true }
+  expect on_shield.place(scene) == Point { x: -2396, y: 0, z: 4672 }
+  expect moved_from_side(on_shield, scene, 339.6, -197.2) == Fitting { x: 100, y: 0, z: 270 }
 }

@@ -87,3 +87,26 @@ test "a typed place leaves the switch alone" {
   enter(tab, "Ahead (cm)", "-150")
   expect place(tab) == ["-150", "0", "290"] and not tips(tab)
 }
+
+test "with the body raised, a lamp that's dragged to the cab's roof lands on the roof" {
+  (picture, from, to, landed) = each(
+    ("#plan", (95.0, 406.0), (60.0, -130.0), "130 60 260"),
+    ("#side-view", (-406.0, -167.0), (130.0, -270.0), "130 95 270"),
+  )
+  tab = open_paused()
+  tab.click("Body raised")
+  tab.click("Lamp 7: Tailgate right")
+  drag(tab, from, to, picture: picture)
+  expect place(tab).join(" ") == landed and not tips(tab) and not is_raised(tab)
+}
+
+test "a drag that comes back, or is canceled, leaves the switch alone and the body raised" {
+  tab = open_paused()
+  tab.click("Body raised")
+  tab.point_at(css("#plan"), 95.0, 406.0)
+  tab.pointer_down()
+  tab.point_at(css("#plan"), 60.0, -130.0)
+  if each(true, false) { tab.press("escape") } else { tab.point_at(css("#plan"), 60.0, 406.0) }
+  tab.pointer_up()
+  expect tips(tab) and is_raised(tab) and tab.value("Ahead (cm)") == "-330"
+}
