@@ -1,18 +1,12 @@
 import json
-import test_tabs { BrowserTab, css, wait }
+import test_tabs { BrowserTab, css }
 import ../rules/design { Design }
 import ../rules/samples { tail_mast }
 import ../rules/stock
 import ../rules/vehicle { Vehicle }
-import ./pages { open_paused, open_with, track_of }
+import ./pages { open_as_file, open_paused, open_with, track_of }
 
 with test_tabs
-
-fn open_as_file(tab: BrowserTab, contents: [u8]) {
-  tab.add_file("lamps.json", "application/json", contents)
-  tab.type(css("input[type=file]"), "lamps.json")
-  wait(100ms)
-}
 
 fn saved_file(tab: BrowserTab) -> Design? {
   tab.click("Save file")

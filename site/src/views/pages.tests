@@ -1,6 +1,6 @@
 // Steps that the page tests share.
 import json
-import test_tabs { BrowserTab, css, open_tab }
+import test_tabs { BrowserTab, css, open_tab, wait }
 import ../rules/design { Design }
 
 // The plow truck's stock lamps, stopped at the start of the loop.
@@ -16,6 +16,12 @@ pub fn open_with(design: Design) -> BrowserTab {
   tab.store(:local, design.vehicle.name.replace("_", "-"), json.encode(design))
   tab.click(design.vehicle.label)
   tab
+}
+
+pub fn open_as_file(tab: BrowserTab, contents: [u8]) {
+  tab.add_file("lamps.json", "application/json", contents)
+  tab.type(css("input[type=file]"), "lamps.json")
+  wait(100ms)
 }
 
 pub fn enter(tab: BrowserTab, field: Str, text: Str) {

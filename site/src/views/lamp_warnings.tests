@@ -1,0 +1,74 @@
+// The warnings about where a lamp is, in the Lamp tab, in Findings and on the sheet.
+import test_tabs { BrowserTab, css, role }
+import ../rules/vehicle { Vehicle }
+import ./pages { drag, enter, open_as_file, open_paused, place }
+
+with test_tabs
+
+// Findings and the sheet have to say the same.
+fn warnings(tab: BrowserTab) -> List<Text> {
+  tab.click(role(:tab, "Findings"))
+  on_screen = tab.texts(css(".pane .lamp-warning"))
+  tab.click("Print settings")
+  expect tab.texts(css("dialog .lamp-warning")) == on_screen
+  tab.click("Close")
+  tab.click(role(:tab, "Lamp"))
+  on_screen
+}
+
+const loose_beacon = "Lamp 1, Roof beacon, has nothing to be bolted to."
+
+test "a roof beacon that's set to tip is warned of, wherever the design goes" {
+  warning = "{loose_beacon} It's more than 60 cm from every part that tips."
+  tab = open_paused()
+  tab.click("Lamp 1: Roof beacon")
+  tab.click("Tips with the body")
+  expect tab.is_visible(warning) and warnings(tab) == [warning]
+
+  drag(tab, (0.0, -110.0), (0.0, -130.0))
+  expect place(tab) == ["130", "0", "290"] and tab.is_checked("Tips with the body")
+
+  tab.click("Save file")
+  tab.click("Start over")
+  tab.click("With the stock design")
+  expect warnings(tab) == []
+  open_as_file(tab, tab.downloads()[0].body)
+  expect warnings(tab) == [warning]
+}
+
+test "a lamp may be 60 cm above the roof, but not 61" {
+  tab = open_paused()
+  tab.click("Lamp 1: Roof beacon")
+  enter(tab, "Height (cm)", "320")
+  expect tab.texts(css(".alert")) == [] and warnings(tab) == []
+  enter(tab, "Height (cm)", "321")
+  warning = "{loose_beacon} It's more than 60 cm from every part that stays put."
+  expect tab.texts(css(".alert")) == [warning] and warnings(tab) == [warning]
+}
+
+test "no stock lamp has a warning, and nor has the one that Add lamp puts on the chassis" {
+  tab = open_paused()
+  tab.click(each(Vehicle.all).label)
+  expect warnings(tab) == []
+  tab.click("Add lamp")
+  expect not tab.is_checked("Tips with the body")
+  expect tab.texts(css(".alert")) == [] and warnings(tab) == []
+}
+
+test "Findings and the sheet say that a lamp is inside the cab" {
+  tab = open_paused()
+  tab.click("Lamp 1: Roof beacon")
+  enter(tab, "Height (cm)", "200")
+  expect warnings(tab) == ["Lamp 1, Roof beacon, is inside the cab with the body down."]
+}
+
+test "and that the raised body swings one under the road" {
+  tab = open_paused()
+  tab.click("Lamp 7: Tailgate right")
+  enter(tab, "Ahead (cm)", "-430")
+  enter(tab, "Height (cm)", "60")
+  expect warnings(tab) == [
+    "Lamp 7, Tailgate right, has nothing to be bolted to. It's more than 60 cm from every part that tips.",
+    "Lamp 7, Tailgate right, is under the road with the body raised.",
+  ]
+}
