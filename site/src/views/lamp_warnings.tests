@@ -1,7 +1,11 @@
 // The warnings about where a lamp is, in the Lamp tab, in Findings and on the sheet.
 import test_tabs { BrowserTab, css, role }
+import ../rules/design { Design, max_lamps }
+import ../rules/fitting { Fitting }
+import ../rules/samples { lamp, plow_with }
+import ../rules/solid { Point, Prism }
 import ../rules/vehicle { Vehicle }
-import ./pages { drag, enter, open_as_file, open_paused, place }
+import ./pages { drag, enter, open_as_file, open_paused, open_with, place }
 
 with test_tabs
 
@@ -71,4 +75,42 @@ test "and that the raised body swings one under the road" {
     "Lamp 7, Tailgate right, has nothing to be bolted to. It's more than 60 cm from every part that tips.",
     "Lamp 7, Tailgate right, is under the road with the body raised.",
   ]
+}
+
+// A plain model, which tries 500 places along each edge of the outline.
+fn millimeters_to(shape: Prism, fitting: Fitting) -> F64 {
+  (x, y, z) = (fitting.x * 10, fitting.y * 10, fitting.z * 10)
+  sideways = F64(y - y.clamp(shape.left, shape.right))
+  if shape.solid().contains(Point { x, y: shape.left + 1, z }) { return sideways.abs() }
+
+  var least = 100_000.0
+  for i, a in shape.outline {
+    b = shape.outline[(i + 1) % shape.outline.size]
+    for step in 0..500 {
+      share = F64(step) / 500.0
+      ahead = F64(a.x - x) + share * F64(b.x - a.x)
+      least = min(least, ahead.hypot(F64(a.z - z) + share * F64(b.z - a.z)))
+    }
+  }
+
+  least.hypot(sideways)
+}
+
+test "whatever the design, the sheet warns of just the lamps that are over 60 cm from their parts" (
+  vehicle: Vehicle,
+  fittings: [Fitting; max_lamps],
+) {
+  set_time_limit(120s)
+  tab = open_with(Design { ..plow_with(fittings.map(it => lamp("#.", fitting: it))), vehicle })
+  tab.click("Print settings")
+  printed = tab.texts(css("dialog .lamp-warning"))
+  for i, fitting in fittings {
+    own = vehicle.parts(:lowered).filter(part => part.tips == fitting.rides_body)
+    distance = own.map(part => millimeters_to(part.shape, fitting)).min() else panic("no parts")
+    is_warned =
+      printed.any(it => it.starts_with("Lamp {i + 1}, Lamp, has nothing to be bolted to."))
+
+    // The model can be a twentieth of a millimeter too long.
+    if not (600.0 < distance < 600.05) { expect is_warned == (distance > 600.0) }
+  }
 }
