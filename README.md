@@ -39,6 +39,10 @@ The proofs cover the code in rules/, for calls that return. They don't rule out 
 - Proved: a lamp on the body tips just as the body's parts do, any other stays put, and tipping changes no distance between points that are given in whole centimeters.
 - Only tested: whether the eye is in a beam's cone, which uses floats and is compared with a plain model. Also where the eye is, which parts tip and how far, that their outlines are convex, and that no light gets through their seams. The parts' sizes are data, and tests notice a change to only some of them.
 
+**A lamp with nothing to be bolted to is never on a sheet without its warning.** That's a lamp that's more than 60 cm, in a straight line with the body down, from every part that moves as it does. It still counts, since a shop may fit a mast.
+- Proved: the list of warnings for Findings and the sheet has that warning for every such lamp in the design, and for no other. The distance is exact, to the nearest place on a part's own shape.
+- Only tested: that the Lamp tab, Findings and the sheet show it, by number and name, and their warnings that a lamp is inside a part or under the road. Of those two, a lamp gets the first that's found, with the body down and then raised.
+
 **Dark gaps are exact ticks, including across the loop's end.**
 - Proved: the longest gap given for a spot really occurs there, and none is longer, wherever it starts. A spot passes exactly when it sees some light and that gap is within the limit. The list of a spot's gaps has each one once, at its full length.
 - Proved: the findings take in just the bearings that fail, and each gives its arc's verdict, its longest gap and a bearing that has that gap. For the sheet's findings, the proof runs from the design's own lamps, vehicle, walk and limit.
@@ -59,7 +63,7 @@ All that's drawn or printed, and the forms, dragging, saving and Undo, are only 
 - "Together" means that linked lamps are delayed by the same amount, so a pair that alternates goes on alternating.
 - A beam is a cone with a hard edge, and 360° shines every way. An eye within a millimeter of the edge is inside it. A lamp on the body tips with it. Brightness isn't modeled, so this is no check against a lighting standard, and the default limits are only examples.
 - The walk is checked at each whole degree, at the one distance and eye height in Setup. The body is either down or raised to 53°.
-- The vehicles are simplified and can't be edited. Glass is opaque, a body counts as full, and a lamp is a point that may be put where there's nothing to bolt it to.
+- The vehicles are simplified and can't be edited. Glass is opaque, a body counts as full, and a lamp is a point.
 - When a drag takes a lamp from nearest a part that tips to nearest one that doesn't, or the reverse, "Tips with the body" follows the new part as the lamp is let go. Any other drag, and a typed place, leave it alone. The nearest part is the one that the Lamp tab names, going by the box around each with the body down.
 - A lamp's place is measured with the body down, so the body is lowered when a lamp that tips is added, or a drag changes the switch. A lamp that's dragged off the raised body stays under the pointer if it's nearest a part that stays put there, and otherwise comes down with the body.
 - One pointer drags at a time, and a second finger is ignored until the first lifts.

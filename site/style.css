@@ -61,6 +61,7 @@ main { max-width: 110rem; margin-inline: auto; padding: 0 0.75rem 0.75rem; }
 .sidebar { grid-area: side; gap: 0.7rem; padding: 0.7rem; }
 .pane { display: grid; gap: 0.65rem; margin: 0; padding: 0; }
 .pane p { margin: 0; }
+.alert { overflow-wrap: anywhere; }
 .fields {
   display: grid;
   grid-template-columns: repeat(3, minmax(0, 1fr));

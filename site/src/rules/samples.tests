@@ -1,6 +1,7 @@
 import ./design { Centiamps, Design, Lamp, Link, Setup }
 import ./fitting { Fitting }
 import ./sight { Walk }
+import ./solid { Point, Prism }
 import ./track { Tick, Track }
 import ./vehicle { Vehicle }
 
@@ -41,4 +42,29 @@ pub fn tail_mast(vehicle: Vehicle) -> Design {
     lamps: [lamp("..##.#..", draw: 250, fitting: Fitting { x: -430, y: 0, z: 240 })],
     setup: Setup { unit: "No. 9", tick_ms: 50, gap_limit: 3, current_limit: 249, walk },
   }
+}
+
+// A plain model of how far a lamp is from the parts that move as it does.
+pub fn millimeters_to_own_parts(fitting: Fitting, vehicle: Vehicle) -> F64 {
+  own = vehicle.parts(:lowered).filter(part => part.tips == fitting.rides_body)
+  own.map(part => millimeters_to(part.shape, fitting)).min() else panic("there are parts of each kind")
+}
+
+// This tries 500 places along each edge of the outline.
+fn millimeters_to(shape: Prism, fitting: Fitting) -> F64 {
+  (x, y, z) = (fitting.x * 10, fitting.y * 10, fitting.z * 10)
+  sideways = F64(y - y.clamp(shape.left, shape.right))
+  if shape.solid().contains(Point { x, y: shape.left + 1, z }) { return sideways.abs() }
+
+  var least = 100_000.0
+  for i, a in shape.outline {
+    b = shape.outline[(i + 1) % shape.outline.size]
+    for step in 0..500 {
+      share = F64(step) / 500.0
+      ahead = F64(a.x - x) + share * F64(b.x - a.x)
+      least = min(least, ahead.hypot(F64(a.z - z) + share * F64(b.z - a.z)))
+    }
+  }
+
+  least.hypot(sideways)
 }

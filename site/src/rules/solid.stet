@@ -51,7 +51,7 @@ pub fn Prism.solid(self) -> Solid {
   Solid { walls }
 }
 
-fn Prism.corner_after(self, index: Size) -> Corner { @outline[(index + 1) % @outline.size] }
+pub fn Prism.corner_after(self, index: Size) -> Corner { @outline[(index + 1) % @outline.size] }
 
 fn wall_along(a: Corner, b: Corner) -> Wall {
   claim every from: Point {
@@ -71,7 +71,7 @@ pub fn Solid.contains(self, point: Point) -> Bool { @walls.all(wall => wall.dept
 pub spec data Fraction { part: Int, whole: Int }
 
 // A coordinate this far from `start` to `end`. It's multiplied by `along.whole`, to keep it exact.
-spec fn between(start: Int, end: Int, along: Fraction) -> Int {
+pub spec fn between(start: Int, end: Int, along: Fraction) -> Int {
   start * (along.whole - along.part) + end * along.part
 }
 

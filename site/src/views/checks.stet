@@ -1,7 +1,9 @@
 // The verdicts on the whole design, and the arcs of the walk that need attention.
 import icons { Icon }
 import ../rules/current
+import ../rules/design { Design }
 import ../rules/findings { Finding }
+import ../rules/mounting
 import ../rules/survey
 import ../rules/vehicle { Pose }
 import ../state/editor
@@ -35,6 +37,7 @@ pub view Summary() {
 pub view Findings() {
   live limit = editor.design.setup.gap_limit
 
+  <LampWarnings design={editor.design}/>
   <p class="muted intro">
     "Where a viewer sees no lamp, or is in the dark for over {words.ticks_and_time(@limit, editor.design)}. "
     "Pick one to stand there."
@@ -50,6 +53,14 @@ pub view Findings() {
       }
       for finding in found key finding.first { <FindingButton finding={finding} pose={pose}/> }
     </div>
+  }
+}
+
+pub view LampWarnings(design: Design) {
+  for i, warning in mounting.warnings(design) key i {
+    <p class="alert warning lamp-warning">
+      {words.for_problem(warning.problem, warning.lamp, design.lamps[warning.lamp])}
+    </p>
   }
 }
 

@@ -2,12 +2,13 @@
 import icons { Icon }
 import ../rules/design { Lamp, Link }
 import ../rules/fitting { Fitting }
+import ../rules/mounting
 import ../rules/placing
 import ../rules/track { Preset, Track }
-import ../rules/vehicle { Pose, Scene }
 import ../state/editor { change_lamp }
 import ./amps_field { AmpsField }
 import ./side_view { SideView }
+import ./words
 
 pub view LampForm(index: Size) {
   lamp = editor.design.lamps.get(index) else return
@@ -25,20 +26,13 @@ pub view LampForm(index: Size) {
   </div>
   <SideView index={index} fitting={lamp.fitting}/>
   <Mounting index={index} fitting={lamp.fitting}/>
+  <Warnings index={index} lamp={lamp}/>
   <Beam index={index} fitting={lamp.fitting}/>
   <Timing index={index} lamp={lamp}/>
   <Buttons index={index}/>
 }
 
 view Mounting(index: Size, fitting: Fitting) {
-  live support = placing.nearest_part(fitting, editor.vehicle)
-  live burials = Pose.all.filter_map(pose => {
-    scene = Scene(editor.vehicle, pose)
-    place = fitting.place(scene)
-    if place.is_under_road() { return (pose, "under the road") }
-    scene.part_around(place).map(part => (pose, "inside the {part}"))
-  })
-
   <div class="fields">
     <label>
       "Ahead (cm)"
@@ -74,10 +68,21 @@ view Mounting(index: Size, fitting: Fitting) {
     />
     "Tips with the body"
   </label>
-  if @burials.first() is some((pose, burial)) {
-    <p class="alert warning" role="status">"{pose.label}, this lamp is {burial}."</p>
+}
+
+view Warnings(index: Size, lamp: Lamp) {
+  live support = placing.nearest_part(lamp.fitting, editor.vehicle)
+
+  for i, problem in mounting.problems(lamp.fitting, editor.vehicle) key i {
+    <p class="alert warning" role="status">
+      match problem {
+        :unsupported => "{words.for_problem(problem, index, lamp)}"
+        :under_road(pose) => "{pose.label}, this lamp is under the road."
+        :inside(part, pose) => "{pose.label}, this lamp is inside the {part}."
+      }
+    </p>
   }
-  if @support.tips != fitting.rides_body {
+  if @support.tips != lamp.fitting.rides_body {
     does = if @support.tips { "tips" } else { "stays put" }
     <p class="alert warning" role="status">
       "The nearest part is the {@support.name}, which {does}. Should this lamp?"

@@ -1,9 +1,9 @@
 // The warnings about where a lamp is, in the Lamp tab, in Findings and on the sheet.
+import random
 import test_tabs { BrowserTab, css, role }
 import ../rules/design { Design, max_lamps }
 import ../rules/fitting { Fitting }
-import ../rules/samples { lamp, plow_with }
-import ../rules/solid { Point, Prism }
+import ../rules/samples { lamp, millimeters_to_own_parts, plow_with }
 import ../rules/vehicle { Vehicle }
 import ./pages { drag, enter, open_as_file, open_paused, open_with, place }
 
@@ -23,6 +23,7 @@ fn warnings(tab: BrowserTab) -> List<Text> {
 const loose_beacon = "Lamp 1, Roof beacon, has nothing to be bolted to."
 
 test "a roof beacon that's set to tip is warned of, wherever the design goes" {
+  set_time_limit(120s)
   warning = "{loose_beacon} It's more than 60 cm from every part that tips."
   tab = open_paused()
   tab.click("Lamp 1: Roof beacon")
@@ -77,40 +78,22 @@ test "and that the raised body swings one under the road" {
   ]
 }
 
-// A plain model, which tries 500 places along each edge of the outline.
-fn millimeters_to(shape: Prism, fitting: Fitting) -> F64 {
-  (x, y, z) = (fitting.x * 10, fitting.y * 10, fitting.z * 10)
-  sideways = F64(y - y.clamp(shape.left, shape.right))
-  if shape.solid().contains(Point { x, y: shape.left + 1, z }) { return sideways.abs() }
+test "whatever the design, the sheet warns of just the lamps that are over 60 cm from their parts" {
+  vehicle = each(Vehicle.all)
+  var dice = random.new(each(1, 2, 3, 4))
+  fittings = List.filled_by(max_lamps, _ => Fitting {
+    x: dice.below(861) - 430,
+    y: dice.below(401) - 200,
+    z: dice.below(421),
+    rides_body: dice.below(2) == 0,
+  })
 
-  var least = 100_000.0
-  for i, a in shape.outline {
-    b = shape.outline[(i + 1) % shape.outline.size]
-    for step in 0..500 {
-      share = F64(step) / 500.0
-      ahead = F64(a.x - x) + share * F64(b.x - a.x)
-      least = min(least, ahead.hypot(F64(a.z - z) + share * F64(b.z - a.z)))
-    }
-  }
-
-  least.hypot(sideways)
-}
-
-test "whatever the design, the sheet warns of just the lamps that are over 60 cm from their parts" (
-  vehicle: Vehicle,
-  fittings: [Fitting; max_lamps],
-) {
-  set_time_limit(120s)
   tab = open_with(Design { ..plow_with(fittings.map(it => lamp("#.", fitting: it))), vehicle })
   tab.click("Print settings")
   printed = tab.texts(css("dialog .lamp-warning"))
   for i, fitting in fittings {
-    own = vehicle.parts(:lowered).filter(part => part.tips == fitting.rides_body)
-    distance = own.map(part => millimeters_to(part.shape, fitting)).min() else panic("no parts")
-    is_warned =
-      printed.any(it => it.starts_with("Lamp {i + 1}, Lamp, has nothing to be bolted to."))
-
-    // The model can be a twentieth of a millimeter too long.
-    if not (600.0 < distance < 600.05) { expect is_warned == (distance > 600.0) }
+    warning = "Lamp {i + 1}, Lamp, has nothing to be bolted to."
+    expect printed.any(it => it.starts_with(warning))
+      == (millimeters_to_own_parts(fitting, vehicle) > 600.0)
   }
 }

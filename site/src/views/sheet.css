@@ -38,3 +38,4 @@ ul { margin-block: 0; }
 .side { width: 17rem; }
 .top { width: 5.5rem; }
 .played { position: relative; width: 8rem; height: 1.2rem; }
+.settings-sheet :global(.lamp-warning) { margin-block: 0.3rem; padding-block: 0.3rem; }

@@ -9,6 +9,7 @@ import ../rules/findings
 import ../rules/survey
 import ../rules/vehicle { Pose, Scene }
 import ../state/editor
+import ./checks { LampWarnings }
 import ./outline { from_side, side_view_box }
 import ./plan_shapes { from_above }
 import ./strips
@@ -38,6 +39,7 @@ pub view PrintButton() {
         <button class="primary" autofocus on.click={Window.print()}>"Print"</button>
       </header>
       <Overview design={editor.saved}/>
+      <LampWarnings design={editor.saved}/>
       <Lamps design={editor.saved}/>
       <Warnings design={editor.saved}/>
     </dialog.Dialog>

@@ -1,7 +1,8 @@
 // How figures are put into words, so that the page and the printout say them alike.
-import ../rules/design { Design }
+import ../rules/design { Design, Lamp }
 import ../rules/findings { Finding }
 import ../rules/fitting { Fitting }
+import ../rules/mounting { Problem, longest_bracket }
 import ../rules/sight { Sight }
 import ../rules/survey { Spot }
 import ../rules/track { runs }
@@ -41,6 +42,17 @@ pub fn for_arc(finding: Finding) -> Text {
 pub fn for_darkness(finding: Finding, design: Design) -> Text {
   if finding.verdict == :blind { return "No lamp is ever seen" }
   "Dark for up to {ticks_and_time(finding.gap, design)}"
+}
+
+pub fn for_problem(problem: Problem, index: Size, lamp: Lamp) -> Text {
+  subject = if lamp.name.is_blank() { "Lamp {index + 1}" } else { "Lamp {index + 1}, {lamp.name}," }
+  moves = if lamp.fitting.rides_body { "tips" } else { "stays put" }
+  match problem {
+    :unsupported => "{subject} has nothing to be bolted to. "
+      + "It's more than {longest_bracket} cm from every part that {moves}."
+    :under_road(pose) => "{subject} is under the road with the {pose.label.lower_ascii()}."
+    :inside(part, pose) => "{subject} is inside the {part} with the {pose.label.lower_ascii()}."
+  }
 }
 
 pub fn title(design: Design) -> Text {
