@@ -25,3 +25,44 @@ test "a refused entry is told its range and unit, and leaves nothing to undo" {
   expect refusal(tab, "Distance (m)", "7").contains("8 to 60 m")
   expect tab.is_disabled("Undo")
 }
+
+table Field | pane: Str | label: Str            | least: Str | most: Str | unit: Str | outside: (Str, Str) {
+  draw      | "Lamp"    | "Draw (A)"            | "0"        | "99.99"   | " A"      | ("-0.01", "100")
+  ahead     | "Lamp"    | "Ahead (cm)"          | "-430"     | "430"     | " cm"     | ("-431", "431")
+  right     | "Lamp"    | "Right (cm)"          | "-200"     | "200"     | " cm"     | ("-201", "201")
+  height    | "Lamp"    | "Height (cm)"         | "0"        | "420"     | " cm"     | ("-1", "421")
+  beam      | "Lamp"    | "Beam (°)"            | "10"       | "360"     | "°"       | ("9", "361")
+  aim       | "Lamp"    | "Aim (°)"             | "0"        | "359"     | "°"       | ("-0.5", "359.5")
+  offset    | "Lamp"    | "Offset (ticks)"      | "0"        | "31"      | " ticks"  | ("-0.5", "31.5")
+  length    | "Setup"   | "Loop (ticks)"        | "2"        | "64"      | " ticks"  | ("1", "65")
+  tick      | "Setup"   | "One tick (ms)"       | "20"       | "250"     | " ms"     | ("19", "251")
+  gap       | "Setup"   | "Longest gap (ticks)" | "0"        | "64"      | " ticks"  | ("-1", "65")
+  peak      | "Setup"   | "Peak current (A)"    | "0"        | "99.99"   | " A"      | ("-0.01", "100")
+  distance  | "Setup"   | "Distance (m)"        | "8"        | "60"      | " m"      | ("7", "61")
+}
+
+test "that table has every number field in the Lamp tab and Setup" {
+  pane = each("Lamp", "Setup")
+  tab = open_on_lamp()
+  tab.click(role(:tab, pane))
+  expect tab.count(css(".pane input:is([type=number], [inputmode])"))
+    == Field.all.count(it => it.pane == pane)
+}
+
+test "each one gives its range for whatever it refuses, and takes both ends of that range" {
+  field = each(Field.all)
+  tab = open_on_lamp()
+  tab.click(role(:tab, field.pane))
+  before = tab.value(field.label)
+  for mistake in [field.outside.0, field.outside.1, "", "lots", "25.125", "99999999999999999999"] {
+    said = refusal(tab, field.label, mistake)
+    expect said.starts_with("{field.label}: ")
+      and said.contains(" from {field.least} to {field.most}{field.unit}")
+    expect tab.value(field.label) == before and tab.is_disabled("Undo")
+  }
+
+  for limit in [field.least, field.most] {
+    expect refusal(tab, field.label, limit) == ""
+    expect tab.value(field.label).to_float() == limit.to_float()
+  }
+}
