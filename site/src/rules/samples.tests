@@ -47,7 +47,8 @@ pub fn tail_mast(vehicle: Vehicle) -> Design {
 // A plain model of how far a lamp is from the parts that move as it does.
 pub fn millimeters_to_own_parts(fitting: Fitting, vehicle: Vehicle) -> F64 {
   own = vehicle.parts(:lowered).filter(part => part.tips == fitting.rides_body)
-  own.map(part => millimeters_to(part.shape, fitting)).min() else panic("there are parts of each kind")
+  own.map(part => millimeters_to(part.shape, fitting)).min()
+    else panic("there are parts of each kind")
 }
 
 // This tries 500 places along each edge of the outline.

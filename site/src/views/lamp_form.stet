@@ -1,12 +1,12 @@
 // The selected lamp's settings.
 import icons { Icon }
 import ../rules/design { Lamp, Link }
-import ../rules/fitting { Fitting }
+import ../rules/fitting { Fitting, highest_reach, longest_reach, widest_reach }
 import ../rules/mounting
 import ../rules/placing
 import ../rules/track { Preset, Track }
 import ../state/editor { change_lamp }
-import ./amps_field { AmpsField }
+import ./number_field { AmpsField, NumberField }
 import ./side_view { SideView }
 import ./words
 
@@ -21,7 +21,7 @@ pub view LampForm(index: Size) {
     <AmpsField
       label="Draw (A)"
       current={lamp.draw}
-      on.change={change_lamp(index, it => it.draw = value)}
+      on.accept={change_lamp(index, it => it.draw = value)}
     />
   </div>
   <SideView index={index} fitting={lamp.fitting}/>
@@ -34,30 +34,27 @@ pub view LampForm(index: Size) {
 
 view Mounting(index: Size, fitting: Fitting) {
   <div class="fields">
-    <label>
-      "Ahead (cm)"
-      <input
-        type="number"
-        value={fitting.x}
-        on.change={change_lamp(index, it => it.fitting.x = value)}
-      />
-    </label>
-    <label>
-      "Right (cm)"
-      <input
-        type="number"
-        value={fitting.y}
-        on.change={change_lamp(index, it => it.fitting.y = value)}
-      />
-    </label>
-    <label>
-      "Height (cm)"
-      <input
-        type="number"
-        value={fitting.z}
-        on.change={change_lamp(index, it => it.fitting.z = value)}
-      />
-    </label>
+    <NumberField
+      label="Ahead (cm)"
+      number={fitting.x}
+      range={(-longest_reach, longest_reach)}
+      unit=" cm"
+      on.accept={change_lamp(index, it => it.fitting.x = value)}
+    />
+    <NumberField
+      label="Right (cm)"
+      number={fitting.y}
+      range={(-widest_reach, widest_reach)}
+      unit=" cm"
+      on.accept={change_lamp(index, it => it.fitting.y = value)}
+    />
+    <NumberField
+      label="Height (cm)"
+      number={fitting.z}
+      range={(0, highest_reach)}
+      unit=" cm"
+      on.accept={change_lamp(index, it => it.fitting.z = value)}
+    />
   </div>
   <label>
     <input
@@ -92,23 +89,22 @@ view Warnings(index: Size, lamp: Lamp) {
 
 view Beam(index: Size, fitting: Fitting) {
   <div class="fields">
-    <label>
-      "Beam (°)"
-      <input
-        type="number"
-        value={fitting.beam}
-        on.change={change_lamp(index, it => it.fitting.beam = value)}
-      />
-    </label>
-    <label>
-      "Aim (°)"
-      <input
-        type="number"
-        disabled={fitting.beam == 360}
-        value={Int(fitting.aim)}
-        on.change={change_lamp(index, it => it.fitting.aim = value.floor_mod(360))}
-      />
-    </label>
+    <NumberField
+      label="Beam (°)"
+      number={fitting.beam}
+      range={(10, 360)}
+      unit="°"
+      on.accept={change_lamp(index, it => it.fitting.beam = value)}
+    />
+    <NumberField
+      label="Aim (°)"
+      number={fitting.aim}
+      range={(0, 359)}
+      unit="°"
+      wraps
+      disabled={fitting.beam == 360}
+      on.accept={change_lamp(index, it => it.fitting.aim = value)}
+    />
     <small class="muted">
       if fitting.beam == 360 { "It shines every way." } else { "0° is ahead, 90° is right." }
     </small>
@@ -123,11 +119,6 @@ view Timing(index: Size, lamp: Lamp) {
     change_lamp(index, it => it.track = chosen.track(it.track.length(), offset: it.track.offset))
   }
 
-  // An offset that's past either end of the loop wraps round.
-  fn set_offset(ticks: Int) {
-    change_lamp(index, it => it.track = Track { ..it.track, offset: ticks.floor_mod(@length) })
-  }
-
   <div class="fields">
     <label>
       "Pattern"
@@ -138,15 +129,15 @@ view Timing(index: Size, lamp: Lamp) {
         }
       </select>
     </label>
-    <label>
-      "Offset (ticks)"
-      <input
-        type="number"
-        data-tip="Delays this lamp alone, even if it's linked"
-        value={Int(lamp.track.offset)}
-        on.change={set_offset(value)}
-      />
-    </label>
+    <NumberField
+      label="Offset (ticks)"
+      number={lamp.track.offset}
+      range={(0, @length - 1)}
+      unit=" ticks"
+      wraps
+      data-tip="Delays this lamp alone, even if it's linked"
+      on.accept={change_lamp(index, it => it.track = Track { ..it.track, offset: value })}
+    />
     <label>
       "Link"
       <select

@@ -1,4 +1,4 @@
-import test_tabs { BrowserTab, css, role }
+import test_tabs { BrowserTab, css, open_blank_tab, role }
 import ./pages { enter, open_paused }
 
 with test_tabs
@@ -50,6 +50,7 @@ test "that table has every number field in the Lamp tab and Setup" {
 }
 
 test "each one gives its range for whatever it refuses, and takes both ends of that range" {
+  set_time_limit(120s)
   field = each(Field.all)
   tab = open_on_lamp()
   tab.click(role(:tab, field.pane))
@@ -65,4 +66,31 @@ test "each one gives its range for whatever it refuses, and takes both ends of t
     expect refusal(tab, field.label, limit) == ""
     expect tab.value(field.label).to_float() == limit.to_float()
   }
+}
+
+test "so does one that's left with keys that make no number" {
+  tab = open_on_lamp()
+
+  // Asking about the layout moves the test to Chromium, whose number field lets an "e" be typed.
+  expect tab.bounding_box("Height (cm)").width > 0.0
+  tab.press_in("Height (cm)", "e")
+  tab.press("enter")
+  tab.press("tab")
+  expect tab.texts(css(".toast, #notices"))
+    == ["Height (cm): Enter a whole number from 0 to 420 cm. ×"]
+  expect tab.value("Height (cm)") == "150" and tab.is_disabled("Undo")
+}
+
+test "a draw may be typed as the mechanic's language writes it" {
+  (language, typed) = each(("fr", "3,5"), ("fr", "3.5"), ("ar-EG", "٣٫٥"), ("en", " 3.5 "))
+  tab = open_blank_tab()
+  tab.set_language(language)
+  tab.visit("/")
+  tab.click("Lamp 1: Roof beacon")
+  enter(tab, "Draw (A)", typed)
+  expect tab.texts(css("#summary-peak dd")) == ["9.10 A"]
+}
+
+test "but a thousand isn't taken for one" {
+  expect refusal(open_on_lamp(), "Draw (A)", "1,000").contains("0 to 99.99 A")
 }

@@ -1,7 +1,8 @@
 // The settings that apply to the whole vehicle.
 import ../rules/sight { Viewer }
+import ../rules/track { max_ticks }
 import ../state/editor { change_setup }
-import ./amps_field { AmpsField }
+import ./number_field { AmpsField, NumberField }
 
 pub view SetupForm() {
   live setup = editor.design.setup
@@ -17,39 +18,36 @@ pub view SetupForm() {
     </label>
 
     <h3 class="double">"The flasher"</h3>
-    <label>
-      "Loop (ticks)"
-      <input
-        type="number"
-        value={editor.design.length}
-        on.change={editor.change(editor.saved.resized(value))}
-      />
-    </label>
-    <label>
-      "One tick (ms)"
-      <input
-        type="number"
-        value={@setup.tick_ms}
-        on.change={change_setup(it => it.tick_ms = value)}
-      />
-    </label>
+    <NumberField
+      label="Loop (ticks)"
+      number={editor.design.length}
+      range={(2, max_ticks)}
+      unit=" ticks"
+      on.accept={editor.change(editor.saved.resized(value))}
+    />
+    <NumberField
+      label="One tick (ms)"
+      number={@setup.tick_ms}
+      range={(20, 250)}
+      unit=" ms"
+      on.accept={change_setup(it => it.tick_ms = value)}
+    />
     <small class="double muted">
       "A shorter loop cuts the end off every track, and a longer one adds dark ticks."
     </small>
 
     <h3 class="double">"Your limits"</h3>
-    <label>
-      "Longest gap (ticks)"
-      <input
-        type="number"
-        value={@setup.gap_limit}
-        on.change={change_setup(it => it.gap_limit = value)}
-      />
-    </label>
+    <NumberField
+      label="Longest gap (ticks)"
+      number={@setup.gap_limit}
+      range={(0, max_ticks)}
+      unit=" ticks"
+      on.accept={change_setup(it => it.gap_limit = value)}
+    />
     <AmpsField
       label="Peak current (A)"
       current={@setup.current_limit}
-      on.change={change_setup(it => it.current_limit = value)}
+      on.accept={change_setup(it => it.current_limit = value)}
     />
 
     <h3 class="double">"The walk around"</h3>
@@ -59,14 +57,13 @@ pub view SetupForm() {
         for viewer in Viewer.all { <option value={viewer.name}>{viewer.label}</option> }
       </select>
     </label>
-    <label>
-      "Distance (m)"
-      <input
-        type="number"
-        value={@setup.walk.distance}
-        on.change={change_setup(it => it.walk.distance = value)}
-      />
-    </label>
+    <NumberField
+      label="Distance (m)"
+      number={@setup.walk.distance}
+      range={(8, 60)}
+      unit=" m"
+      on.accept={change_setup(it => it.walk.distance = value)}
+    />
     <small class="double muted">
       "Every check is made from this distance, "
       "with the eye {@setup.walk.viewer.eye_height} cm above the road."
