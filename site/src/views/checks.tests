@@ -88,3 +88,15 @@ test "a single blind degree is a finding" {
   expect tab.texts(css("#findings-lowered .finding")) == ["rear, at 180° No lamp is ever seen"]
   expect tab.texts(css("#summary-lowered.blind dd")) == ["Blind"]
 }
+
+test "an arc that takes in both sides is named for what it leaves out" {
+  tab = open_paused()
+  tab.click("Lamp 1: Roof beacon")
+  tab.click("Tips with the body")
+  tab.click("Findings")
+  expect tab.texts(css("#findings-raised .finding"))
+    == ["all but the front, 58° to 331° Dark for up to 16 ticks (400 ms)"]
+  tab.click("Print settings")
+  expect tab.texts(css(".warnings li")).filter(it => it.starts_with("Body raised"))
+    == ["Body raised, all but the front, 58° to 331°: Dark for up to 16 ticks (400 ms)"]
+}

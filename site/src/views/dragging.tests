@@ -20,6 +20,8 @@ test "a tailgate lamp that's dragged onto the cab's roof stays put, and leaves t
   expect tab.texts(css(".alert")) == []
   tab.click("Findings")
   expect tab.texts(css("#findings-raised .blind b")) == ["Rear, 159° to 201°"]
+  expect tab.texts(css("#findings-lowered b")) == ["All but the front, 58° to 331°"]
+  expect tab.texts(css("#findings-lowered small")) == ["Dark for up to 16 ticks (400 ms)"]
 
   tab.click("Undo")
   tab.click("Lamp")
