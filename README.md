@@ -67,6 +67,7 @@ All that's drawn or printed, and the forms, dragging, saving and Undo, are only 
 - When a drag takes a lamp from nearest a part that tips to nearest one that doesn't, or the reverse, "Tips with the body" follows the new part as the lamp is let go. Any other drag, and a typed place, leave it alone. The nearest part is the one that the Lamp tab names, going by the box around each with the body down.
 - A lamp's place is measured with the body down, so the body is lowered when a lamp that tips is added, or a drag changes the switch. A lamp that's dragged off the raised body stays under the pointer if it's nearest a part that stays put there, and otherwise comes down with the body.
 - A number field that refuses an entry gives its range and unit, and leaves the design alone. A whole number that's past either end of Aim or Offset wraps round. Amps may have a decimal comma.
+- An arc is named for its middle. One of more than 180 bearings is named for the middle of what it leaves out, as in "all but the front".
 - One pointer drags at a time, and a second finger is ignored until the first lifts.
 - A lit lamp draws a steady current, with no inrush, and a dark one draws none.
 

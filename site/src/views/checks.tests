@@ -27,7 +27,7 @@ test "the findings give each arc and its gap, which crosses the loop's end" {
   design = plow_with([lamp("..##.#..", draw: 800, fitting: mast)])
   tab = open_with(Design { ..design, setup: Setup { gap_limit: 3, tick_ms: 50 } })
   expect tab.texts(css("#findings-lowered .finding")) == [
-    "left side, 135° to 45° No lamp is ever seen",
+    "all but the right side, 135° to 45° No lamp is ever seen",
     "right side, 46° to 134° Dark for up to 4 ticks (200 ms)",
   ]
   expect tab.texts(css("#summary-peak.fine small")) == ["Within 8.00 A"]
@@ -60,7 +60,7 @@ test "each vehicle's findings are of its own shadow, on its own walk, against it
   for (pose, edge) in [("lowered", lowered), ("raised", raised)] {
     expect tab.texts(css("#findings-{pose} .finding")) == [
       "front, {360 - edge}° to {edge}° No lamp is ever seen",
-      "rear, {edge + 1}° to {359 - edge}° Dark for up to 4 ticks (200 ms)",
+      "all but the front, {edge + 1}° to {359 - edge}° Dark for up to 4 ticks (200 ms)",
     ]
   }
 

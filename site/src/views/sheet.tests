@@ -56,9 +56,9 @@ test "the sheet warns of the design's own vehicle, on its own walk, against its 
   expect tab.is_visible("Truck driver at 10 m, with gaps of up to 3 ticks allowed")
   expect tab.texts(css(".warnings li")) == [
     "Body down, front, {360 - lowered}° to {lowered}°: No lamp is ever seen",
-    "Body down, rear, {lowered + 1}° to {359 - lowered}°: Dark for up to 4 ticks (200 ms)",
+    "Body down, all but the front, {lowered + 1}° to {359 - lowered}°: Dark for up to 4 ticks (200 ms)",
     "Body raised, front, {360 - raised}° to {raised}°: No lamp is ever seen",
-    "Body raised, rear, {raised + 1}° to {359 - raised}°: Dark for up to 4 ticks (200 ms)",
+    "Body raised, all but the front, {raised + 1}° to {359 - raised}°: Dark for up to 4 ticks (200 ms)",
   ]
 }
 

@@ -28,15 +28,20 @@ pub fn for_sight(sight: Sight) -> Text {
   }
 }
 
-// An arc is named for its middle.
+// An arc is named for its middle, or if it's over half the walk, for the middle of what's left out.
 pub fn for_arc(finding: Finding) -> Text {
-  sweep = (finding.last - finding.first).floor_mod(360)
-  side = findings.side_name((finding.first + sweep / 2) % 360)
-  match sweep {
-    0 => "{side}, at {finding.first}°"
-    359 => "every side"
-    else => "{side}, {finding.first}° to {finding.last}°"
+  count = (finding.last - finding.first).floor_mod(360) + 1
+  ends = "{finding.first}° to {finding.last}°"
+  match count {
+    1 => "{findings.side_name(finding.first)}, at {finding.first}°"
+    2..=180 => "{side_of_middle(finding.first, count)}, {ends}"
+    360 => "every side"
+    else => "all but the {side_of_middle(finding.last + 1, 360 - count)}, {ends}"
   }
+}
+
+fn side_of_middle(first: Int, count: Int) -> Text {
+  findings.side_name((first + (count - 1) / 2) % 360)
 }
 
 pub fn for_darkness(finding: Finding, design: Design) -> Text {
