@@ -9,15 +9,12 @@ A flash pattern editor for a work truck's amber lamps. It checks what can be see
 
 **The page shows flashing lights.** It starts paused if your device asks for reduced motion.
 
-## Open questions
+## What the owner has settled, and the limits that leaves
 
-The spec doesn't settle these. Each says what the page does today, and what it could do instead.
-
-1. **Should a pass cover more than one walk?** Only the distance and the viewer in Setup are checked. A plow truck that passes at 20 m can be blind for 20° at 8 m. The page could check a range of distances, and all three viewers.
-2. **Should it cover the places between whole degrees?** From 8 m, the stock plow truck with its body raised has a blind sliver about 6 cm wide between 158° and 159°, and no finding calls it blind. Finer steps would narrow such slivers, and only working out each shadow's edges would rule them out.
-3. **May a suggestion add gaps that are over the limit?** It answers only for each spot's longest gap. So where that's too long already, gaps of 1 and 5 ticks may become 3 and 3, and with a limit of 1, the stock plow truck's 2 and 4 become 2, 4 and 2. A stricter rule would turn down more suggestions.
-4. **Should a lamp count if there's nothing to bolt it to?** One that's dragged from the body to the cab's roof still tips, so it floats 5 m up and cures the blind spot behind. The Lamp tab questions it, but the findings and the sheet don't. Dragging could set whether it tips, or the sheet could warn of it.
-5. **Should work be harder to lose?** Open and Start over replace a vehicle's design without asking, and Undo lasts only until a reload or another tab's change. A reload drops an entry that's still being typed, and a browser that's killed can lose up to a minute of edits. The page could ask first, and move its designs to storage that outlasts a crash, where an older build wouldn't find them.
+1. **A pass covers the one walk in Setup, at whole degrees,** with the body down or fully raised. Findings and the sheet both say so. A plow truck that passes at 20 m can be blind for 20° at 8 m. A shadow can also fall between two degrees: from 8 m, the stock plow truck with its body raised has a blind sliver about 6 cm wide between 158° and 159°, and no finding calls it blind.
+2. **A suggestion answers only for each spot's longest gap.** So where that's too long already, gaps of 1 and 5 ticks may become 3 and 3, and with a limit of 1, the stock plow truck's 2 and 4 become 2, 4 and 2. The search stays as it is, and can miss the lowest peak, as described below.
+3. **A lamp with nothing to be bolted to is warned of, and still counts,** since a shop may fit a mast. So the findings hold only once that mast is there. A lamp within 60 cm of a part that moves as it does gets no such warning, whether or not that part could carry it.
+4. **Saving, Open and Start over stay as they are,** since Undo brings a design back. Open and Start over don't ask first, and Undo lasts only until a reload or another tab's change. A reload drops an entry that's still being typed, and a browser that's killed can lose up to a minute of edits.
 
 ## Using it
 
@@ -39,7 +36,7 @@ The proofs cover the code in rules/, for calls that return. They don't rule out 
 - Proved: a lamp on the body tips just as the body's parts do, any other stays put, and tipping changes no distance between points that are given in whole centimeters.
 - Only tested: whether the eye is in a beam's cone, which uses floats and is compared with a plain model. Also where the eye is, which parts tip and how far, that their outlines are convex, and that no light gets through their seams. The parts' sizes are data, and tests notice a change to only some of them.
 
-**A lamp with nothing to be bolted to is never on a sheet without its warning.** That's a lamp that's more than 60 cm, in a straight line with the body down, from every part that moves as it does. It still counts, since a shop may fit a mast.
+**A lamp with nothing to be bolted to is never on a sheet without its warning.** That's a lamp that's more than 60 cm, in a straight line with the body down, from every part that moves as it does.
 - Proved: the list of warnings for Findings and the sheet has that warning for every such lamp in the design, and for no other. The distance is exact, to the nearest place on a part's own shape.
 - Only tested: that the Lamp tab, Findings and the sheet show it, by number and name, and their warnings that a lamp is inside a part or under the road. Of those two, a lamp gets the first that's found, with the body down and then raised.
 

@@ -15,7 +15,7 @@
   white-space: nowrap;
 }
 
-.intro { margin: 0; font-size: 0.8rem; }
+.intro, .scope { margin: 0; font-size: 0.8rem; }
 .findings { display: grid; gap: 0.35rem; }
 .passed { display: flex; align-items: center; gap: 0.4rem; margin: 0; color: var(--verdict); }
 .finding {

@@ -54,6 +54,7 @@ pub view Findings() {
       for finding in found key finding.first { <FindingButton finding={finding} pose={pose}/> }
     </div>
   }
+  <p class="muted scope">{words.for_walk(editor.design.setup.walk)}</p>
 }
 
 pub view LampWarnings(design: Design) {

@@ -165,4 +165,5 @@ view Warnings(design: Design) {
       }
     }
   </ul>
+  <small class="scope">{words.for_walk(@setup.walk)}</small>
 }

@@ -97,3 +97,16 @@ test "the browser's own Print leaves out a suggestion that's open but not applie
   expect tab.is_visible("Lamp settings: Plow truck")
     and not tab.is_visible("Lower the peak by 3.20 A")
 }
+
+test "Findings and the sheet say which walk a pass covers" {
+  rest = "at each whole degree, with the body down or fully raised."
+  tab = open_with(plow_with([lamp("#.")]))
+  expect tab.texts(css(".pane .scope")) == ["Checked only for a car driver at 20 m, {rest}"]
+  tab.click("Setup")
+  tab.type("Viewer", "Pedestrian")
+  enter(tab, "Distance (m)", "8")
+  tab.click("Findings")
+  expect tab.texts(css(".pane .scope")) == ["Checked only for a pedestrian at 8 m, {rest}"]
+  tab.click("Print settings")
+  expect tab.texts(css("dialog .scope")) == ["Checked only for a pedestrian at 8 m, {rest}"]
+}

@@ -3,7 +3,7 @@ import ../rules/design { Design, Lamp }
 import ../rules/findings { Finding }
 import ../rules/fitting { Fitting }
 import ../rules/mounting { Problem, longest_bracket }
-import ../rules/sight { Sight }
+import ../rules/sight { Sight, Walk }
 import ../rules/survey { Spot }
 import ../rules/track { runs }
 
@@ -47,6 +47,12 @@ fn side_of_middle(first: Int, count: Int) -> Text {
 pub fn for_darkness(finding: Finding, design: Design) -> Text {
   if finding.verdict == :blind { return "No lamp is ever seen" }
   "Dark for up to {ticks_and_time(finding.gap, design)}"
+}
+
+// What a pass covers.
+pub fn for_walk(walk: Walk) -> Text {
+  "Checked only for a {walk.viewer.label.lower_ascii()} at {walk.distance} m, at each whole degree, "
+    + "with the body down or fully raised."
 }
 
 pub fn for_problem(problem: Problem, index: Size, lamp: Lamp) -> Text {
