@@ -1,6 +1,10 @@
 // Each picture has to show its lamps' numbers, where they can be read.
+import random
 import test_tabs { BoundingBox, BrowserTab, css }
-import ./pages { enter, open_paused }
+import ../rules/design { max_lamps }
+import ../rules/fitting { Fitting }
+import ../rules/samples { lamp, plow_with }
+import ./pages { enter, open_paused, open_with }
 
 with test_tabs
 
@@ -45,4 +49,38 @@ test "the sheet shows the lamps on the left from the left" {
   tab = open_paused()
   tab.click("Print settings")
   expect tab.texts(css("[aria-label='The lamps from the left'] .marker")) == ["2", "4", "6"]
+}
+
+// The crowds run from one stack to the whole truck, and some are in a corner of the pictures.
+test "however the lamps are crowded, each can be read from above and from its own side" {
+  set_time_limit(120s)
+  (x, y, z, spread) = each(
+    (110, 0, 290, 0),
+    (430, -200, 0, 0),
+    (-400, 170, 390, 30),
+    (0, 0, 200, 60),
+    (0, 0, 200, 200),
+  )
+  var dice = random.new(1)
+  fittings = List.filled_by(max_lamps, _ => Fitting {
+    x: x + dice.below(spread * 2 + 1) - spread,
+    y: y + dice.below(spread * 2 + 1) - spread,
+    z: z + dice.below(spread * 2 + 1) - spread,
+    rides_body: dice.below(2) == 0,
+  })
+
+  numbers = List.filled_by(max_lamps, i => i + 1)
+  every_lamp = numbers.map(it => "{it}")
+  tab = open_with(plow_with(fittings.map(it => lamp("#.", fitting: it))))
+  for pose in ["Body down", "Body raised"] {
+    tab.click(pose)
+    expect readable(tab, "#plan") == every_lamp
+  }
+
+  tab.click("Print settings")
+  expect readable(tab, "dialog .top") == every_lamp
+  for (side, is_left) in [("left", true), ("right", false)] {
+    expect readable(tab, "[aria-label='The lamps from the {side}']")
+      == numbers.filter(it => (fittings[it - 1].y < 0) == is_left).map(it => "{it}")
+  }
 }
