@@ -55,11 +55,22 @@ test "the sheet draws its own vehicle with the body down, even while it's raised
   tab = open_with(stock.for_vehicle(:leaf_truck))
   tab.click("Body raised")
   tab.click("Print settings")
-  expect draws(tab, "dialog .side polygon[points='{lowered_box}']")
+  expect draws(tab, "dialog .side.right polygon[points='{lowered_box}']")
   expect draws(tab, "dialog .top rect[x='-110'][y='-5'][width='220'][height='305']")
-  expect tab.texts(css("dialog .side .marker")) == ["1", "3", "5"]
-  expect tab.attribute(css("dialog .side [data-lamp='5']"), "transform")
+  expect tab.texts(css("dialog .side.right .marker")) == ["1", "3", "5"]
+  expect tab.attribute(css("dialog .side.right [data-lamp='5']"), "transform")
     == "translate(-300.0 -235.0)"
   expect tab.attribute(css("dialog .top [data-lamp='5']"), "transform") == "translate(95.0 300.0)"
   expect tab.has_text(css("dialog"), "center line, 160 cm ahead of the rear axle")
+}
+
+// The wing plow hangs on the right, so from the left it's behind everything else.
+test "the sheet's picture from the left has the nose to the left, and the nearest parts in front" {
+  tab = open_with(stock.for_vehicle(:plow))
+  tab.click("Print settings")
+  expect tab.attribute(css("dialog .side.left [data-lamp='2']"), "transform")
+    == "translate(-330.0 -150.0)"
+  expect tab.attribute(css("dialog .side.left polygon:first-of-type"), "points")
+    == "-160.0 -35.0 -190.0 -90.0 0.0 -215.0 35.0 -160.0"
+  expect tab.texts(css("dialog figcaption")) == ["From the left", "From the right"]
 }

@@ -22,12 +22,22 @@ pub view FromAbove(parts: [Part]) {
 pub const side_view_width = 1100.0
 pub const side_view_box = "-580 -495 1100 520"
 
-pub fn from_side(point: Point) -> Dot { Dot { x: F64(point.x) / 10.0, y: F64(-point.z) / 10.0 } }
+// `nose` is the way that the vehicle points across the picture.
+pub table Side | nose: Int {
+  left | -1
+  right | 1
+}
 
-pub view FromSide(parts: [Part]) {
+pub fn from_side(point: Point, side: Side = :right) -> Dot {
+  Dot { x: F64(point.x * side.nose) / 10.0, y: F64(-point.z) / 10.0 }
+}
+
+pub view FromSide(parts: [Part], side: Side = :right) {
   <path class="part" d="M -580 0 H 520"/>
-  for i, part in parts.sorted_by(it => it.shape.right) key i {
-    corners = part.shape.outline.map(it => from_side(Point { x: it.x, y: 0, z: it.z }).pair())
+
+  // The nearest parts are drawn last.
+  for i, part in parts.sorted_by(it => if side == :right { it.shape.right } else { -it.shape.left }) key i {
+    corners = part.shape.outline.map(it => from_side(Point { x: it.x, y: 0, z: it.z }, side: side).pair())
     <polygon class="part {part.finish.name}" points={corners.join(" ")}/>
   }
 }

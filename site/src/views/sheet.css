@@ -35,7 +35,8 @@ ul { margin-block: 0; }
   gap: 1rem;
 }
 .facts { padding: 0; list-style: none; }
-.side { width: 17rem; }
+figure { margin: 0; text-align: center; }
+.side { display: block; width: 16rem; }
 .top { width: 5.5rem; }
 .played { position: relative; width: 8rem; height: 1.2rem; }
 .settings-sheet :global(.lamp-warning) { margin-block: 0.3rem; padding-block: 0.3rem; }

@@ -10,7 +10,7 @@ import ../rules/survey
 import ../rules/vehicle { Pose, Scene }
 import ../state/editor
 import ./checks { LampWarnings }
-import ./outline { from_side, side_view_box }
+import ./outline { Side, from_side }
 import ./plan_shapes { from_above }
 import ./strips
 import ./words
@@ -62,18 +62,9 @@ view Overview(design: Design) {
       </li>
       <li><b>"Average: "</b>{words.amps(current.average(design))}</li>
     </ul>
-    <svg class="side" viewBox={side_view_box} role="img" aria-label="The lamps from the right">
-      <outline.FromSide parts={design.vehicle.parts(:lowered)}/>
-      for i, lamp in design.lamps key i {
-        if lamp.fitting.y < 0 { continue }
-        <outline.LampMarker
-          number={i + 1}
-          at={from_side(lamp.fitting.place(@scene))}
-          radius={32.0}
-          is_lit
-        />
-      }
-    </svg>
+    <div>
+      for side in Side.all { <SidePicture design={design} side={side}/> }
+    </div>
     <svg class="top" viewBox="-250 -480 500 960" role="img" aria-label="The lamps from above">
       <outline.FromAbove parts={design.vehicle.parts(:lowered)}/>
       for i, lamp in design.lamps key i {
@@ -86,6 +77,32 @@ view Overview(design: Design) {
       }
     </svg>
   </div>
+}
+
+// A lamp that's on the center line is shown from the right.
+view SidePicture(design: Design, side: Side) {
+  live scene = Scene(design.vehicle, :lowered)
+
+  <figure>
+    <svg
+      class="side {side.name}"
+      viewBox="-480 -470 960 510"
+      role="img"
+      aria-label="The lamps from the {side.name}"
+    >
+      <outline.FromSide parts={design.vehicle.parts(:lowered)} side={side}/>
+      for i, lamp in design.lamps key i {
+        if (lamp.fitting.y < 0) != (side == :left) { continue }
+        <outline.LampMarker
+          number={i + 1}
+          at={from_side(lamp.fitting.place(@scene), side: side)}
+          radius={32.0}
+          is_lit
+        />
+      }
+    </svg>
+    <figcaption><small>"From the {side.name}"</small></figcaption>
+  </figure>
 }
 
 pub data Row { number: Int }
