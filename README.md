@@ -66,6 +66,7 @@ All that's drawn or printed, and the forms, dragging, saving and Undo, are only 
 - A number field that refuses an entry gives its range and unit, and leaves the design alone. A whole number that's past either end of Aim or Offset wraps round. Amps may have a decimal comma.
 - An arc is named for its middle. One of more than 180 bearings is named for the middle of what it leaves out, as in "all but the front".
 - The sheet shows each lamp from above and from its own side, which is the right for one on the center line. The Lamp tab shows its one lamp from the right, whichever side that's on.
+- Where lamps are too close for their numbers, each is a dot, with a line to its number. On the outline, pressing or dragging the number picks or moves that lamp.
 - One pointer drags at a time, and a second finger is ignored until the first lifts.
 - A lit lamp draws a steady current, with no inrush, and a dark one draws none.
 

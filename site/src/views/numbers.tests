@@ -4,7 +4,7 @@ import test_tabs { BoundingBox, BrowserTab, css }
 import ../rules/design { max_lamps }
 import ../rules/fitting { Fitting }
 import ../rules/samples { lamp, plow_with }
-import ./pages { enter, open_paused, open_with }
+import ./pages { drag, enter, open_paused, open_with }
 
 with test_tabs
 
@@ -83,4 +83,34 @@ test "however the lamps are crowded, each can be read from above and from its ow
     expect readable(tab, "[aria-label='The lamps from the {side}']")
       == numbers.filter(it => (fittings[it - 1].y < 0) == is_left).map(it => "{it}")
   }
+}
+
+test "a number that's moved aside has a line to its lamp's true place" {
+  tab = stack_on_beacon()
+  tab.click("Print settings")
+  for (picture, number, place) in [
+    ("#plan", 1, "0.0 -110.0"),
+    ("dialog .top", 8, "0.0 -110.0"),
+    ("dialog .right", 1, "110.0 -290.0"),
+    ("dialog .right", 8, "110.0 -310.0"),
+  ] {
+    moved = tab.attribute(css("{picture} [data-lamp='{number}']"), "transform") else ""
+    disc = moved.replace("translate(", "").replace(")", "")
+    expect tab.attribute(css("{picture} [data-leader='{number}'] path"), "d")
+      == "M {place} L {disc}"
+  }
+
+  expect tab.count(css("dialog .right .leader circle[cx='110'][cy='-310']")) == 1
+  expect tab.count(css("#plan .leader")) == 2
+}
+
+// The beacon's number goes straight ahead of the stack, by 1.2 times the 57 cm between two discs.
+test "pressing that number picks its lamp, and dragging it moves the lamp as far" {
+  tab = stack_on_beacon()
+  expect tab.attribute(css("#plan [data-lamp='1']"), "transform") == "translate(0.0 -178.6)"
+  tab.point_at(css("#plan"), 0.0, -179.0)
+  tab.double_click(css("#plan"))
+  expect tab.texts(css("#plan .marker.selected")) == ["1"] and tab.count(css("#plan .marker")) == 8
+  drag(tab, (0.0, -179.0), (30.0, -179.0))
+  expect pages.place(tab) == ["110", "30", "290"]
 }

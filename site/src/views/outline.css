@@ -12,3 +12,6 @@
 .marker.lit circle { fill: var(--amber); }
 .marker.lit text { fill: #241600; }
 .marker.selected circle { stroke: white; stroke-width: 7; }
+
+.leader path { stroke: var(--foreground); }
+.leader circle { fill: var(--foreground); stroke: var(--well); stroke-width: 3; }

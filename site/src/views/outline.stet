@@ -1,6 +1,7 @@
 // Flat drawings of a vehicle and its lamps, in centimeters.
 import ../rules/parts { Part }
 import ../rules/solid { Point }
+import ./callouts { Callout }
 import ./plan_shapes { Dot }
 
 pub view FromAbove(parts: [Part]) {
@@ -42,10 +43,20 @@ pub view FromSide(parts: [Part], side: Side = :right) {
   }
 }
 
+// These go under the markers, so that no line crosses a number.
+pub view Leaders(callouts: [Callout], radius: F64) {
+  for callout in callouts.filter(it => it.is_moved()) {
+    <g class="leader" data-leader={callout.lamp + 1}>
+      <path d="M {callout.place.pair()} L {callout.disc.pair()}" stroke-width={radius * 0.15}/>
+      <circle cx={callout.place.x} cy={callout.place.y} r={radius * 0.3}/>
+    </g>
+  }
+}
+
 pub view LampMarker(
   number: Int,
   at: Dot,
-  radius: F64 = 26.0,
+  radius: F64,
   is_lit: Bool = false,
   is_selected: Bool = false,
 ) {

@@ -5,8 +5,8 @@ import ../state/editor
 import ../state/playback
 import ../state/viewer
 import ./outline
-import ./plan_shapes { half_size, middle, ring_radius, viewer_radius }
-import ./pointing { dot_of }
+import ./plan_shapes { middle, ring_radius, viewer_radius }
+import ./pointing { dot_of, frame }
 
 const beam_reach = 230.0
 
@@ -24,7 +24,7 @@ pub view Plan() {
     </header>
     <svg
       id="plan"
-      viewBox="{-half_size} {-half_size} {half_size * 2.0} {half_size * 2.0}"
+      viewBox={frame.view_box()}
       role="img"
       aria-label="The vehicle from above"
       on.pointerdown={await pointing.press(event)}
@@ -38,8 +38,8 @@ pub view Plan() {
       <outline.FromAbove parts={editor.vehicle.parts(viewer.pose)}/>
       <Beams/>
       if editor.selected is some(index) { <Reach index={index}/> }
-      <Lamps/>
       <Eye/>
+      <Lamps/>
     </svg>
     <footer>
       <span>"Longest dark gap:"</span>
@@ -94,12 +94,15 @@ view Reach(index: Size) {
 }
 
 view Lamps() {
-  for i, lamp in editor.design.lamps key i {
+  <outline.Leaders callouts={pointing.numbers} radius={frame.radius}/>
+  for callout in pointing.numbers {
+    lamp = editor.design.lamps.get(callout.lamp) else continue
     <outline.LampMarker
-      number={i + 1}
+      number={callout.lamp + 1}
+      at={callout.disc}
+      radius={frame.radius}
       is_lit={lamp.track.is_lit(playback.tick)}
-      is_selected={editor.selected == i}
-      at={dot_of(lamp.fitting)}
+      is_selected={editor.selected == callout.lamp}
     />
   }
 }

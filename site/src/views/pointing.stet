@@ -4,6 +4,7 @@ import ../rules/fitting { Fitting }
 import ../rules/placing
 import ../state/editor
 import ../state/viewer
+import ./callouts { Frame }
 import ./plan_shapes { Dot, from_above, half_size, middle, ring_radius }
 
 // These are centimeters on the drawing. A press that moves less than `wobble` is just a click.
@@ -11,9 +12,13 @@ const grab_radius = 45.0
 const aim_reach = 130.0
 const wobble = 10.0
 
+pub const frame = Frame { left: -half_size, top: -half_size, width: half_size * 2.0, height: half_size * 2.0, radius: 26.0 }
+
 type Grip = eye(pointer: Int) | lamp(index: Size, from: Dot) | aim(index: Size)
 
 var grip: Grip? = none
+
+pub live numbers = callouts.lay_out(List.filled_by(editor.design.lamps.size, i => (i, dot_of(editor.design.lamps[i].fitting))), frame)
 
 pub fn dot_of(fitting: Fitting) -> Dot { from_above(fitting.place(viewer.scene)) }
 
@@ -27,7 +32,7 @@ fn dot_under(event: PointerEvent) -> Dot {
   Dot { x: event.x * scale - half_size, y: event.y * scale - half_size }
 }
 
-// The nearest lamp or handle. Of lamps that are stacked one above another, the selected one wins.
+// The nearest lamp, number or handle. Of lamps that are stacked, the selected one wins.
 fn grip_at(dot: Dot) -> Grip? {
   var choices = List<(Grip, Dot)>()
   for index, lamp in editor.design.lamps {
@@ -36,6 +41,7 @@ fn grip_at(dot: Dot) -> Grip? {
       if is_selected { 0 } else { choices.size },
       (:lamp(index, dot), dot_of(lamp.fitting)),
     )
+    choices.push((:lamp(index, dot), @numbers[index].disc))
     if is_selected and aim_handle(lamp.fitting) is some(handle) {
       choices.push((:aim(index), handle))
     }

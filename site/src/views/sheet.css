@@ -27,16 +27,17 @@ h3 { font-size: 0.9rem; }
 small { display: block; color: var(--muted-foreground); }
 ul { margin-block: 0; }
 
-.overview {
+.overview, .sides {
   display: flex;
   flex-wrap: wrap;
   align-items: center;
   justify-content: space-between;
-  gap: 1rem;
+  gap: 0.5rem;
 }
-.facts { padding: 0; list-style: none; }
+.sides { flex: 1 1 16rem; }
+.facts { width: 100%; padding: 0; list-style: none; }
 figure { margin: 0; text-align: center; }
 .side { display: block; width: 16rem; }
-.top { width: 5.5rem; }
+.top { width: 10rem; }
 .played { position: relative; width: 8rem; height: 1.2rem; }
-.settings-sheet :global(.lamp-warning) { margin-block: 0.3rem; padding-block: 0.3rem; }
+.settings-sheet :global(.lamp-warning) { margin-block: 0.3rem; padding-block: 0.3rem; font-weight: 600; }

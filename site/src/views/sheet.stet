@@ -6,14 +6,26 @@ import widgets/dialog
 import ../rules/current
 import ../rules/design { Design, Lamp }
 import ../rules/findings
+import ../rules/solid { Point }
 import ../rules/survey
-import ../rules/vehicle { Pose, Scene }
+import ../rules/vehicle { Pose, Scene, Vehicle }
 import ../state/editor
+import ./callouts { Frame }
 import ./checks { LampWarnings }
 import ./outline { Side, from_side }
-import ./plan_shapes { from_above }
+import ./plan_shapes { Dot, from_above }
 import ./strips
 import ./words
+
+pub const side_frame = Frame {
+  left: -480.0,
+  top: -470.0,
+  width: 960.0,
+  height: 510.0,
+  radius: 30.0,
+}
+
+pub const top_frame = Frame { left: -300.0, top: -480.0, width: 600.0, height: 960.0, radius: 30.0 }
 
 pub view PrintButton() {
   var is_open = false
@@ -48,61 +60,61 @@ pub view PrintButton() {
 
 view Overview(design: Design) {
   live scene = Scene(design.vehicle, :lowered)
+  live places = List.filled_by(design.lamps.size, i => (i, design.lamps[i].fitting.place(@scene)))
   live peak = current.peak(design)
   live limit = design.setup.current_limit
 
   <div class="overview">
-    <ul class="facts">
-      <li><b>"Tick: "</b>"{design.setup.tick_ms} ms"</li>
-      <li><b>"Loop: "</b>{words.ticks_and_time(design.length, design)}</li>
-      <li>
-        <b>"Peak: "</b>"{words.amps(@peak)}, "
-        if @peak > @limit { <b>"over"</b> } else { "within" }
-        " the {words.amps(@limit)} limit"
-      </li>
-      <li><b>"Average: "</b>{words.amps(current.average(design))}</li>
-    </ul>
-    <div>
-      for side in Side.all { <SidePicture design={design} side={side}/> }
-    </div>
-    <svg class="top" viewBox="-250 -480 500 960" role="img" aria-label="The lamps from above">
-      <outline.FromAbove parts={design.vehicle.parts(:lowered)}/>
-      for i, lamp in design.lamps key i {
-        <outline.LampMarker
-          number={i + 1}
-          at={from_above(lamp.fitting.place(@scene))}
-          radius={44.0}
-          is_lit
-        />
+    <div class="sides">
+      <ul class="facts">
+        <li><b>"Tick: "</b>"{design.setup.tick_ms} ms"</li>
+        <li><b>"Loop: "</b>{words.ticks_and_time(design.length, design)}</li>
+        <li>
+          <b>"Peak: "</b>"{words.amps(@peak)}, "
+          if @peak > @limit { <b>"over"</b> } else { "within" }
+          " the {words.amps(@limit)} limit"
+        </li>
+        <li><b>"Average: "</b>{words.amps(current.average(design))}</li>
+      </ul>
+      for side in Side.all {
+        <SidePicture vehicle={design.vehicle} places={@places} side={side}/>
       }
+    </div>
+    <svg class="top" viewBox={top_frame.view_box()} role="img" aria-label="The lamps from above">
+      <outline.FromAbove parts={design.vehicle.parts(:lowered)}/>
+      <Numbers lamps={@places.map(((i, place)) => (i, from_above(place)))} frame={top_frame}/>
     </svg>
   </div>
 }
 
 // A lamp that's on the center line is shown from the right.
-view SidePicture(design: Design, side: Side) {
-  live scene = Scene(design.vehicle, :lowered)
+view SidePicture(vehicle: Vehicle, places: [(Int, Point)], side: Side) {
+  live own = places.filter(((_, place)) => (place.y < 0) == (side == :left))
 
   <figure>
     <svg
       class="side {side.name}"
-      viewBox="-480 -470 960 510"
+      viewBox={side_frame.view_box()}
       role="img"
       aria-label="The lamps from the {side.name}"
     >
-      <outline.FromSide parts={design.vehicle.parts(:lowered)} side={side}/>
-      for i, lamp in design.lamps key i {
-        if (lamp.fitting.y < 0) != (side == :left) { continue }
-        <outline.LampMarker
-          number={i + 1}
-          at={from_side(lamp.fitting.place(@scene), side: side)}
-          radius={32.0}
-          is_lit
-        />
-      }
+      <outline.FromSide parts={vehicle.parts(:lowered)} side={side}/>
+      <Numbers
+        lamps={@own.map(((i, place)) => (i, from_side(place, side: side)))}
+        frame={side_frame}
+      />
     </svg>
     <figcaption><small>"From the {side.name}"</small></figcaption>
   </figure>
+}
+
+view Numbers(lamps: [(Int, Dot)], frame: Frame) {
+  live numbers = callouts.lay_out(lamps, frame)
+
+  <outline.Leaders callouts={@numbers} radius={frame.radius}/>
+  for callout in @numbers {
+    <outline.LampMarker number={callout.lamp + 1} at={callout.disc} radius={frame.radius} is_lit/>
+  }
 }
 
 pub data Row { number: Int }

@@ -78,6 +78,9 @@ test "the browser's own Print prints the sheet, which fits the paper's width" {
   tab.set_printing(true)
   expect tab.is_visible("Lamp settings: Plow truck") and not tab.is_visible(css(".bench"))
   expect tab.bounding_box(css("dialog table")).width <= 720.0
+
+  // The three pictures share a row, or the sheet would run on to a second page.
+  expect tab.bounding_box(css("dialog .overview")).height < 300.0
 }
 
 test "the largest design prints every lamp, and fits too" {
