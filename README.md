@@ -34,7 +34,7 @@ The proofs cover the code in rules/, for calls that return. They don't rule out 
 - Proved: on the design's own vehicle and walk, at each bearing and tick and in either pose, the viewer sees light exactly when some lamp is all three.
 - Proved: a lamp is lit exactly when its pattern, delayed by its offset, says so. It's obstructed exactly when it's under the road, or some point on the line to the eye is inside one of the vehicle's parts, and no part is left out.
 - Proved: a lamp on the body tips just as the body's parts do, any other stays put, and tipping changes no distance between points that are given in whole centimeters.
-- Only tested: whether the eye is in a beam's cone, which uses floats and is compared with a plain model. Also where the eye is, which parts tip and how far, that their outlines are convex, and that no light gets through their seams. The parts' sizes are data, and tests notice a change to only some of them.
+- Only tested: whether the eye is in a beam's cone, which uses floats and is compared with a plain model. Also where the eye is, which parts tip and how far, that their outlines are convex, and that no light gets through their seams. The parts' sizes are data. Tests hold each part's corners and sides to a second record of them, and check that it blocks light out to each.
 
 **A lamp with nothing to be bolted to is never on a sheet without its warning.** That's a lamp that's more than 60 cm, in a straight line with the body down, from every part that moves as it does.
 - Proved: the list of warnings for Findings and the sheet has that warning for every such lamp in the design, and for no other. The distance is exact, to the nearest place on a part's own shape.
