@@ -21,7 +21,7 @@ A flash pattern editor for a work truck's amber lamps. It checks what can be see
 1. Pick the plow truck, the sweeper or the leaf truck. Each starts with lamps that have something wrong with them.
 2. Double-click the outline to place a lamp, drag it to move it, and turn its handle to aim it. The Lamp tab has its height, beam angle, draw and link.
 3. Drag along its track to paint flashes. The arrows beside the track slide it, with any lamps that are linked to it.
-4. Drag the eye round the ring, or press Walk around, and then raise the body. Findings lists each arc that's blind or dark for too long.
+4. Drag the eye round the ring, or press Walk around, and then raise the body. Findings lists each arc that's blind or dark for too long, and any lamp that can't be fitted where it is.
 5. Press Suggest offsets to lower the peak, and Print settings for the shop's sheet.
 
 Setup has the loop, your limits and the viewer. The browser keeps one design for each vehicle, and Save file and Open keep more. A design has up to 16 lamps and 6 links, on one loop of 2 to 64 ticks.
@@ -43,7 +43,7 @@ The proofs cover the code in rules/, for calls that return. They don't rule out 
 **Dark gaps are exact ticks, including across the loop's end.**
 - Proved: the longest gap given for a spot really occurs there, and none is longer, wherever it starts. A spot passes exactly when it sees some light and that gap is within the limit. The list of a spot's gaps has each one once, at its full length.
 - Proved: the findings take in just the bearings that fail, and each gives its arc's verdict, its longest gap and a bearing that has that gap. For the sheet's findings, the proof runs from the design's own lamps, vehicle, walk and limit.
-- Only tested: that the screen passes on the right survey and limit, that neighboring bearings make one finding, and the names of the sides.
+- Only tested: that the screen passes on the right survey and limit, that neighboring bearings make one finding, and the names of the sides and arcs.
 
 **Suggested offsets keep linked lamps together, and never raise the peak current.**
 - Proved: the peak is the most that the lit lamps draw at any tick. A suggestion changes nothing but offsets, keeps the lag between any two linked lamps, and makes no spot blind.
@@ -52,8 +52,9 @@ The proofs cover the code in rules/, for calls that return. They don't rule out 
 
 **An edit changes only what it's about.**
 - Proved: painting changes just the ticks that are painted, and resizing the loop keeps the ticks that remain and the other settings. Sliding moves just a lamp and those linked to it. Adding, changing or removing a lamp leaves the rest of the design alone, except that a mirrored lamp may gain a link.
+- Proved: letting go of a drag changes nothing but "Tips with the body", which follows the new part just when the nearest part has gone from one kind to the other. Which part is nearest, where the drag puts the lamp and lowering the body are only tested.
 
-All that's drawn or printed, and the forms, dragging, saving and Undo, are only tested. The findings and the sheet are read back on all three vehicles, and for the sweeper and the leaf truck, with no setting at its default and with blind arcs that are worked out by hand. site/test/print.py checks that a real printout has a row for each lamp, in full ink.
+All that's drawn or printed, and the forms, dragging, saving and Undo, are only tested. The findings and the sheet are read back on all three vehicles, and for the sweeper and the leaf truck, with no setting at its default and with blind arcs that are worked out by hand. That no number hides another is tested on generated crowds of 16 lamps. site/test/print.py checks that a real printout has a row for each lamp, in full ink.
 
 ## What was decided, and what's left out
 
