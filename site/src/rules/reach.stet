@@ -44,8 +44,6 @@ pub fn is_within(shape: Prism, point: Point, reach: Int) -> Bool {
     if is_outline_close(shape, point, square(reach) - square(y - point.y)) {
       is_outline_close(shape, point, room)
     }
-  } by {
-    more_room(shape, point, square(reach) - square(y - point.y), room)
   }
 
   is_near_outline(shape, point, room)

@@ -25,8 +25,8 @@ pub const side_view_box = "-580 -495 1100 520"
 
 // `nose` is the way that the vehicle points across the picture.
 pub table Side | nose: Int {
-  left | -1
-  right | 1
+  left         | -1
+  right        | 1
 }
 
 pub fn from_side(point: Point, side: Side = :right) -> Dot {
@@ -37,8 +37,10 @@ pub view FromSide(parts: [Part], side: Side = :right) {
   <path class="part" d="M -580 0 H 520"/>
 
   // The nearest parts are drawn last.
-  for i, part in parts.sorted_by(it => if side == :right { it.shape.right } else { -it.shape.left }) key i {
-    corners = part.shape.outline.map(it => from_side(Point { x: it.x, y: 0, z: it.z }, side: side).pair())
+  for i, part in parts.sorted_by(it => if side == :right { it.shape.right } else { -it.shape.left })
+      key i {
+    corners =
+      part.shape.outline.map(it => from_side(Point { x: it.x, y: 0, z: it.z }, side: side).pair())
     <polygon class="part {part.finish.name}" points={corners.join(" ")}/>
   }
 }

@@ -12,13 +12,22 @@ const grab_radius = 45.0
 const aim_reach = 130.0
 const wobble = 10.0
 
-pub const frame = Frame { left: -half_size, top: -half_size, width: half_size * 2.0, height: half_size * 2.0, radius: 26.0 }
+pub const frame = Frame {
+  left: -half_size,
+  top: -half_size,
+  width: half_size * 2.0,
+  height: half_size * 2.0,
+  radius: 26.0,
+}
 
 type Grip = eye(pointer: Int) | lamp(index: Size, from: Dot) | aim(index: Size)
 
 var grip: Grip? = none
 
-pub live numbers = callouts.lay_out(List.filled_by(editor.design.lamps.size, i => (i, dot_of(editor.design.lamps[i].fitting))), frame)
+pub live numbers = callouts.lay_out(
+  List.filled_by(editor.design.lamps.size, i => (i, dot_of(editor.design.lamps[i].fitting))),
+  frame,
+)
 
 pub fn dot_of(fitting: Fitting) -> Dot { from_above(fitting.place(viewer.scene)) }
 

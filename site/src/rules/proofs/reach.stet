@@ -1,18 +1,5 @@
 part of reach
 
-proof fn more_room(shape: Prism, point: Point, room: Int, more: Int) {
-  require room <= more
-  claim if is_outline_close(shape, point, room) { is_outline_close(shape, point, more) }
-
-  prove every i, a in shape.outline {
-    every along: Fraction {
-      if is_close(a, shape.corner_after(i), along, point, room) {
-        is_close(a, shape.corner_after(i), along, point, more)
-      }
-    }
-  }
-}
-
 // The square of the distance along a line is a parabola, whose lowest point is at dot / length.
 spec fn parabola(length: Int, dot: Int, start: Int, along: Fraction) -> Int {
   length * square(along.part) - 2 * dot * along.part * along.whole + start * square(along.whole)
@@ -44,19 +31,16 @@ proof fn none_is_lower(length: Int, dot: Int, start: Int, along: Fraction, room:
   if not dips_to(length, dot, start, along, room) { return }
   height = parabola(length, dot, start, along)
   prove w * w > 0 and height <= room * (w * w)
-  if dot <= 0 {
-    prove p * w >= 0
-    prove dot * (p * w) <= 0
-    prove start * (w * w) <= height
-  } else if dot >= length {
+  if dot <= 0 { return }
+  if dot >= length {
+    // The parabola is higher here than at the far end, by a product of two factors that aren't
+    // negative.
     prove height - (length - 2 * dot + start) * (w * w)
       == (w - p) * (2 * dot * w - length * (w + p))
     prove 2 * dot * w - length * (w + p) >= 0
-    prove (length - 2 * dot + start) * (w * w) <= height
   } else {
+    // Completing the square shows how far it is above its lowest point.
     prove height * length == square(length * p - dot * w) + (start * length - dot * dot) * (w * w)
-    prove height * length <= room * (w * w) * length
-    prove square(length * p - dot * w) >= 0
     prove (start * length - dot * dot) * (w * w) <= (room * length) * (w * w)
   }
 }
@@ -78,7 +62,6 @@ proof fn lowest_decides(length: Int, dot: Int, start: Int, room: Int) {
   } else if dot >= length {
     prove dips_to(length, dot, start, Fraction { part: 1, whole: 1 }, room)
   } else {
-    prove (start * length - dot * dot) * length <= room * length * length
     prove dips_to(length, dot, start, Fraction { part: dot, whole: length }, room)
   }
 }
