@@ -1,6 +1,6 @@
 // Whether a point is within some distance of a part, in a straight line. Squares are compared, so
 // a lamp that's right at the limit is never put over it by rounding.
-import ./solid { Corner, Fraction, Point, Prism, between }
+import ./solid { Corner, Fraction, Millimeters, Point, Prism, between }
 
 part proofs/reach
 
@@ -58,6 +58,14 @@ fn is_near_outline(shape: Prism, point: Point, room: Int) -> Bool {
 
 // Whether the point is inside the outline, as seen from the side.
 fn is_over_outline(shape: Prism, point: Point) -> Bool {
+  // It's the same inside that blocks the light.
+  claim every y: Millimeters {
+    between_sides = Point { ..point, y }
+    if shape.left < y < shape.right {
+      result == shape.is_met(between_sides, between_sides, Fraction { part: 1, whole: 2 })
+    }
+  }
+
   every i, a in shape.outline {
     b = shape.corner_after(i)
     (b.x - a.x) * (point.z - a.z) > (b.z - a.z) * (point.x - a.x)
