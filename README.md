@@ -26,6 +26,17 @@ A flash pattern editor for a work truck's amber lamps. It checks what can be see
 
 Setup has the loop, your limits and the viewer. The browser keeps one design for each vehicle, and Save file and Open keep more. A design has up to 16 lamps and 6 links, on one loop of 2 to 64 ticks.
 
+## Equipment
+
+The Equipment tab makes the truck match the one in the bay. Equipment belongs to the design, in the browser and in its file, and each change is one Undo. Starting over with the stock design resets it, and with no lamps keeps it. Changing it never moves a lamp or changes a lamp's settings.
+
+- **A design has up to 8 pieces.** Each is a box in whole centimeters, square to the truck, that's wholly within a lamp's room with the body down. An entry or a file that breaks this is refused. A piece with a blank name is called by its place in the list.
+- **A piece is a part like any other,** for light, for bolting, placing and dragging lamps, and in every picture. No light gets through where it joins another piece or a part.
+- **A piece is held** if, with the body down, it touches or overlaps one of the truck's own parts that moves as it does, or a held piece that does. Any other is warned of in its tab, in Findings and on the sheet. It still blocks light and holds lamps.
+- **Some parts come off:** the plow with its frame, the wing plow, the spreader, the exhaust stack, the hose and the leaf box. One that's off blocks nothing, holds nothing and isn't drawn.
+- **More equipment never brings a lamp into sight,** and a design with no pieces and nothing off is checked as it always was. Designs that were saved before open that way.
+- **Nothing checks whether the rising body strikes a piece, or swings one into the road.**
+
 ## The rules, and how they're checked
 
 The proofs cover the code in rules/, for calls that return. They don't rule out a panic, and they stop where a view takes an answer and shows it.
@@ -61,7 +72,7 @@ All that's drawn or printed, and the forms, dragging, saving and Undo, are only 
 - "Together" means that linked lamps are delayed by the same amount, so a pair that alternates goes on alternating.
 - A beam is a cone with a hard edge, and 360° shines every way. An eye within a millimeter of the edge is inside it. A lamp on the body tips with it. Brightness isn't modeled, so this is no check against a lighting standard, and the default limits are only examples.
 - The walk is checked at each whole degree, at the one distance and eye height in Setup. The body is either down or raised to 53°.
-- The vehicles are simplified and can't be edited. Glass is opaque, a body counts as full, and a lamp is a point.
+- The vehicles are simplified, and their own parts can't be moved or resized. Glass is opaque, a body counts as full, and a lamp is a point.
 - When a drag takes a lamp from nearest a part that tips to nearest one that doesn't, or the reverse, "Tips with the body" follows the new part as the lamp is let go. Any other drag, and a typed place, leave it alone. The nearest part is the one that the Lamp tab names, going by the box around each with the body down.
 - A lamp's place is measured with the body down, so the body is lowered when a lamp that tips is added, or a drag changes the switch. A lamp that's dragged off the raised body stays under the pointer if it's nearest a part that stays put there, and otherwise comes down with the body.
 - A number field that refuses an entry gives its range and unit, and leaves the design alone. A whole number that's past either end of Aim or Offset wraps round. Amps may have a decimal comma.
