@@ -1,9 +1,10 @@
 // All that the mechanic decides for one vehicle.
 import json { Json }
+import ./equipment { Equipment }
 import ./fitting { Fitting }
 import ./sight { Walk }
 import ./track { LoopLength, Tick, Track }
-import ./vehicle { Vehicle }
+import ./vehicle { Truck, Vehicle }
 
 // One for each output of a large flasher.
 pub const max_lamps = 16
@@ -40,11 +41,21 @@ pub data Setup {
 
 pub Setup is Json
 
-// Every lamp's track is one loop long.
-pub data Design { vehicle: Vehicle, length: LoopLength, lamps: List<Lamp>, setup: Setup = Setup {} }
-  where lamps.size <= max_lamps and lamps.all(lamp => lamp.track.length() == length)
+// Every lamp's track is one loop long, and only the vehicle's own parts are off.
+pub data Design {
+  vehicle: Vehicle,
+  length: LoopLength,
+  lamps: List<Lamp>,
+  setup: Setup = Setup {},
+  equipment: Equipment = Equipment {},
+}
+  where lamps.size <= max_lamps
+    and lamps.all(lamp => lamp.track.length() == length)
+    and equipment.off.all(part => part.vehicle == vehicle)
 
 pub Design is Json
+
+pub fn Design.truck(self) -> Truck { Truck { vehicle: @vehicle, equipment: @equipment } }
 
 pub fn Design.with_lamp(self, index: Size, lamp: Lamp) -> Design {
   claim only_lamps_differ(self, result) and result.lamps.size == @lamps.size
@@ -66,7 +77,7 @@ pub fn Design.without_lamp(self, index: Size) -> Design {
 }
 
 pub fn Design.resized(self, length: LoopLength) -> Design {
-  claim (result.vehicle, result.length, result.setup) == (@vehicle, length, @setup)
+  claim (result.truck(), result.length, result.setup) == (@truck(), length, @setup)
   claim result.lamps.size == @lamps.size and every i, lamp in @lamps {
     Lamp { ..result.lamps[i], track: lamp.track } == lamp and every tick in 0..length {
       result.lamps[i].track.is_lit(tick) == (tick < @length and lamp.track.is_lit(tick))
@@ -117,7 +128,7 @@ pub fn Design.slid(self, index: Size, ticks: Int) -> Design {
 }
 
 pub spec fn only_lamps_differ(before: Design, after: Design) -> Bool {
-  (after.vehicle, after.length, after.setup) == (before.vehicle, before.length, before.setup)
+  (after.truck(), after.length, after.setup) == (before.truck(), before.length, before.setup)
 }
 
 pub spec fn only_offsets_differ(before: Design, after: Design) -> Bool {

@@ -25,7 +25,7 @@ pub spec fn Finding.is_true_of(self, spots: [Spot], gap_limit: Int) -> Bool {
 pub fn for_design(design: Design, pose: Pose) -> List<Finding> {
   // A bearing is listed just if it's dark for longer than the design's own limit.
   claim every bearing: Bearing {
-    (scene, eye) = (Scene(design.vehicle, pose), design.setup.walk.eye(bearing))
+    (scene, eye) = (Scene(design.truck(), pose), design.setup.walk.eye(bearing))
     (any finding in result { finding.covers(bearing) })
       == survey.has_gap(design, scene, eye, design.setup.gap_limit + 1)
   }
@@ -37,14 +37,14 @@ pub fn for_design(design: Design, pose: Pose) -> List<Finding> {
 
   spots = survey.all_around(design, pose)
   prove every bearing: Bearing {
-    (scene, eye) = (Scene(design.vehicle, pose), design.setup.walk.eye(bearing))
+    (scene, eye) = (Scene(design.truck(), pose), design.setup.walk.eye(bearing))
     (spots[bearing].verdict(design.setup.gap_limit) != :fine)
       == survey.has_gap(design, scene, eye, design.setup.gap_limit + 1)
   } by {
     survey.gaps_from(
       spots[bearing].seen,
       design,
-      Scene(design.vehicle, pose),
+      Scene(design.truck(), pose),
       design.setup.walk.eye(bearing),
       design.setup.gap_limit + 1,
     )

@@ -44,10 +44,10 @@ pub fn Fitting.tilt(self, pose: Pose) -> Pose {
 pub fn Fitting.place(self, scene: Scene) -> Point {
   // A lamp on the body goes where that point of this vehicle's body goes, and any other stays put.
   spec bolted = Corner { x: @x * 10, z: @z * 10 }
-  spec carried = if @rides_body { scene.vehicle.tipped(scene.pose, bolted) } else { bolted }
+  spec carried = if @rides_body { scene.truck.vehicle.tipped(scene.pose, bolted) } else { bolted }
   claim result == Point { x: carried.x, y: @y * 10, z: carried.z }
 
-  corner = scene.vehicle.tipped(@tilt(scene.pose), Corner { x: @x * 10, z: @z * 10 })
+  corner = scene.truck.vehicle.tipped(@tilt(scene.pose), Corner { x: @x * 10, z: @z * 10 })
   Point { x: corner.x, y: @y * 10, z: corner.z }
 }
 

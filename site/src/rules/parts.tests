@@ -6,7 +6,7 @@ import ./fitting { Fitting }
 import ./samples { lamp, plow_with }
 import ./sight
 import ./solid { Point }
-import ./vehicle { Pose, Scene, Vehicle }
+import ./vehicle { Pose, Scene, Truck, Vehicle }
 
 // A part's two sides, and its corners as (ahead, up), in centimeters with the body down.
 data Measured { name: Str, sides: (Int, Int), corners: List<(Int, Int)> }
@@ -82,7 +82,7 @@ fn Measured.inside(self, corner: (Int, Int)) -> (Int, Int) {
 
 test "every part has the corners that were measured" {
   vehicle = each(Vehicle.all)
-  for i, built in vehicle.parts(:lowered) {
+  for i, built in Truck(vehicle).parts(:lowered) {
     outline = built.shape.outline.map(it => (Int(it.x), Int(it.z)))
     quarters = List.filled_by(4, k => outline[k * outline.size / 4])
     expect outline.size == if built.name == "wheel" { 12 } else { 4 }
@@ -93,7 +93,7 @@ test "every part has the corners that were measured" {
 
 test "every part blocks light out to each of its corners, and just as far as each of its sides" {
   vehicle = each(Vehicle.all)
-  obstacles = Scene(vehicle, :lowered).obstacles
+  obstacles = Scene(Truck(vehicle), :lowered).obstacles
   expect obstacles.map(it => it.name) == measured(vehicle).map(it => Text(it.name))
   for i, part in measured(vehicle) {
     (left, right) = (part.sides.0 * 10, part.sides.1 * 10)
@@ -126,7 +126,7 @@ test "the exhaust stack and the plow's blade each make a blind arc" {
 
   arc = found.first_where(it => it.first == first) else panic("no arc begins at {first}°")
   expect arc.last == last
-  expect sight.of(fitting, Scene(vehicle, pose), design.setup.walk.eye(arc.worst))
+  expect sight.of(fitting, Scene(Truck(vehicle), pose), design.setup.walk.eye(arc.worst))
     == :hidden(behind)
   expect found.any(it => it.first < 180 < it.last)
 }

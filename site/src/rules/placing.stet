@@ -3,7 +3,7 @@ import ./design { Design, Lamp, Link, max_lamps, only_lamps_differ }
 import ./fitting { Fitting, highest_reach, longest_reach, widest_reach }
 import ./parts { Part }
 import ./track { Preset }
-import ./vehicle { Pose, Scene, Vehicle }
+import ./vehicle { Pose, Scene, Truck }
 
 // A lamp that's put no more than this many centimeters into a part's side is meant for that side.
 const snap_depth = 25
@@ -24,8 +24,8 @@ fn shifted(fitting: Fitting, x: F64 = 0.0, y: F64 = 0.0, z: F64 = 0.0) -> Fittin
 }
 
 // Brings a lamp that's inside a part out to a side that's near, or else up to the top.
-fn surfaced(fitting: Fitting, vehicle: Vehicle) -> Fitting {
-  scene = Scene(vehicle, :lowered)
+fn surfaced(fitting: Fitting, truck: Truck) -> Fitting {
+  scene = Scene(truck, :lowered)
   for distance in 0..=highest_reach {
     step = F64(distance)
     var ways: List<Fitting> = [shifted(fitting, z: step)]
@@ -52,7 +52,7 @@ pub fn moved_from_above(fitting: Fitting, scene: Scene, ahead: F64, right: F64) 
   (cosine, _) = cosine_and_sine(fitting.tilt(scene.pose))
   along_body = shifted(fitting, x: ahead / cosine, y: right)
   at_pointer = shifted(fitting, x: swing(fitting, scene).0 + ahead, y: right)
-  landed(fitting, along_body, at_pointer, scene.vehicle)
+  landed(fitting, along_body, at_pointer, scene.truck)
 }
 
 // Follows a drag that's seen from the side, turning it back by as much as the lamp has tipped.
@@ -61,7 +61,7 @@ pub fn moved_from_side(fitting: Fitting, scene: Scene, ahead: F64, up: F64) -> F
   along_body = shifted(fitting, x: ahead * cosine + up * sine, z: up * cosine - ahead * sine)
   (swung_ahead, swung_up) = swing(fitting, scene)
   at_pointer = shifted(fitting, x: swung_ahead + ahead, z: swung_up + up)
-  landed(fitting, along_body, at_pointer, scene.vehicle)
+  landed(fitting, along_body, at_pointer, scene.truck)
 }
 
 // How many centimeters ahead and up the body has carried a lamp.
@@ -72,12 +72,12 @@ fn swing(fitting: Fitting, scene: Scene) -> (F64, F64) {
 
 // A lamp that's dragged off the raised body onto a part that stays put goes where the pointer is.
 // Measured along the body, the cab's roof would be out past the hood, or down on the road.
-fn landed(start: Fitting, along_body: Fitting, at_pointer: Fitting, vehicle: Vehicle) -> Fitting {
-  carried = surfaced(along_body, vehicle)
-  if not is_by_body(start, vehicle) or is_by_body(carried, vehicle) { return carried }
+fn landed(start: Fitting, along_body: Fitting, at_pointer: Fitting, truck: Truck) -> Fitting {
+  carried = surfaced(along_body, truck)
+  if not is_by_body(start, truck) or is_by_body(carried, truck) { return carried }
 
-  taken_off = surfaced(Fitting { ..at_pointer, rides_body: false }, vehicle)
-  if is_by_body(taken_off, vehicle) { carried } else { taken_off }
+  taken_off = surfaced(Fitting { ..at_pointer, rides_body: false }, truck)
+  if is_by_body(taken_off, truck) { carried } else { taken_off }
 }
 
 // Ends a drag. A lamp that has gone from nearest a part that tips to nearest one that doesn't, or
@@ -87,8 +87,8 @@ pub fn let_go(before: Design, draft: Design) -> Design {
   claim only_lamps_differ(draft, result) and result.lamps.size == draft.lamps.size
   claim every i, held in draft.lamps {
     (was, now) = (before.lamps[i].fitting, result.lamps[i].fitting)
-    is_on_body = is_by_body(held.fitting, before.vehicle)
-    has_crossed = is_on_body != is_by_body(was, before.vehicle)
+    is_on_body = is_by_body(held.fitting, before.truck())
+    has_crossed = is_on_body != is_by_body(was, before.truck())
     result.lamps[i]
         == Lamp { ..held, fitting: Fitting { ..held.fitting, rides_body: now.rides_body } }
       and now.rides_body == if has_crossed { is_on_body } else { was.rides_body }
@@ -96,15 +96,15 @@ pub fn let_go(before: Design, draft: Design) -> Design {
 
   // So no drag leaves a lamp at odds with the part that it's on, unless it was at odds already.
   claim every i, was in before.lamps {
-    if was.fitting.rides_body == is_by_body(was.fitting, before.vehicle) {
-      result.lamps[i].fitting.rides_body == is_by_body(draft.lamps[i].fitting, before.vehicle)
+    if was.fitting.rides_body == is_by_body(was.fitting, before.truck()) {
+      result.lamps[i].fitting.rides_body == is_by_body(draft.lamps[i].fitting, before.truck())
     }
   }
 
   lamps = List.filled_by(draft.lamps.size, i => {
     var lamp = copy draft.lamps[i]
     was = before.lamps[i].fitting
-    (did_tip, tips) = (is_by_body(was, before.vehicle), is_by_body(lamp.fitting, before.vehicle))
+    (did_tip, tips) = (is_by_body(was, before.truck()), is_by_body(lamp.fitting, before.truck()))
     lamp.fitting.rides_body = if tips == did_tip { was.rides_body } else { tips }
     lamp
   })
@@ -112,13 +112,13 @@ pub fn let_go(before: Design, draft: Design) -> Design {
   Design { ..draft, lamps }
 }
 
-fn is_by_body(fitting: Fitting, vehicle: Vehicle) -> Bool { nearest_part(fitting, vehicle).tips }
+fn is_by_body(fitting: Fitting, truck: Truck) -> Bool { nearest_part(fitting, truck).tips }
 
 pub fn has_room(design: Design) -> Bool { design.lamps.size < max_lamps }
 
 // The part that a lamp is most likely bolted to, going by the box around each.
-pub fn nearest_part(fitting: Fitting, vehicle: Vehicle) -> Part {
-  vehicle.parts(:lowered).min_by(part => distance(fitting, part)) else panic("a vehicle has parts")
+pub fn nearest_part(fitting: Fitting, truck: Truck) -> Part {
+  truck.parts(:lowered).min_by(part => distance(fitting, part)) else panic("a vehicle has parts")
 }
 
 fn distance(fitting: Fitting, part: Part) -> Int {
@@ -139,15 +139,15 @@ pub fn with_new_lamp(design: Design, ahead: F64, right: F64) -> Design {
   claim every i, kept in design.lamps { result.lamps[i] == kept }
 
   place = shifted(Fitting { x: 0, y: 0, z: bumper_height }, x: ahead, y: right)
-  var fitting = beacon_on_top(place, design.vehicle) else facing_out(place)
-  fitting.rides_body = is_by_body(fitting, design.vehicle)
+  var fitting = beacon_on_top(place, design.truck()) else facing_out(place)
+  fitting.rides_body = is_by_body(fitting, design.truck())
   lamp = Lamp { name: "New lamp", fitting, draw: 120, track: Preset.double.track(design.length) }
   Design { ..design, lamps: design.lamps + [lamp] }
 }
 
 // A place that's inside the outline gets a beacon, on a short post above whatever is there.
-fn beacon_on_top(place: Fitting, vehicle: Vehicle) -> Fitting? {
-  scene = Scene(vehicle, :lowered)
+fn beacon_on_top(place: Fitting, truck: Truck) -> Fitting? {
+  scene = Scene(truck, :lowered)
   column = List.filled_by(highest_reach, z => Fitting { ..place, z })
   topmost = try column.last_where(it => scene.part_around(it.place(scene)) is not none)
   shifted(topmost, z: F64(post_height + 1))

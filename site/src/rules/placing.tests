@@ -1,17 +1,18 @@
 import ./samples { lamp, plow_with, written }
 import ./solid { Point }
 import ./stock
+import ./vehicle { Vehicle }
 
 const door = Fitting { x: 100, y: 110, z: 150 }
 
 test "a lamp that's pushed a little way into the cab stays on the door, and further in climbs to the roof" {
-  scene = Scene(:plow, :lowered)
+  scene = Scene(Truck(:plow), :lowered)
   expect moved_from_above(door, scene, 10.0, -20.0) == Fitting { x: 110, y: 110, z: 150 }
   expect moved_from_above(door, scene, 0.0, -60.0) == Fitting { x: 100, y: 50, z: 260 }
 }
 
 test "a lamp on the raised body follows the pointer" {
-  scene = Scene(:plow, :raised)
+  scene = Scene(Truck(:plow), :raised)
   rider = Fitting { x: -200, y: 122, z: 200, rides_body: true }
   before = rider.place(scene)
   expect moved_from_above(rider, scene, 30.0, 0.0).place(scene).x == before.x + 300
@@ -25,7 +26,7 @@ test "no drag leaves a lamp inside the lowered vehicle" (
   ahead: i16,
   right: i16,
 ) {
-  scene = Scene(vehicle, :lowered)
+  scene = Scene(Truck(vehicle), :lowered)
   moved = moved_from_above(fitting, scene, F64(ahead), F64(right))
   expect scene.part_around(moved.place(scene)) is none
   lifted = moved_from_side(fitting, scene, F64(ahead), F64(right))
@@ -33,8 +34,8 @@ test "no drag leaves a lamp inside the lowered vehicle" (
 }
 
 test "no stock lamp is buried" {
-  scene = Scene(each(Vehicle.all), each(Pose.all))
-  expect stock.for_vehicle(scene.vehicle).lamps
+  scene = Scene(Truck(each(Vehicle.all)), each(Pose.all))
+  expect stock.for_vehicle(scene.truck.vehicle).lamps
     .all(it => scene.part_around(it.fitting.place(scene)) is none)
 }
 
@@ -62,12 +63,12 @@ test "on the other vehicles, it stands on their own bodies" {
 test "each stock lamp tips just if the part that it's on does" {
   vehicle = each(Vehicle.all)
   for it in stock.for_vehicle(vehicle).lamps {
-    expect nearest_part(it.fitting, vehicle).tips == it.fitting.rides_body
+    expect nearest_part(it.fitting, Truck(vehicle)).tips == it.fitting.rides_body
   }
 }
 
 test "a lamp that's dragged from the top of the raised body to the roof goes where the pointer is" {
-  scene = Scene(:plow, :raised)
+  scene = Scene(Truck(:plow), :raised)
   on_shield = Fitting { x: 10, y: 0, z: 262, rides_body: true }
   expect on_shield.place(scene) == Point { x: -2396, y: 0, z: 4672 }
   expect moved_from_side(on_shield, scene, 339.6, -197.2) == Fitting { x: 100, y: 0, z: 270 }

@@ -1,9 +1,10 @@
 import ./design { Centiamps, Design, Lamp, Link, Setup }
+import ./equipment { Equipment }
 import ./fitting { Fitting }
 import ./sight { Walk }
 import ./solid { Point, Prism }
 import ./track { Tick, Track }
-import ./vehicle { Vehicle }
+import ./vehicle { Truck, Vehicle }
 
 // Tests write a loop as text, with "#" for a lit tick and "." for a dark one.
 pub fn marks(text: Str) -> List<Bool> { text.bytes.map(mark => mark == '#') }
@@ -46,7 +47,7 @@ pub fn tail_mast(vehicle: Vehicle) -> Design {
 
 // A plain model of how far a lamp is from the parts that move as it does.
 pub fn millimeters_to_own_parts(fitting: Fitting, vehicle: Vehicle) -> F64 {
-  own = vehicle.parts(:lowered).filter(part => part.tips == fitting.rides_body)
+  own = Truck(vehicle).parts(:lowered).filter(part => part.tips == fitting.rides_body)
   own.map(part => millimeters_to(part.shape, fitting)).min()
     else panic("there are parts of each kind")
 }
@@ -69,3 +70,5 @@ fn millimeters_to(shape: Prism, fitting: Fitting) -> F64 {
 
   least.hypot(sideways)
 }
+
+pub fn equipped(design: Design, equipment: Equipment) -> Design { Design { ..design, equipment } }

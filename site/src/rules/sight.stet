@@ -33,7 +33,7 @@ pub type Sight = clear | turned_away | under_road | hidden(behind: Text)
 // No place between the lamp and the eye is under the road, or inside any part of the vehicle. An
 // eye is always above the road, so the line stays above it unless the lamp is below.
 pub spec fn is_unobstructed(fitting: Fitting, scene: Scene, eye: Point) -> Bool {
-  fitting.place(scene).z >= 0 and every part in scene.vehicle.parts(scene.pose) {
+  fitting.place(scene).z >= 0 and every part in scene.truck.parts(scene.pose) {
     not any along: Fraction { part.shape.is_met(fitting.place(scene), eye, along) }
   }
 }

@@ -1,7 +1,7 @@
-import ./vehicle { Pose, Vehicle }
+import ./vehicle { Pose, Truck, Vehicle }
 
 fn from(bearing: Bearing, fitting: Fitting, pose: Pose = :lowered, walk: Walk = Walk {}) -> Sight {
-  of(fitting, Scene(:plow, pose), walk.eye(bearing))
+  of(fitting, Scene(Truck(:plow), pose), walk.eye(bearing))
 }
 
 const roof_beacon = Fitting { x: 110, y: 0, z: 285 }
@@ -22,14 +22,14 @@ test "from close behind, only a high eye sees over the body" {
 }
 
 test "a beam reaches half its angle each way, across straight ahead too" {
-  scene = Scene(:plow, :lowered)
+  scene = Scene(Truck(:plow), :lowered)
   fitting = Fitting { x: 0, y: 0, z: 110, aim: 0, beam: 90 }
   bearing = each(0..360)
   expect fitting.faces(scene, Walk {}.eye(bearing)) == (bearing <= 45 or bearing >= 315)
 }
 
 test "both edges of a beam are inside it, whatever its aim and width" {
-  scene = Scene(:plow, :lowered)
+  scene = Scene(Truck(:plow), :lowered)
   walk = Walk { distance: each(8, 20, 60) }
   for aim in 0..360 {
     for half in 5..=179 {
@@ -67,7 +67,7 @@ test "a lamp inside a part can't be seen from anywhere" {
 // The lamp is on the back of the cab, and the line to the eye passes through just that one part.
 test "the sweeper's hopper and the leaf truck's box hide a lamp from behind" {
   (vehicle, x, body) = each((Vehicle.sweeper, 70, "hopper"), (Vehicle.leaf_truck, 15, "leaf box"))
-  scene = Scene(vehicle, :lowered)
+  scene = Scene(Truck(vehicle), :lowered)
   expect of(Fitting { x, y: 0, z: 200 }, scene, Walk {}.eye(180)) == :hidden(body)
   expect of(Fitting { x, y: 0, z: 320 }, scene, Walk {}.eye(180)) == :clear
 }
@@ -105,7 +105,7 @@ test "a lamp faces just the eyes that are within half its beam of its aim" (
   walk: Walk,
 ) {
   for pose in Pose.all {
-    scene = Scene(vehicle, pose)
+    scene = Scene(Truck(vehicle), pose)
     for bearing in 0..360 {
       eye = walk.eye(bearing)
       outside = millimeters_outside_beam(fitting, vehicle, pose, eye)

@@ -1,5 +1,5 @@
 import ./sight { Viewer, Walk }
-import ./vehicle { Pose, Scene, Vehicle }
+import ./vehicle { Pose, Scene, Truck, Vehicle }
 
 // A wedge whose slope runs from the point x = 8 on the road up to z = 8.
 fn wedge() -> Solid {
@@ -45,7 +45,7 @@ fn are_back_to_back(a: Wall, b: Wall) -> Bool {
 
 // Grazing a surface doesn't block a line, so one that ran exactly along a seam would slip through.
 test "no viewer ever looks exactly along the seam between two parts" {
-  walls = Scene(each(Vehicle.all), each(Pose.all)).obstacles.flat_map(it => it.solid.walls)
+  walls = Scene(Truck(each(Vehicle.all)), each(Pose.all)).obstacles.flat_map(it => it.solid.walls)
   seams = walls.filter(wall => walls.any(other => are_back_to_back(wall, other)))
   for distance in 8..=60 {
     for viewer in Viewer.all {

@@ -22,7 +22,7 @@ pub fn for_design(before: Design) -> Design? {
   claim if result is some(after) {
     every pose: Pose {
       every bearing: Bearing {
-        is_no_darker(before, after, Scene(before.vehicle, pose), before.setup.walk.eye(bearing))
+        is_no_darker(before, after, Scene(before.truck(), pose), before.setup.walk.eye(bearing))
       }
     }
   }
@@ -31,11 +31,11 @@ pub fn for_design(before: Design) -> Design? {
   after = try retimed(before, sighted)
   prove every pose: Pose {
     every bearing: Bearing {
-      is_no_darker(before, after, Scene(before.vehicle, pose), before.setup.walk.eye(bearing))
+      is_no_darker(before, after, Scene(before.truck(), pose), before.setup.walk.eye(bearing))
     }
   } by {
     in_sight = survey.all_around(before, pose)[bearing].in_sight
-    (scene, eye) = (Scene(before.vehicle, pose), before.setup.walk.eye(bearing))
+    (scene, eye) = (Scene(before.truck(), pose), before.setup.walk.eye(bearing))
     prove sighted.has(in_sight)
     no_darker_from(before, after, in_sight, scene, eye)
   }

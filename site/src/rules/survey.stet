@@ -83,12 +83,12 @@ fn spot(design: Design, scene: Scene, eye: Point) -> Spot {
 pub fn all_around(design: Design, pose: Pose) -> List<Spot> {
   claim result.size == 360
   claim every bearing, found in result {
-    (posed, eye) = (Scene(design.vehicle, pose), design.setup.walk.eye(bearing))
+    (posed, eye) = (Scene(design.truck(), pose), design.setup.walk.eye(bearing))
     is_sighted_from(found.in_sight, design, posed, eye)
       and is_seen_from(found.seen, design, posed, eye)
   }
 
-  scene = Scene(design.vehicle, pose)
+  scene = Scene(design.truck(), pose)
   List.filled_by(360, bearing => spot(design, scene, design.setup.walk.eye(bearing)))
 }
 

@@ -1,5 +1,6 @@
 // The garage's vehicles, each with a body that tips.
 import json { Json }
+import ./equipment { Equipment }
 import ./parts { Part }
 import ./solid { Corner, Point, Prism, Solid }
 
@@ -48,7 +49,7 @@ pub proof fn tipping_keeps_distances(vehicle: Vehicle, pose: Pose, a: Corner, b:
   claim squared_distance(vehicle.tipped(pose, a), vehicle.tipped(pose, b)) == squared_distance(a, b)
 }
 
-fn Vehicle.parts_as_built(self) -> List<Part> {
+fn Vehicle.stock_parts(self) -> List<Part> {
   match self {
     :plow => parts.plow
     :sweeper => parts.sweeper
@@ -56,21 +57,41 @@ fn Vehicle.parts_as_built(self) -> List<Part> {
   }
 }
 
-pub fn Vehicle.parts(self, pose: Pose) -> List<Part> {
+// A vehicle as it's equipped. All that's checked or drawn goes by this.
+pub data Truck { vehicle: Vehicle, equipment: Equipment }
+
+// One that's as it came.
+pub fn Truck.new(vehicle: Vehicle) -> Truck { Truck { vehicle, equipment: Equipment {} } }
+
+// The vehicle's own parts that are still on it, with the body down.
+pub fn Truck.own_parts(self) -> List<Part> {
+  claim if @equipment.off.is_empty() { result == @vehicle.stock_parts() }
+  claim every part in result { @vehicle.stock_parts().has(part) }
+  claim every part in @vehicle.stock_parts() {
+    result.has(part) == every off in @equipment.off { part.comes_off_as != off }
+  }
+
+  @vehicle.stock_parts().filter(part => not @equipment.off.any(off => part.comes_off_as == off))
+}
+
+fn Truck.parts_as_built(self) -> List<Part> { @own_parts() }
+
+pub fn Truck.parts(self, pose: Pose) -> List<Part> {
   // No part is lost, and just those that tip are moved.
   claim result.size == @parts_as_built().size
   claim every i, built in @parts_as_built() {
     Part { ..result[i], shape: Prism { ..result[i].shape, outline: built.shape.outline } } == built
       and result[i].shape.outline.size == built.shape.outline.size
       and every k, corner in built.shape.outline {
-        result[i].shape.outline[k] == if built.tips { @tipped(pose, corner) } else { corner }
+        result[i].shape.outline[k]
+          == if built.tips { @vehicle.tipped(pose, corner) } else { corner }
       }
   }
 
   var posed = @parts_as_built()
   for edit part in posed {
     if part.tips {
-      part.shape.outline = part.shape.outline.map(corner => @tipped(pose, corner))
+      part.shape.outline = part.shape.outline.map(corner => @vehicle.tipped(pose, corner))
     }
   }
 
@@ -79,24 +100,23 @@ pub fn Vehicle.parts(self, pose: Pose) -> List<Part> {
 
 pub data Obstacle { name: Text, solid: Solid }
 
-// A vehicle in one pose, ready to have many lines of sight tried against it.
+// A truck in one pose, ready to have many lines of sight tried against it.
 pub type Scene {
-  pub readonly vehicle: Vehicle,
+  pub readonly truck: Truck,
   pub readonly pose: Pose,
   pub readonly obstacles: List<Obstacle>,
 }
   // Every part is in the way of the light, and nothing else is.
-  claim @obstacles.size == @vehicle.parts(@pose).size
-  claim every i, part in @vehicle.parts(@pose) {
+  claim @obstacles.size == @truck.parts(@pose).size
+  claim every i, part in @truck.parts(@pose) {
     @obstacles[i].name == part.name and @obstacles[i].solid.has_shape(part.shape)
   }
 
-pub fn Scene.new(vehicle: Vehicle, pose: Pose) -> Scene {
-  claim result.vehicle == vehicle and result.pose == pose
+pub fn Scene.new(truck: Truck, pose: Pose) -> Scene {
+  claim result.truck == truck and result.pose == pose
 
-  obstacles =
-    vehicle.parts(pose).map(part => Obstacle { name: part.name, solid: part.shape.solid() })
-  Scene { vehicle, pose, obstacles }
+  obstacles = truck.parts(pose).map(part => Obstacle { name: part.name, solid: part.shape.solid() })
+  Scene { truck, pose, obstacles }
 }
 
 // The name of the part that a point is buried in. A point on the seam where two parts meet is

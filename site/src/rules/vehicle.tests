@@ -1,5 +1,5 @@
 test "every outline is convex and counterclockwise, as a solid needs" {
-  for part in each(Vehicle.all).parts(each(Pose.all)) {
+  for part in Truck(each(Vehicle.all)).parts(each(Pose.all)) {
     outline = part.shape.outline
     expect part.shape.left < part.shape.right
     for i, a in outline {
@@ -11,8 +11,8 @@ test "every outline is convex and counterclockwise, as a solid needs" {
 
 test "no part has a corner inside another" {
   (vehicle, pose) = (each(Vehicle.all), each(Pose.all))
-  scene = Scene(vehicle, pose)
-  for part in vehicle.parts(pose) {
+  scene = Scene(Truck(vehicle), pose)
+  for part in Truck(vehicle).parts(pose) {
     for corner in part.shape.outline {
       for y in [part.shape.left, part.shape.right] {
         expect scene.part_at(Point { x: corner.x, y, z: corner.z }) is none
@@ -27,12 +27,12 @@ test "raising the body lifts its front about the hinge" {
   expect Vehicle.plow.tipped(:lowered, meter_ahead) == meter_ahead
 
   overhead = Point { x: -2000, y: 0, z: 3500 }
-  expect Scene(:plow, :lowered).part_around(overhead) is none
-  expect Scene(:plow, :raised).part_around(overhead) == "dump body"
+  expect Scene(Truck(:plow), :lowered).part_around(overhead) is none
+  expect Scene(Truck(:plow), :raised).part_around(overhead) == "dump body"
 }
 
 test "a point on the seam between the cab's two halves is buried" {
-  expect Scene(:plow, :lowered).part_around(Point { x: 1000, y: 0, z: 1850 }) == "cab"
+  expect Scene(Truck(:plow), :lowered).part_around(Point { x: 1000, y: 0, z: 1850 }) == "cab"
 }
 
 // Each height is of the body's top front corner: the hinge's, plus 0.8 of how far the corner is
@@ -43,7 +43,7 @@ test "just the body and what's on it tip, up to the height that's worked out by 
     (Vehicle.sweeper, "hopper, hose", 1050 + 2640 + 990),
     (Vehicle.leaf_truck, "dump body, leaf box", 950 + 2360 + 930),
   )
-  moved = vehicle.parts(:raised).filter(part => not vehicle.parts(:lowered).has(part))
+  moved = Truck(vehicle).parts(:raised).filter(part => not Truck(vehicle).parts(:lowered).has(part))
   expect moved.map(part => part.name).join(", ") == moving
   expect moved.flat_map(part => part.shape.outline).map(corner => Int(corner.z)).max() == height
 }

@@ -51,6 +51,7 @@ var histories = Vehicle.all.map(_ => History<Design>.new())
 var selection: Size? = none
 
 pub live design = @drag?.draft else @saved
+pub live truck = @saved.truck()
 
 pub live selected: Size? = if @selection is some(index) and index < @design.lamps.size {
   index

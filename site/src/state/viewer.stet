@@ -11,7 +11,7 @@ pub var pose = Pose.lowered
 pub var bearing: Bearing = 320
 pub var is_walking = false
 
-pub live scene = Scene(editor.vehicle, @pose)
+pub live scene = Scene(editor.truck, @pose)
 pub live eye = editor.design.setup.walk.eye(@bearing)
 
 pub live lowered_spots = survey.all_around(editor.design, :lowered)

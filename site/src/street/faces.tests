@@ -1,5 +1,5 @@
 import ../rules/sight { Viewer, Walk }
-import ../rules/vehicle { Pose, Vehicle }
+import ../rules/vehicle { Pose, Truck, Vehicle }
 
 test "from the right, the nose is on the right and the eye is level with the horizon" {
   from_right = Camera(Walk {}.eye(90))
@@ -11,7 +11,7 @@ test "from the right, the nose is on the right and the eye is level with the hor
 
 test "the whole vehicle is in the frame from anywhere" {
   walk = Walk { distance: each(8, 20, 60), viewer: each(Viewer.all) }
-  posed = each(Vehicle.all).parts(each(Pose.all))
+  posed = Truck(each(Vehicle.all)).parts(each(Pose.all))
   for bearing in 0..360 by 15 {
     for part in posed {
       block = Block(part, Camera(walk.eye(bearing)))
@@ -22,7 +22,7 @@ test "the whole vehicle is in the frame from anywhere" {
 }
 
 fn is_painted_over(top: Finish, under: Finish, bearing: Int) -> Bool {
-  painted = in_painting_order(Vehicle.plow.parts(:raised), Camera(Walk {}.eye(bearing)))
+  painted = in_painting_order(Truck(:plow).parts(:raised), Camera(Walk {}.eye(bearing)))
   finishes = painted.map(face => face.finish)
   (finishes.find_last(top) else -1) > (finishes.find_last(under) else panic("it isn't painted"))
 }

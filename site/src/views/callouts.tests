@@ -1,6 +1,6 @@
 import ../rules/design { max_lamps }
 import ../rules/fitting { Fitting }
-import ../rules/vehicle { Pose, Scene }
+import ../rules/vehicle { Pose, Scene, Truck }
 import ./outline { from_side }
 import ./plan_shapes { from_above }
 import ./pointing
@@ -24,7 +24,7 @@ test "no number covers another, or another's lamp, and one with room to spare st
   fittings: [Fitting; max_lamps],
   pose: Pose,
 ) {
-  (lowered, posed) = (Scene(:plow, :lowered), Scene(:plow, pose))
+  (lowered, posed) = (Scene(Truck(:plow), :lowered), Scene(Truck(:plow), pose))
 
   // Drawing them all toward the first makes crowds of every size.
   for shrink in [1, 2, 5, 20, 1000] {

@@ -6,7 +6,7 @@ import ../rules/fitting { Fitting }
 import ../rules/placing { nearest_part }
 import ../rules/samples { lamp, tail_mast }
 import ../rules/solid { Point }
-import ../rules/vehicle { Pose, Scene }
+import ../rules/vehicle { Pose, Scene, Truck }
 import ./pages { drag, enter, open_paused, open_with, place }
 
 with test_tabs
@@ -54,7 +54,7 @@ fn saved_fitting(tab: BrowserTab) -> Fitting {
 test "the switch follows a drag to the other kind of part, and no other drag, in each view and pose" {
   set_time_limit(120s)
   (picture, pose) = (each("#plan", "#side-view"), each(Pose.all))
-  scene = Scene(:leaf_truck, pose)
+  scene = Scene(Truck(:leaf_truck), pose)
   for (x, z) in [(-150, 260), (70, 215)] {
     for rides_body in [true, false] {
       before = Fitting { x, y: 0, z, rides_body }
@@ -69,7 +69,8 @@ test "the switch follows a drag to the other kind of part, and no other drag, in
           picture: picture,
         )
         after = saved_fitting(tab)
-        (was, now) = (nearest_part(before, :leaf_truck), nearest_part(after, :leaf_truck))
+        (was, now) =
+          (nearest_part(before, Truck(:leaf_truck)), nearest_part(after, Truck(:leaf_truck)))
         expect after != before
         expect after.rides_body == if was.tips == now.tips { rides_body } else { now.tips }
         expect is_raised(tab) == (pose == :raised and after.rides_body == rides_body)

@@ -68,9 +68,9 @@ view Mounting(index: Size, fitting: Fitting) {
 }
 
 view Warnings(index: Size, lamp: Lamp) {
-  live support = placing.nearest_part(lamp.fitting, editor.vehicle)
+  live support = placing.nearest_part(lamp.fitting, editor.truck)
 
-  for i, problem in mounting.problems(lamp.fitting, editor.vehicle) key i {
+  for i, problem in mounting.problems(lamp.fitting, editor.truck) key i {
     <p class="alert warning" role="status">
       match problem {
         :unsupported => "{words.for_problem(problem, index, lamp)}"

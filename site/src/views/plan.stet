@@ -35,7 +35,7 @@ pub view Plan() {
     >
       <circle class="yard" r={ring_radius}/>
       <Ring/>
-      <outline.FromAbove parts={editor.vehicle.parts(viewer.pose)}/>
+      <outline.FromAbove parts={editor.truck.parts(viewer.pose)}/>
       <Beams/>
       if editor.selected is some(index) { <Reach index={index}/> }
       <Eye/>

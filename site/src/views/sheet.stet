@@ -8,7 +8,7 @@ import ../rules/design { Design, Lamp }
 import ../rules/findings
 import ../rules/solid { Point }
 import ../rules/survey
-import ../rules/vehicle { Pose, Scene, Vehicle }
+import ../rules/vehicle { Pose, Scene, Truck }
 import ../state/editor
 import ./callouts { Frame }
 import ./checks { LampWarnings }
@@ -59,7 +59,7 @@ pub view PrintButton() {
 }
 
 view Overview(design: Design) {
-  live scene = Scene(design.vehicle, :lowered)
+  live scene = Scene(design.truck(), :lowered)
   live places = List.filled_by(design.lamps.size, i => (i, design.lamps[i].fitting.place(@scene)))
   live peak = current.peak(design)
   live limit = design.setup.current_limit
@@ -77,18 +77,18 @@ view Overview(design: Design) {
         <li><b>"Average: "</b>{words.amps(current.average(design))}</li>
       </ul>
       for side in Side.all {
-        <SidePicture vehicle={design.vehicle} places={@places} side={side}/>
+        <SidePicture truck={design.truck()} places={@places} side={side}/>
       }
     </div>
     <svg class="top" viewBox={top_frame.view_box()} role="img" aria-label="The lamps from above">
-      <outline.FromAbove parts={design.vehicle.parts(:lowered)}/>
+      <outline.FromAbove parts={design.truck().parts(:lowered)}/>
       <Numbers lamps={@places.map(((i, place)) => (i, from_above(place)))} frame={top_frame}/>
     </svg>
   </div>
 }
 
 // A lamp that's on the center line is shown from the right.
-view SidePicture(vehicle: Vehicle, places: [(Int, Point)], side: Side) {
+view SidePicture(truck: Truck, places: [(Int, Point)], side: Side) {
   live own = places.filter(((_, place)) => (place.y < 0) == (side == :left))
 
   <figure>
@@ -98,7 +98,7 @@ view SidePicture(vehicle: Vehicle, places: [(Int, Point)], side: Side) {
       role="img"
       aria-label="The lamps from the {side.name}"
     >
-      <outline.FromSide parts={vehicle.parts(:lowered)} side={side}/>
+      <outline.FromSide parts={truck.parts(:lowered)} side={side}/>
       <Numbers
         lamps={@own.map(((i, place)) => (i, from_side(place, side: side)))}
         frame={side_frame}

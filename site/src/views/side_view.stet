@@ -29,7 +29,7 @@ pub view SideView(index: Size, fitting: Fitting) {
     }
     on.pointermove={move(event)}
   >
-    <outline.FromSide parts={editor.vehicle.parts(viewer.pose)}/>
+    <outline.FromSide parts={editor.truck.parts(viewer.pose)}/>
     <outline.LampMarker
       number={index + 1}
       at={from_side(fitting.place(viewer.scene))}

@@ -69,7 +69,7 @@ view Posts() {
 }
 
 view Vehicle() {
-  for i, patch in paint.vehicle(editor.vehicle.parts(viewer.pose), @lens) key i {
+  for i, patch in paint.vehicle(editor.truck.parts(viewer.pose), @lens) key i {
     <path
       d={patch.path}
       fill="hsl({patch.color.hue} {patch.color.saturation}% {patch.color.lightness}%)"
