@@ -3,6 +3,7 @@ import browser
 import storage
 import extra/undo { History }
 import ../rules/design { Design, Lamp, Setup }
+import ../rules/equipment { Equipment }
 import ../rules/placing
 import ../rules/stock
 import ../rules/vehicle { Vehicle }
@@ -42,6 +43,7 @@ type Drag { pointer: Int, draft: Design }
 pub table Pane | label: Str {
   findings     | "Findings"
   lamp         | "Lamp"
+  equipment | "Equipment"
   setup        | "Setup"
 }
 
@@ -106,6 +108,12 @@ pub fn change_setup(make_change: fn(edit Setup)) {
   var setup = copy @saved.setup
   make_change(edit setup)
   change(Design { ..@saved, setup })
+}
+
+pub fn change_equipment(make_change: fn(edit Equipment)) {
+  var equipment = copy @saved.equipment
+  make_change(edit equipment)
+  change(Design { ..@saved, equipment })
 }
 
 pub fn undo() {

@@ -1,24 +1,13 @@
 // The warnings about where a lamp is, in the Lamp tab, in Findings and on the sheet.
 import random
-import test_tabs { BrowserTab, css, role }
+import test_tabs { css }
 import ../rules/design { Design, max_lamps }
 import ../rules/fitting { Fitting }
 import ../rules/samples { lamp, millimeters_to_own_parts, plow_with }
 import ../rules/vehicle { Vehicle }
-import ./pages { drag, enter, open_as_file, open_paused, open_with, place }
+import ./pages { drag, enter, open_as_file, open_paused, open_with, place, warnings }
 
 with test_tabs
-
-// Findings and the sheet have to say the same.
-fn warnings(tab: BrowserTab) -> List<Text> {
-  tab.click(role(:tab, "Findings"))
-  on_screen = tab.texts(css(".pane .lamp-warning"))
-  tab.click("Print settings")
-  expect tab.texts(css("dialog .lamp-warning")) == on_screen
-  tab.click("Close")
-  tab.click(role(:tab, "Lamp"))
-  on_screen
-}
 
 const loose_beacon = "Lamp 1, Roof beacon, has nothing to be bolted to."
 

@@ -1,6 +1,6 @@
 // Steps that the page tests share.
 import json
-import test_tabs { BrowserTab, css, open_tab, wait }
+import test_tabs { BrowserTab, css, open_tab, role, wait }
 import ../rules/design { Design }
 
 // The plow truck's stock lamps, stopped at the start of the loop.
@@ -8,6 +8,12 @@ pub fn open_paused() -> BrowserTab {
   tab = open_tab("/")
   tab.type("Tick", "1")
   tab.type("Tick", "0")
+  tab
+}
+
+pub fn open_equipment() -> BrowserTab {
+  tab = open_paused()
+  tab.click("Equipment")
   tab
 }
 
@@ -66,4 +72,15 @@ pub fn drawn(tab: BrowserTab, lane: Str, length: Int = 32) -> Text {
 
 pub fn track_of(tab: BrowserTab, number: Int, length: Int = 32) -> Text {
   drawn(tab, ".lane[data-lamp='{number}']", length: length)
+}
+
+// Findings and the sheet have to say the same.
+pub fn warnings(tab: BrowserTab) -> List<Text> {
+  tab.click(role(:tab, "Findings"))
+  on_screen = tab.texts(css(".pane .lamp-warning"))
+  tab.click("Print settings")
+  expect tab.texts(css("dialog .lamp-warning")) == on_screen
+  tab.click("Close")
+  tab.click(role(:tab, "Lamp"))
+  on_screen
 }

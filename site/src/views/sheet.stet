@@ -5,6 +5,7 @@ import extra/data_table { column }
 import widgets/dialog
 import ../rules/current
 import ../rules/design { Design, Lamp }
+import ../rules/equipment { Equipment, Removable }
 import ../rules/findings
 import ../rules/solid { Point }
 import ../rules/survey
@@ -53,6 +54,7 @@ pub view PrintButton() {
       <Overview design={editor.saved}/>
       <LampWarnings design={editor.saved}/>
       <Lamps design={editor.saved}/>
+      <EquipmentList equipment={editor.saved.equipment}/>
       <Warnings design={editor.saved}/>
     </dialog.Dialog>
   }
@@ -174,6 +176,12 @@ view Setting(lamp: Lamp, field: Str) {
     </div>
     else => <div class="played"><strips.Flashes lit={lamp.track.played()}/></div>
   }
+}
+
+view EquipmentList(equipment: Equipment) {
+  live off = Removable.all.filter(part => equipment.off.has(part)).map(part => part.label)
+
+  if not @off.is_empty() { <p class="off"><b>"Taken off: "</b>{@off.join("; ")}</p> }
 }
 
 view Warnings(design: Design) {

@@ -1,6 +1,7 @@
 import widgets/tabs
 import ../state/editor { Pane }
 import ./checks
+import ./equipment_form { EquipmentForm }
 import ./lamp_form { LampForm }
 import ./setup_form { SetupForm }
 import ./suggesting { SuggestButton }
@@ -22,6 +23,7 @@ pub view Sidebar() {
       match editor.pane {
         :findings => <checks.Findings/>
         :lamp => <SelectedLamp/>
+        :equipment => <EquipmentForm key={editor.vehicle}/>
         :setup => <SetupForm key={editor.vehicle}/>
       }
     </tabs.Panel>
