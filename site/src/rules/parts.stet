@@ -1,9 +1,10 @@
 // What each vehicle is made of. The same parts block the lamps and are drawn, so the pictures show
-// just what's checked. Sizes are given here in centimeters, and no two parts overlap.
-import ./equipment { Removable }
+// just what's checked. Sizes are given here in centimeters, and none of a vehicle's own parts
+// overlap.
+import ./equipment { Piece, Removable }
 import ./solid { Corner, Prism }
 
-pub type Finish = paint | glass | ribbed | steel | tire | blade | brush
+pub type Finish = paint | glass | ribbed | steel | tire | blade | brush | piece
 
 pub data Part {
   name: Text,
@@ -25,6 +26,13 @@ fn box(name: Str, finish: Finish, x: (Int, Int), y: (Int, Int), z: (Int, Int)) -
 fn tipping(part: Part) -> Part { Part { ..part, tips: true } }
 
 fn removable(which: Removable, part: Part) -> Part { Part { ..part, comes_off_as: which } }
+
+pub fn for_piece(piece: Piece, name: Str) -> Part {
+  Piece { x, y, z, length, width, height, tips, .. } = piece
+  Part { ..box(name, :piece, (x, x + length), (y, y + width), (z, z + height)), tips }
+}
+
+pub fn Part.is_piece(self) -> Bool { @finish == :piece }
 
 fn wheel(axle: Int, radius: Int, y: (Int, Int)) -> Part {
   rim = List.filled_by(12, i => {

@@ -1,10 +1,11 @@
 import ./design { Centiamps, Design, Lamp, Link, Setup }
-import ./equipment { Equipment }
+import ./equipment { Equipment, Piece }
+import ./findings
 import ./fitting { Fitting }
 import ./sight { Walk }
 import ./solid { Point, Prism }
 import ./track { Tick, Track }
-import ./vehicle { Truck, Vehicle }
+import ./vehicle { Pose, Truck, Vehicle }
 
 // Tests write a loop as text, with "#" for a lit tick and "." for a dark one.
 pub fn marks(text: Str) -> List<Bool> { text.bytes.map(mark => mark == '#') }
@@ -72,3 +73,36 @@ fn millimeters_to(shape: Prism, fitting: Fitting) -> F64 {
 }
 
 pub fn equipped(design: Design, equipment: Equipment) -> Design { Design { ..design, equipment } }
+
+pub fn with_pieces(design: Design, pieces: List<Piece>) -> Design {
+  equipped(design, Equipment { pieces })
+}
+
+pub fn piece(
+  corner: (Int, Int, Int),
+  size: (Int, Int, Int),
+  name: Str = "",
+  tips: Bool = false,
+) -> Piece {
+  ((x, y, z), (length, width, height)) = (corner, size)
+  Piece { name, x, y, z, length, width, height, tips }
+}
+
+// These two stand on the plow truck's cab, behind and ahead of its beacon.
+pub fn cab_shield() -> Piece {
+  piece((0, -122, 262), (100, 244, 28), name: "Cab shield", tips: true)
+}
+
+pub fn sign() -> Piece { piece((150, -60, 260), (10, 120, 90), name: "Sign") }
+
+// Just the plow truck's beacon, always lit.
+pub fn steady_beacon() -> Design {
+  plow_with([lamp("####", fitting: Fitting { x: 110, y: 0, z: 290 })])
+}
+
+// Each finding as its first and last bearings, and its longest gap unless it's blind.
+pub fn arcs(design: Design, pose: Pose = :lowered) -> List<Text> {
+  findings.for_design(design, pose).map(it => {
+    "{it.first}-{it.last} " + if it.verdict == :blind { "blind" } else { "dark {it.gap}" }
+  })
+}

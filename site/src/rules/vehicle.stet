@@ -74,7 +74,19 @@ pub fn Truck.own_parts(self) -> List<Part> {
   @vehicle.stock_parts().filter(part => not @equipment.off.any(off => part.comes_off_as == off))
 }
 
-fn Truck.parts_as_built(self) -> List<Part> { @own_parts() }
+// The pieces as parts, in their list's order, with the body down.
+pub fn Truck.pieces(self) -> List<Part> {
+  List.filled_by(
+    @equipment.pieces.size,
+    i => parts.for_piece(@equipment.pieces[i], @equipment.name_of(i)),
+  )
+}
+
+fn Truck.parts_as_built(self) -> List<Part> {
+  claim if @equipment == Equipment {} { result == @vehicle.stock_parts() }
+
+  @own_parts() + @pieces()
+}
 
 pub fn Truck.parts(self, pose: Pose) -> List<Part> {
   // No part is lost, and just those that tip are moved.

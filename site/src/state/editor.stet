@@ -43,7 +43,7 @@ type Drag { pointer: Int, draft: Design }
 pub table Pane | label: Str {
   findings     | "Findings"
   lamp         | "Lamp"
-  equipment | "Equipment"
+  equipment    | "Equipment"
   setup        | "Setup"
 }
 

@@ -12,6 +12,7 @@ table color_of(finish: Finish) -> Color {
   :steel           => Color { hue: 218, saturation: 14, lightness: 27.0 }
   :tire            => Color { hue: 220, saturation: 14, lightness: 11.0 }
   :blade or :brush => Color { hue: 10, saturation: 52, lightness: 40.0 }
+  :piece           => Color { hue: 150, saturation: 22, lightness: 42.0 }
 }
 
 const window_color = Color { hue: 212, saturation: 50, lightness: 15.0 }

@@ -5,6 +5,7 @@
 .ribbed { fill: var(--part, #364357); }
 .tire { fill: var(--part, #10151d); }
 .blade, .brush { fill: var(--part, #5b5140); }
+.piece { fill: var(--piece, #3c6353); }
 
 .marker { cursor: grab; }
 .marker circle { fill: #3a2a0c; stroke: var(--amber); stroke-width: 3; }

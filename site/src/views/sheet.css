@@ -3,6 +3,7 @@
   --rule: #d3d9e3;
   --flash: #1b2230;
   --part: white;
+  --piece: #dfe5ec;
   font-size: 0.85rem;
 }
 

@@ -1,5 +1,8 @@
 import test_tabs { BrowserTab, css }
-import ../rules/samples { lamp, plow_with }
+import ../rules/design { Design, Lamp, Setup }
+import ../rules/samples { lamp, marks, plow_with, sign, with_pieces }
+import ../rules/stock
+import ../rules/track { Track }
 import ./pages { open_paused, open_with, track_of }
 
 with test_tabs
@@ -67,4 +70,24 @@ test "an open suggestion doesn't bring back a lamp that another tab has removed"
   other.click("Remove")
   tab.click("Apply offsets")
   expect tab.count(css("#plan .marker")) == 6
+}
+
+// The beacon covers for the grille's pair from the front, until the sign hides it.
+test "a suggestion goes by the truck as it's equipped" {
+  stock_lamps = stock.for_vehicle(:plow).lamps
+  lamps = [(0, "####"), (1, "#..."), (2, "..#."), (5, "##..")].map(((i, pattern)) => Lamp {
+    ..stock_lamps[i],
+    track: Track { pattern: marks(pattern) },
+    link: none,
+  })
+
+  design = Design { ..plow_with(lamps), setup: Setup { gap_limit: 1 } }
+  tab = open_with(design)
+  tab.click("Suggest offsets")
+  expect tab.texts(css(".outcome h3 b")) == ["6.40 A", "5.20 A"]
+  tab.close()
+
+  signed = open_with(with_pieces(design, [sign()]))
+  signed.click("Suggest offsets")
+  expect signed.is_visible("No lower peak was found")
 }
