@@ -1,6 +1,7 @@
 // Whether a viewer would see a lamp, if it were lit.
 import json { Json }
 import ./fitting { Bearing, Fitting }
+import ./joins
 import ./solid { Fraction, Point }
 import ./vehicle { Scene }
 
@@ -30,12 +31,15 @@ pub fn Walk.eye(self, bearing: Bearing) -> Point {
 
 pub type Sight = clear | turned_away | under_road | hidden(behind: Text)
 
-// No place between the lamp and the eye is under the road, or inside any part of the vehicle. An
-// eye is always above the road, so the line stays above it unless the lamp is below.
+// No place between the lamp and the eye is under the road, inside any part of the truck, or in a
+// piece's join. An eye is always above the road, so the line stays above it unless the lamp is
+// below.
 pub spec fn is_unobstructed(fitting: Fitting, scene: Scene, eye: Point) -> Bool {
-  fitting.place(scene).z >= 0 and every part in scene.truck.parts(scene.pose) {
-    not any along: Fraction { part.shape.is_met(fitting.place(scene), eye, along) }
-  }
+  fitting.place(scene).z >= 0
+    and not joins.is_shut(scene.truck.parts(scene.pose), fitting.place(scene), eye)
+    and every part in scene.truck.parts(scene.pose) {
+      not any along: Fraction { part.shape.is_met(fitting.place(scene), eye, along) }
+    }
 }
 
 pub fn of(fitting: Fitting, scene: Scene, eye: Point) -> Sight {
@@ -48,5 +52,6 @@ pub fn of(fitting: Fitting, scene: Scene, eye: Point) -> Sight {
     if obstacle.solid.blocks(place, eye) { return :hidden(obstacle.name) }
   }
 
+  if joins.shut_by(scene.parts, place, eye) is some(piece) { return :hidden(piece) }
   :clear
 }

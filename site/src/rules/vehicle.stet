@@ -116,9 +116,11 @@ pub data Obstacle { name: Text, solid: Solid }
 pub type Scene {
   pub readonly truck: Truck,
   pub readonly pose: Pose,
+  pub readonly parts: List<Part>,
   pub readonly obstacles: List<Obstacle>,
 }
   // Every part is in the way of the light, and nothing else is.
+  claim @parts == @truck.parts(@pose)
   claim @obstacles.size == @truck.parts(@pose).size
   claim every i, part in @truck.parts(@pose) {
     @obstacles[i].name == part.name and @obstacles[i].solid.has_shape(part.shape)
@@ -127,8 +129,9 @@ pub type Scene {
 pub fn Scene.new(truck: Truck, pose: Pose) -> Scene {
   claim result.truck == truck and result.pose == pose
 
-  obstacles = truck.parts(pose).map(part => Obstacle { name: part.name, solid: part.shape.solid() })
-  Scene { truck, pose, obstacles }
+  posed = truck.parts(pose)
+  obstacles = posed.map(part => Obstacle { name: part.name, solid: part.shape.solid() })
+  Scene { truck, pose, parts: posed, obstacles }
 }
 
 // The name of the part that a point is buried in. A point on the seam where two parts meet is
