@@ -45,7 +45,7 @@ test "the shortcuts do what the help says, except while a name is being typed" {
 test "every tip is on a control, where the keyboard's focus shows it" {
   tab = open_paused()
   tab.click("Lamp 3: Grille right")
-  for pane in ["Findings", "Lamp", "Setup"] {
+  for pane in ["Findings", "Lamp", "Equipment", "Setup"] {
     tab.click(role(:tab, pane))
     expect tab.count(css("[data-tip]")) > 0
     expect tab.texts(css("[data-tip]:not(button, input, select)")) == []

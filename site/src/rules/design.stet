@@ -76,6 +76,12 @@ pub fn Design.without_lamp(self, index: Size) -> Design {
   Design { ..self, lamps }
 }
 
+pub fn Design.with_equipment(self, equipment: Equipment) -> Design {
+  claim result.equipment == equipment and Design { ..result, equipment: @equipment } == self
+
+  Design { ..self, equipment }
+}
+
 pub fn Design.resized(self, length: LoopLength) -> Design {
   claim (result.truck(), result.length, result.setup) == (@truck(), length, @setup)
   claim result.lamps.size == @lamps.size and every i, lamp in @lamps {

@@ -34,6 +34,62 @@ pub data Piece {
 
 pub Piece is Json
 
+// The six numbers that are typed for a piece.
+pub type Measure = x | y | z | length | width | height
+
+pub fn Piece.get(self, measure: Measure) -> Int {
+  match measure {
+    :x => @x
+    :y => @y
+    :z => @z
+    :length => @length
+    :width => @width
+    :height => @height
+  }
+}
+
+// The least and the most that one of them can be, while the others stay as they are.
+pub fn Piece.range(self, measure: Measure) -> (Int, Int) {
+  claim every value: Int {
+    (result.0 <= value <= result.1) == @would_fit(measure, value)
+  }
+
+  match measure {
+    :x => (-longest_reach, longest_reach - @length)
+    :y => (-widest_reach, widest_reach - @width)
+    :z => (0, highest_reach - @height)
+    :length => (1, longest_reach - @x)
+    :width => (1, widest_reach - @y)
+    :height => (1, highest_reach - @z)
+  }
+}
+
+spec fn Piece.would_fit(self, measure: Measure, value: Int) -> Bool {
+  (x, length) = (@after(measure, value, :x), @after(measure, value, :length))
+  (y, width) = (@after(measure, value, :y), @after(measure, value, :width))
+  (z, height) = (@after(measure, value, :z), @after(measure, value, :height))
+  -430 <= x < x + length <= 430 and -200 <= y < y + width <= 200 and 0 <= z < z + height <= 420
+}
+
+spec fn Piece.after(self, changed: Measure, value: Int, measure: Measure) -> Int {
+  if measure == changed { value } else { @get(measure) }
+}
+
+pub fn Piece.set(edit self, measure: Measure, value: Int) {
+  require @range(measure).0 <= value <= @range(measure).1
+  claim (@name, @tips) == (old @name, old @tips)
+  claim every other: Measure { @get(other) == (old self).after(measure, value, other) }
+
+  self = match measure {
+    :x => Piece { ..self, x: value }
+    :y => Piece { ..self, y: value }
+    :z => Piece { ..self, z: value }
+    :length => Piece { ..self, length: value }
+    :width => Piece { ..self, width: value }
+    :height => Piece { ..self, height: value }
+  }
+}
+
 pub data Equipment { pieces: List<Piece> = [], off: List<Removable> = [] }
   where pieces.size <= max_pieces
 
@@ -42,6 +98,27 @@ pub Equipment is Json
 pub fn Equipment.name_of(self, index: Size) -> Text {
   name = @pieces[index].name
   if name.is_blank() { "piece {index + 1}" } else { name }
+}
+
+pub fn Equipment.has_room(self) -> Bool { @pieces.size < max_pieces }
+
+pub fn Equipment.add(edit self, piece: Piece) {
+  require @has_room()
+  claim @pieces == old @pieces + [piece] and @off == old @off
+
+  self = Equipment { ..self, pieces: @pieces + [piece] }
+}
+
+pub fn Equipment.change(edit self, index: Size, make_change: fn(edit Piece)) {
+  var pieces = copy @pieces
+  make_change(edit pieces[index])
+  self = Equipment { ..self, pieces }
+}
+
+pub fn Equipment.remove(edit self, index: Size) {
+  claim @pieces == (old @pieces)[..index] + (old @pieces)[index + 1..] and @off == old @off
+
+  self = Equipment { ..self, pieces: @pieces[..index] + @pieces[index + 1..] }
 }
 
 // The list is kept in one order, so that putting a part back leaves the design just as it was.

@@ -1,6 +1,7 @@
 // The lamps that each vehicle starts with. They're wired as they come out of the box, so there's
 // current to save and a blind spot to find.
 import ./design { Centiamps, Design, Lamp, Link }
+import ./equipment { Piece }
 import ./fitting { Fitting }
 import ./track { Preset, Tick }
 import ./vehicle { Vehicle }
@@ -29,6 +30,17 @@ pub fn for_vehicle(vehicle: Vehicle) -> Design {
   }
 
   Design { vehicle, length, lamps }
+}
+
+// A new piece is a small box on the rear left corner of the cab's roof, where it can be seen.
+pub fn new_piece(vehicle: Vehicle) -> Piece {
+  (x, y, z) = match vehicle {
+    :plow => (40, -110, 260)
+    :sweeper => (150, -108, 240)
+    :leaf_truck => (20, -95, 205)
+  }
+
+  Piece { name: "", x, y, z, length: 20, width: 20, height: 20 }
 }
 
 fn beacon(x: Int, z: Int) -> List<Lamp> {

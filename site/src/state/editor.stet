@@ -3,7 +3,7 @@ import browser
 import storage
 import extra/undo { History }
 import ../rules/design { Design, Lamp, Setup }
-import ../rules/equipment { Equipment }
+import ../rules/equipment { Equipment, Piece }
 import ../rules/placing
 import ../rules/stock
 import ../rules/vehicle { Vehicle }
@@ -51,6 +51,7 @@ pub var pane = Pane.findings
 var drag: Drag? = none
 var histories = Vehicle.all.map(_ => History<Design>.new())
 var selection: Size? = none
+pub var picked_piece: Size? = none
 
 pub live design = @drag?.draft else @saved
 pub live truck = @saved.truck()
@@ -65,7 +66,7 @@ pub live can_undo = @histories[Int(@vehicle)].can_undo()
 pub live can_redo = @histories[Int(@vehicle)].can_redo()
 
 pub fn choose_vehicle(chosen: Vehicle) {
-  (@drag, @selection) = (none, none)
+  (@drag, @selection, @picked_piece) = (none, none, none)
   @open_vehicle.set(chosen)
 }
 
@@ -73,6 +74,8 @@ pub fn select(index: Size?) {
   @selection = index
   @pane = :lamp
 }
+
+pub fn pick_piece(index: Size?) { @picked_piece = index }
 
 pub fn show_pane(chosen: Pane) { @pane = chosen }
 
@@ -89,7 +92,7 @@ fn save(next: Design) {
 // Once another tab has changed a design, Undo here would erase that tab's work.
 fn start_afresh(changed: Vehicle) {
   @histories[Int(changed)].clear()
-  if changed == @vehicle { (@drag, @selection) = (none, none) }
+  if changed == @vehicle { (@drag, @selection, @picked_piece) = (none, none, none) }
 }
 
 pub fn change(next: Design) {
@@ -113,7 +116,11 @@ pub fn change_setup(make_change: fn(edit Setup)) {
 pub fn change_equipment(make_change: fn(edit Equipment)) {
   var equipment = copy @saved.equipment
   make_change(edit equipment)
-  change(Design { ..@saved, equipment })
+  change(@saved.with_equipment(equipment))
+}
+
+pub fn change_piece(index: Size, make_change: fn(edit Piece)) {
+  change_equipment(it => it.change(index, make_change))
 }
 
 pub fn undo() {
@@ -127,8 +134,9 @@ pub fn redo() {
 }
 
 fn restore(restored: Design) {
-  // If a lamp has come or gone, the selected number may now be another lamp's.
+  // If a lamp or a piece has come or gone, the selected number may now be another's.
   if restored.lamps.size != @saved.lamps.size { @selection = none }
+  if restored.equipment.pieces.size != @saved.equipment.pieces.size { @picked_piece = none }
   save(restored)
 }
 

@@ -1,6 +1,8 @@
 import test_tabs { BrowserTab, css, role }
+import ../rules/samples { cab_shield, piece, sign, with_pieces }
+import ../rules/stock
 import ../rules/vehicle { Vehicle }
-import ./pages { open_equipment, warnings }
+import ./pages { add_piece, enter, open_equipment, open_with, piece_fields, refusal, warnings }
 
 with test_tabs
 
@@ -67,4 +69,88 @@ test "each part that's taken off is one Undo" {
   expect tab.is_checked("Wing plow") and not tab.is_checked("Spreader")
   tab.click("Undo")
   expect tab.is_checked("Spreader") and tab.is_disabled("Undo")
+}
+
+test "a cab shield that's typed in changes the findings, and the beacon's track names it" {
+  tab = open_equipment()
+  add_piece(tab, cab_shield())
+  expect tab.texts(css(".pieces button")) == ["Cab shield 100 × 244 × 28 cm"]
+  expect tab.texts(css(".alert")) == [] and tab.texts(css("#summary-lowered dd")) == ["Blind"]
+  tab.type("Viewer's bearing", "120")
+  expect tab.texts(css("[data-lamp='1'] .sight")) == ["behind Cab shield"]
+  expect warnings(tab) == []
+  tab.click("Findings")
+  expect tab.texts(css("#findings-lowered .blind b")) == ["right side, 92° to 131°"]
+
+  tab.click("Equipment")
+  tab.click("Tips with the body")
+  tab.click("Findings")
+  expect tab.texts(css("#findings-raised .blind b")) == ["rear right, 92° to 214°"]
+  tab.click("Undo")
+  tab.click("Equipment")
+  expect tab.is_checked("Tips with the body")
+}
+
+fn open_on_pieces(pieces: List<Piece>) -> BrowserTab {
+  tab = open_with(with_pieces(stock.for_vehicle(:plow), pieces))
+  tab.click("Equipment")
+  tab.click(css(".pieces button:first-child"))
+  tab
+}
+
+test "each field takes just the range that would fit, and says so when it refuses an entry" {
+  (field, least, most, in_words) = each(
+    ("Ahead (cm)", -430, 330, " (430 back to 330 ahead)"),
+    ("Right (cm)", -200, -44, " (200 left to 44 left)"),
+    ("Bottom (cm)", 0, 392, ""),
+    ("Length (cm)", 1, 430, ""),
+    ("Width (cm)", 1, 322, ""),
+    ("Height (cm)", 1, 158, ""),
+  )
+  tab = open_on_pieces([cab_shield()])
+  before = tab.value(field)
+  for mistake in ["{least - 1}", "{most + 1}", "", "2.5"] {
+    expect refusal(tab, field, mistake)
+      == "{field}: Enter a whole number from {least} to {most} cm{in_words}. ×"
+    expect tab.value(field) == before and tab.is_disabled("Undo")
+  }
+
+  for limit in ["{least}", "{most}"] {
+    expect refusal(tab, field, limit) == "" and tab.value(field) == limit
+  }
+}
+
+test "a ninth piece can't be added, and those with no name are numbered as they stand" {
+  tab = open_on_pieces(List.filled(7, piece((0, 0, 262), (5, 5, 5))))
+  tab.click("Add piece")
+  enter(tab, "Name of piece 8", " Vise ")
+  expect tab.is_disabled("Add piece")
+  tab.click("Piece 2: piece 2")
+  tab.click("Remove")
+  expect tab.texts(css(".pieces b")).join(", ")
+    == "piece 1, piece 2, piece 3, piece 4, piece 5, piece 6, Vise"
+  expect not tab.is_disabled("Add piece")
+}
+
+fn marked(tab: BrowserTab) -> List<Text> {
+  ["x", "y", "width", "height"].filter_map(it => tab.attribute(css("#plan .picked"), it))
+}
+
+test "picking a piece shows its numbers, and marks it on the outline in either pose" {
+  tab = open_on_pieces([sign(), cab_shield()])
+  expect marked(tab) == ["-60", "-160", "120", "10"]
+  tab.click("Piece 2: Cab shield")
+  expect piece_fields.map(it => tab.value(it)) == ["0", "-122", "262", "100", "244", "28"]
+  expect marked(tab) == ["-122", "-100", "244", "100"]
+  tab.click("Body raised")
+  expect marked(tab) == ["-122", "185", "244", "82"]
+}
+
+test "the mark never passes to another piece, after an Undo or on another vehicle" {
+  tab = open_on_pieces([sign(), cab_shield()])
+  tab.click("Remove")
+  expect tab.count(css("#plan .picked")) == 0
+  tab.click("Piece 1: Cab shield")
+  if each(true, false) { tab.click("Undo") } else { tab.click("Sweeper") }
+  expect tab.count(css("#plan .picked")) == 0 and not tab.is_visible("Remove")
 }

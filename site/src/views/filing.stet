@@ -27,6 +27,7 @@ fn replace_design(next: Design, news: Str) {
   toasts.show(if next == editor.saved { news } else { "{news} Undo brings back what was there." })
   editor.change(next)
   editor.select(none)
+  editor.pick_piece(none)
   editor.show_pane(:findings)
 }
 

@@ -1,5 +1,5 @@
 import test_tabs { BrowserTab, css, open_blank_tab, role }
-import ./pages { enter, open_paused }
+import ./pages { enter, open_paused, refusal }
 
 with test_tabs
 
@@ -7,13 +7,6 @@ fn open_on_lamp() -> BrowserTab {
   tab = open_paused()
   tab.click("Lamp 3: Grille right")
   tab
-}
-
-fn refusal(tab: BrowserTab, field: Str, text: Str) -> Text {
-  enter(tab, field, text)
-  said = tab.texts(css(".toast, #notices")).join(" ")
-  if tab.is_visible("Dismiss") { tab.click("Dismiss") }
-  said
 }
 
 test "a refused entry is told its range and unit, and leaves nothing to undo" {

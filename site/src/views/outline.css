@@ -6,6 +6,7 @@
 .tire { fill: var(--part, #10151d); }
 .blade, .brush { fill: var(--part, #5b5140); }
 .piece { fill: var(--piece, #3c6353); }
+.picked { fill: #ffffff30; stroke: white; stroke-width: 8; stroke-linejoin: round; }
 
 .marker { cursor: grab; }
 .marker circle { fill: #3a2a0c; stroke: var(--amber); stroke-width: 3; }

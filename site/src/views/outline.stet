@@ -7,17 +7,21 @@ import ./plan_shapes { Dot }
 pub view FromAbove(parts: [Part]) {
   for i, part in parts.sorted_by(it => it.shape.outline.map(corner => corner.z).max() else 0)
       key i {
-    lengthwise = part.shape.outline.map(corner => corner.x)
-    (back, front) = (lengthwise.min() else 0, lengthwise.max() else 0)
-    <rect
-      class="part {part.finish.name}"
-      x={part.shape.left / 10}
-      y={-front / 10}
-      width={(part.shape.right - part.shape.left) / 10}
-      height={(front - back) / 10}
-      rx={if part.finish == :brush { 50 } else { 6 }}
-    />
+    <Footprint class="part {part.finish.name}" part={part}/>
   }
+}
+
+pub view Footprint(part: Part, ...rect) {
+  lengthwise = part.shape.outline.map(corner => corner.x)
+  (back, front) = (lengthwise.min() else 0, lengthwise.max() else 0)
+  <rect
+    x={part.shape.left / 10}
+    y={-front / 10}
+    width={(part.shape.right - part.shape.left) / 10}
+    height={(front - back) / 10}
+    rx={if part.finish == :brush { 50 } else if part.is_piece() { 0 } else { 6 }}
+    ...
+  />
 }
 
 pub const side_view_width = 1100.0

@@ -2,6 +2,7 @@
 import json
 import test_tabs { BrowserTab, css, open_tab, role, wait }
 import ../rules/design { Design }
+import ../rules/equipment { Piece }
 
 // The plow truck's stock lamps, stopped at the start of the loop.
 pub fn open_paused() -> BrowserTab {
@@ -33,6 +34,28 @@ pub fn open_as_file(tab: BrowserTab, contents: [u8]) {
 pub fn enter(tab: BrowserTab, field: Str, text: Str) {
   tab.type(field, text)
   tab.press("enter")
+}
+
+// Types a piece into the Equipment tab.
+pub fn add_piece(tab: BrowserTab, piece: Piece) {
+  tab.click(role(:tab, "Equipment"))
+  tab.click("Add piece")
+  enter(tab, "Name of piece {tab.count(css(".pieces button"))}", piece.name)
+  numbers: List<Int> = [piece.x, piece.y, piece.z, piece.length, piece.width, piece.height]
+  for i, field in piece_fields { enter(tab, field, "{numbers[i]}") }
+  if piece.tips { tab.click("Tips with the body") }
+}
+
+pub const piece_fields: List<Text> = [
+  "Ahead (cm)", "Right (cm)", "Bottom (cm)", "Length (cm)", "Width (cm)", "Height (cm)",
+]
+
+// What the page says to an entry, which is nothing if it's taken.
+pub fn refusal(tab: BrowserTab, field: Str, text: Str) -> Text {
+  enter(tab, field, text)
+  said = tab.texts(css(".toast, #notices")).join(" ")
+  if tab.is_visible("Dismiss") { tab.click("Dismiss") }
+  said
 }
 
 // The places are in the picture's own centimeters.

@@ -37,6 +37,9 @@ pub view Plan() {
       <Ring/>
       <outline.FromAbove parts={editor.truck.parts(viewer.pose)}/>
       <Beams/>
+      if editor.pane == :equipment and editor.picked_piece is some(index) {
+        <Picked index={index}/>
+      }
       if editor.selected is some(index) { <Reach index={index}/> }
       <Eye/>
       <Lamps/>
@@ -62,6 +65,13 @@ view Ring() {
     turn = [0, 90, 0, -90][quarter]
     <text class="side-name" transform="translate({at.pair()}) rotate({turn})">{name}</text>
   }
+}
+
+// The mark shows even where the piece is under something else.
+view Picked(index: Size) {
+  part = viewer.scene.parts.filter(it => it.is_piece()).get(index) else return
+
+  <outline.Footprint class="picked" part={part}/>
 }
 
 view Beams() {

@@ -1,5 +1,6 @@
 // How figures are put into words, so that the page and the printout say them alike.
 import ../rules/design { Design, Lamp }
+import ../rules/equipment { Piece }
 import ../rules/findings { Finding }
 import ../rules/fitting { Fitting }
 import ../rules/mounting { Problem, longest_bracket }
@@ -74,11 +75,17 @@ pub fn title(design: Design) -> Text {
   }
 }
 
-pub fn for_place(fitting: Fitting) -> Text {
-  along = if fitting.x < 0 { "{-fitting.x} back" } else { "{fitting.x} ahead" }
-  if fitting.y == 0 { return "{along}, centered" }
-  if fitting.y < 0 { "{along}, {-fitting.y} left" } else { "{along}, {fitting.y} right" }
+pub fn along(x: Int) -> Text {
+  if x < 0 { "{-x} back" } else { "{x} ahead" }
 }
+
+pub fn across(y: Int) -> Text {
+  if y == 0 { "centered" } else if y < 0 { "{-y} left" } else { "{y} right" }
+}
+
+pub fn for_place(fitting: Fitting) -> Text { "{along(fitting.x)}, {across(fitting.y)}" }
+
+pub fn for_size(piece: Piece) -> Text { "{piece.length} × {piece.width} × {piece.height}" }
 
 pub fn for_pattern(pattern: [Bool]) -> Text {
   flashes = runs(pattern).map(run => {
