@@ -29,5 +29,5 @@
 }
 .finding:hover { background: #202a3a; }
 .finding b { display: block; font-weight: 600; }
-.finding b::first-letter { text-transform: uppercase; }
+.finding b::first-letter, .piece-warning::first-letter { text-transform: uppercase; }
 .finding small { color: var(--verdict); }

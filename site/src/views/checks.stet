@@ -3,9 +3,10 @@ import icons { Icon }
 import ../rules/current
 import ../rules/design { Design }
 import ../rules/findings { Finding }
+import ../rules/holding
 import ../rules/mounting
 import ../rules/survey
-import ../rules/vehicle { Pose }
+import ../rules/vehicle { Pose, Truck }
 import ../state/editor
 import ../state/viewer
 import ./words
@@ -38,6 +39,7 @@ pub view Findings() {
   live limit = editor.design.setup.gap_limit
 
   <LampWarnings design={editor.design}/>
+  <PieceWarnings truck={editor.truck}/>
   <p class="muted intro">
     "Where a viewer sees no lamp, or is in the dark for over {words.ticks_and_time(@limit, editor.design)}. "
     "Pick one to stand there."
@@ -62,6 +64,12 @@ pub view LampWarnings(design: Design) {
     <p class="alert warning lamp-warning">
       {words.for_problem(warning.problem, warning.lamp, design.lamps[warning.lamp])}
     </p>
+  }
+}
+
+pub view PieceWarnings(truck: Truck) {
+  for index in holding.loose_pieces(truck) {
+    <p class="alert warning piece-warning">{words.for_loose_piece(truck.equipment, index)}</p>
   }
 }
 

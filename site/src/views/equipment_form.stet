@@ -4,12 +4,14 @@ import unicode
 import ../rules/equipment { Measure, Piece, Removable, max_pieces }
 import ../rules/stock
 import ../state/editor { change_equipment, change_piece }
+import ./checks { PieceWarnings }
 import ./number_field { NumberField }
 import ./words
 
 pub view EquipmentForm() {
   <Pieces/>
   if editor.picked_piece is some(index) { <PieceForm key={index} index={index}/> }
+  <PieceWarnings truck={editor.truck}/>
   <Removables/>
 }
 

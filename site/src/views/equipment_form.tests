@@ -84,6 +84,8 @@ test "a cab shield that's typed in changes the findings, and the beacon's track 
 
   tab.click("Equipment")
   tab.click("Tips with the body")
+  expect warnings(tab)
+    == ["Cab shield has nothing to be bolted to. It touches no part or held piece that stays put."]
   tab.click("Findings")
   expect tab.texts(css("#findings-raised .blind b")) == ["rear right, 92° to 214°"]
   tab.click("Undo")
@@ -153,4 +155,29 @@ test "the mark never passes to another piece, after an Undo or on another vehicl
   tab.click("Piece 1: Cab shield")
   if each(true, false) { tab.click("Undo") } else { tab.click("Sweeper") }
   expect tab.count(css("#plan .picked")) == 0 and not tab.is_visible("Remove")
+}
+
+// The Equipment tab has to say the same as Findings and the sheet.
+fn warned_of(tab: BrowserTab) -> List<Text> {
+  in_tab = tab.texts(css(".pane .alert"))
+  expect warnings(tab) == in_tab
+  tab.click("Equipment")
+  in_tab.map(it => Text(it.cut_text(" has nothing to be bolted to.").0))
+}
+
+test "a mast holds the beacon at once, and is warned of until it's held itself" {
+  set_time_limit(120s)
+  tab = open_equipment()
+  tab.click("Lamp 1: Roof beacon")
+  enter(tab, "Height (cm)", "400")
+  expect warnings(tab).map(it => it.starts_with("Lamp 1, Roof beacon, has nothing")) == [true]
+
+  add_piece(tab, piece((108, -2, 300), (4, 4, 40), name: "Upper mast"))
+  expect warned_of(tab) == ["Upper mast"]
+  add_piece(tab, piece((108, -2, 260), (4, 4, 40), name: "Lower mast"))
+  expect warned_of(tab) == []
+  enter(tab, "Height (cm)", "39")
+  expect warned_of(tab) == ["Upper mast"]
+  enter(tab, "Bottom (cm)", "261")
+  expect warned_of(tab) == ["Upper mast", "Lower mast"]
 }

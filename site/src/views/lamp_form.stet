@@ -75,14 +75,14 @@ view Warnings(index: Size, lamp: Lamp) {
       match problem {
         :unsupported => "{words.for_problem(problem, index, lamp)}"
         :under_road(pose) => "{pose.label}, this lamp is under the road."
-        :inside(part, pose) => "{pose.label}, this lamp is inside the {part}."
+        :inside(part, pose) => "{pose.label}, this lamp is inside {words.the(part)}."
       }
     </p>
   }
   if @support.tips != lamp.fitting.rides_body {
-    does = if @support.tips { "tips" } else { "stays put" }
+    does = words.for_motion(@support.tips)
     <p class="alert warning" role="status">
-      "The nearest part is the {@support.name}, which {does}. Should this lamp?"
+      "The nearest part is {words.the(@support.name)}, which {does}. Should this lamp?"
     </p>
   }
 }

@@ -100,9 +100,9 @@ pub fn track_of(tab: BrowserTab, number: Int, length: Int = 32) -> Text {
 // Findings and the sheet have to say the same.
 pub fn warnings(tab: BrowserTab) -> List<Text> {
   tab.click(role(:tab, "Findings"))
-  on_screen = tab.texts(css(".pane .lamp-warning"))
+  on_screen = tab.texts(css(".pane .alert"))
   tab.click("Print settings")
-  expect tab.texts(css("dialog .lamp-warning")) == on_screen
+  expect tab.texts(css("dialog .alert")) == on_screen
   tab.click("Close")
   tab.click(role(:tab, "Lamp"))
   on_screen

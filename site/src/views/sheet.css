@@ -41,4 +41,4 @@ figure { margin: 0; text-align: center; }
 .side { display: block; width: 16rem; }
 .top { width: 10rem; }
 .played { position: relative; width: 8rem; height: 1.2rem; }
-.settings-sheet :global(.lamp-warning) { margin-block: 0.3rem; padding-block: 0.3rem; font-weight: 600; }
+.settings-sheet :global(.alert) { margin-block: 0.3rem; padding-block: 0.3rem; font-weight: 600; }

@@ -12,7 +12,7 @@ import ../rules/survey
 import ../rules/vehicle { Pose, Scene, Truck }
 import ../state/editor
 import ./callouts { Frame }
-import ./checks { LampWarnings }
+import ./checks { LampWarnings, PieceWarnings }
 import ./outline { Side, from_side }
 import ./plan_shapes { Dot, from_above }
 import ./strips
@@ -53,6 +53,7 @@ pub view PrintButton() {
       </header>
       <Overview design={editor.saved}/>
       <LampWarnings design={editor.saved}/>
+      <PieceWarnings truck={editor.saved.truck()}/>
       <Lamps design={editor.saved}/>
       <EquipmentList equipment={editor.saved.equipment}/>
       <Warnings design={editor.saved}/>

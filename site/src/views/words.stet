@@ -1,6 +1,6 @@
 // How figures are put into words, so that the page and the printout say them alike.
 import ../rules/design { Design, Lamp }
-import ../rules/equipment { Piece }
+import ../rules/equipment { Equipment, Piece }
 import ../rules/findings { Finding }
 import ../rules/fitting { Fitting }
 import ../rules/mounting { Problem, longest_bracket }
@@ -58,14 +58,29 @@ pub fn for_walk(walk: Walk) -> Text {
 
 pub fn for_problem(problem: Problem, index: Size, lamp: Lamp) -> Text {
   subject = if lamp.name.is_blank() { "Lamp {index + 1}" } else { "Lamp {index + 1}, {lamp.name}," }
-  moves = if lamp.fitting.rides_body { "tips" } else { "stays put" }
   match problem {
     :unsupported => "{subject} has nothing to be bolted to. "
-      + "It's more than {longest_bracket} cm from every part that {moves}."
+      + "It's more than {longest_bracket} cm from every part that {for_motion(lamp.fitting.rides_body)}."
     :under_road(pose) => "{subject} is under the road with the {pose.label.lower_ascii()}."
-    :inside(part, pose) => "{subject} is inside the {part} with the {pose.label.lower_ascii()}."
+    :inside(part, pose) => "{subject} is inside {the(part)} with the {pose.label.lower_ascii()}."
   }
 }
+
+pub fn for_loose_piece(equipment: Equipment, index: Size) -> Text {
+  "{equipment.name_of(index)} has nothing to be bolted to. "
+    + "It touches no part or held piece that {for_motion(equipment.pieces[index].tips)}."
+}
+
+pub fn for_motion(tips: Bool) -> Text {
+  if tips { "tips" } else { "stays put" }
+}
+
+// A part's name as it goes in a sentence, such as "the cab" or "piece 2".
+pub fn the(part: Str) -> Text {
+  if part.strip_prefix("piece ")?.to_int() is none { "the {part}" } else { part }
+}
+
+expect ["cab", "piece 2", "piece of tin"].map(the) == ["the cab", "piece 2", "the piece of tin"]
 
 pub fn title(design: Design) -> Text {
   if design.setup.unit.is_blank() {
