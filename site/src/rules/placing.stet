@@ -2,6 +2,7 @@
 import ./design { Design, Lamp, Link, max_lamps, only_lamps_differ }
 import ./fitting { Fitting, highest_reach, longest_reach, widest_reach }
 import ./parts { Part }
+import ./solid { Point }
 import ./track { Preset }
 import ./vehicle { Pose, Scene, Truck }
 
@@ -149,7 +150,13 @@ pub fn with_new_lamp(design: Design, ahead: F64, right: F64) -> Design {
 fn beacon_on_top(place: Fitting, truck: Truck) -> Fitting? {
   scene = Scene(truck, :lowered)
   column = List.filled_by(highest_reach, z => Fitting { ..place, z })
-  topmost = try column.last_where(it => scene.part_around(it.place(scene)) is not none)
+
+  // A piece that's 1 cm thick has no whole centimeter inside it, so the halves are tried too.
+  topmost = try column.last_where(it => {
+    at = it.place(scene)
+    [at, Point { ..at, z: at.z + 5 }].any(point => scene.part_around(point) is not none)
+  })
+
   shifted(topmost, z: F64(post_height + 1))
 }
 

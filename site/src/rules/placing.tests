@@ -1,5 +1,5 @@
-import ./samples { lamp, plow_with, written }
-import ./solid { Point }
+import ./equipment { Equipment }
+import ./samples { cab_shield, lamp, piece, plow_with, sign, with_pieces, written }
 import ./stock
 import ./vehicle { Vehicle }
 
@@ -72,4 +72,26 @@ test "a lamp that's dragged from the top of the raised body to the roof goes whe
   on_shield = Fitting { x: 10, y: 0, z: 262, rides_body: true }
   expect on_shield.place(scene) == Point { x: -2396, y: 0, z: 4672 }
   expect moved_from_side(on_shield, scene, 339.6, -197.2) == Fitting { x: 100, y: 0, z: 270 }
+}
+
+test "a new lamp stands on a piece, however thin, and moves as that does" {
+  (added, z) = each(
+    (cab_shield(), 310),
+    (piece((0, -50, 330), (100, 100, 1), tips: true), 351),
+    (piece((0, -50, 330), (100, 100, 90)), 420),
+  )
+  expect with_new_lamp(with_pieces(plow_with([]), [added]), 50.0, 0.0).lamps[0].fitting
+    == Fitting { x: 50, y: 0, z, rides_body: added.tips }
+}
+
+test "and on the body, where the leaf box was" {
+  bare = Design { ..plow_with([]), vehicle: :leaf_truck, equipment: Equipment { off: [:leaf_box] } }
+  expect with_new_lamp(bare, -200.0, 0.0).lamps[0].fitting.z == 170
+}
+
+test "a lamp that's dragged into a piece comes out on its near side, or else on top" {
+  scene = Scene(with_pieces(plow_with([]), [cab_shield(), sign()]).truck(), :lowered)
+  on_roof = Fitting { x: 110, y: 0, z: 265 }
+  expect moved_from_above(on_roof, scene, 43.0, 0.0) == Fitting { x: 150, y: 0, z: 265 }
+  expect moved_from_side(on_roof, scene, -60.0, 20.0) == Fitting { x: 50, y: 0, z: 290 }
 }

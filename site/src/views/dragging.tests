@@ -4,8 +4,9 @@ import test_tabs { BrowserTab, css }
 import ../rules/design { Design }
 import ../rules/fitting { Fitting }
 import ../rules/placing { nearest_part }
-import ../rules/samples { lamp, tail_mast }
+import ../rules/samples { cab_shield, lamp, tail_mast, with_pieces }
 import ../rules/solid { Point }
+import ../rules/stock
 import ../rules/vehicle { Pose, Scene, Truck }
 import ./pages { drag, enter, open_paused, open_with, place }
 
@@ -112,4 +113,29 @@ test "a drag that comes back, or is canceled, leaves the switch alone and the bo
   if each(true, false) { tab.press("escape") } else { tab.point_at(css("#plan"), 60.0, 406.0) }
   tab.pointer_up()
   expect tips(tab) and is_raised(tab) and tab.value("Ahead (cm)") == "-330"
+}
+
+test "a lamp that's dragged from the door onto a cab shield tips with it" {
+  tab = open_with(with_pieces(stock.for_vehicle(:plow), [cab_shield()]))
+  tab.click("Lamp 5: Door right")
+  drag(tab, (90.0, -140.0), (60.0, -300.0), picture: "#side-view")
+  expect place(tab) == ["60", "110", "300"] and tips(tab)
+}
+
+test "one that's placed on the shield tips too, and stays as it is when the shield goes" {
+  tab = open_with(with_pieces(stock.for_vehicle(:plow), [cab_shield()]))
+  tab.point_at(css("#plan"), 0.0, -50.0)
+  tab.double_click(css("#plan"))
+
+  // A double click comes in whole pixels, so placing.tests has the exact place.
+  placed = place(tab)
+  expect placed[2] == "310" and tips(tab) and tab.texts(css(".alert")) == []
+
+  tab.click("Equipment")
+  tab.click("Piece 1: Cab shield")
+  tab.click("Remove")
+  tab.click("Lamp 8: New lamp")
+  expect place(tab) == placed and tips(tab)
+  tab.click("Undo")
+  expect tab.count(css("#plan .piece")) == 1 and place(tab) == placed
 }
