@@ -10,6 +10,14 @@ pub Vector is vector
 
 pub fn Vector.dot(self, other: Vector) -> F64 { @x * other.x + @y * other.y + @z * other.z }
 
+pub fn Vector.cross(self, other: Vector) -> Vector {
+  Vector {
+    x: @y * other.z - @z * other.y,
+    y: @z * other.x - @x * other.z,
+    z: @x * other.y - @y * other.x,
+  }
+}
+
 pub fn Vector.toward(self, other: Vector, share: F64) -> Vector { self + (other - self) * share }
 
 pub fn in_meters(point: Point) -> Vector {

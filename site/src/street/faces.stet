@@ -5,12 +5,9 @@ import ./camera { Camera, Vector, in_meters }
 
 pub data Face { finish: Finish, corners: List<Vector>, outward: Vector }
 
-fn Face.height_of(self, place: Vector) -> F64 { (place - @corners[0]).dot(@outward) }
+pub fn Face.height_of(self, place: Vector) -> F64 { (place - @corners[0]).dot(@outward) }
 
-// A part, with the box that it fills on the screen.
-type Block { faces: List<Face>, corners: List<Vector>, across: (F64, F64), down: (F64, F64) }
-
-fn Block.new(part: Part, camera: Camera) -> Block {
+pub fn of(part: Part) -> List<Face> {
   (shape, finish) = (part.shape, part.finish)
   left = shape.outline.map(it => in_meters(Point { x: it.x, y: shape.left, z: it.z }))
   right = shape.outline.map(it => in_meters(Point { x: it.x, y: shape.right, z: it.z }))
@@ -25,7 +22,15 @@ fn Block.new(part: Part, camera: Camera) -> Block {
     faces.push(Face { finish, corners: [left[i], right[i], right[next], left[next]], outward })
   }
 
-  corners = left + right
+  faces
+}
+
+// A part, with the box that it fills on the screen.
+type Block { faces: List<Face>, corners: List<Vector>, across: (F64, F64), down: (F64, F64) }
+
+fn Block.new(part: Part, camera: Camera) -> Block {
+  faces = of(part)
+  corners = faces[0].corners + faces[1].corners
   pixels = corners.map(corner => camera.project(corner))
   Block { faces, corners, across: span(pixels.map(it => it.x)), down: span(pixels.map(it => it.y)) }
 }
@@ -47,7 +52,7 @@ fn Block.may_cover(self, other: Block, eye: Vector) -> Bool {
     and not other.faces.any(face => face.height_of(eye) <= 0.0 and @is_outside(face))
 }
 
-// The faces that are turned to the camera, from back to front.
+// The faces that are turned to the camera, from back to front. No two parts may overlap.
 pub fn in_painting_order(parts: [Part], camera: Camera) -> List<Face> {
   blocks = parts.map(part => Block(part, camera))
   var waiting = List.filled_by(blocks.size, i => i), painted = List<Face>()

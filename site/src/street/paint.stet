@@ -2,6 +2,7 @@
 import ../rules/parts { Finish, Part }
 import ./camera { Camera, Vector }
 import ./faces { Face }
+import ./hiding
 
 pub data Color { hue: Int, saturation: Int, lightness: F64 }
 pub data Patch { path: Text, color: Color }
@@ -20,8 +21,8 @@ const moonlight = Vector { x: 0.45, y: 0.2, z: 0.87 }
 
 pub fn vehicle(parts: [Part], camera: Camera) -> List<Patch> {
   var patches = List<Patch>()
-  for face in faces.in_painting_order(parts, camera) {
-    brightness = 0.78 + 0.36 * face.outward.dot(moonlight)
+  for face in faces.in_painting_order(parts.filter(part => not part.is_piece()), camera) {
+    brightness = brightness_of(face)
     patches.push(Patch {
       path: camera.path(face.corners),
       color: color_of(face.finish).times(brightness),
@@ -33,8 +34,17 @@ pub fn vehicle(parts: [Part], camera: Camera) -> List<Patch> {
     }
   }
 
+  for showing in hiding.pieces_from(parts, camera.eye).flat_map(it => it) {
+    patches.push(Patch {
+      path: showing.scraps.map(corners => camera.path(corners)).join(""),
+      color: color_of(:piece).times(brightness_of(showing.face)),
+    })
+  }
+
   patches
 }
+
+fn brightness_of(face: Face) -> F64 { 0.78 + 0.36 * face.outward.dot(moonlight) }
 
 fn Color.times(self, brightness: F64) -> Color {
   Color { ..self, lightness: @lightness * brightness }

@@ -2,7 +2,7 @@
 import test_tabs { BrowserTab, css }
 import ../rules/design { Design }
 import ../rules/fitting { Fitting }
-import ../rules/samples { lamp, tail_mast }
+import ../rules/samples { lamp, piece, tail_mast, with_pieces }
 import ../rules/stock
 import ./pages { open_with }
 
@@ -73,4 +73,41 @@ test "the sheet's picture from the left has the nose to the left, and the neares
   expect tab.attribute(css("dialog .side.left polygon:first-of-type"), "points")
     == "-160.0 -35.0 -190.0 -90.0 0.0 -215.0 35.0 -160.0"
   expect tab.texts(css("dialog figcaption")) == ["From the left", "From the right"]
+}
+
+// How far a path reaches each way, as (left, top, right, bottom).
+fn extent(path: Str) -> (Int, Int, Int, Int) {
+  numbers =
+    path.words().list().filter_map(word => word.to_float()).map(it => it.round().to_int_clamped())
+  (xs, ys) = (numbers.chunks(2).map(it => it[0]), numbers.chunks(2).map(it => it[1]))
+  (xs.min() else 0, ys.min() else 0, xs.max() else 0, ys.max() else 0)
+}
+
+// The hood falls from 185 to 165 high, and passes 175 at 260 ahead.
+test "from above, a piece that's sunk in the hood shows just where it's the higher" {
+  tab = open_with(with_pieces(stock.for_vehicle(:plow), [piece((200, -30, 150), (120, 60, 25))]))
+  tab.click("Print settings")
+  for picture in ["#plan", "dialog .top"] {
+    expect extent(tab.attribute(css("{picture} .piece"), "d") else "") == (-30, -320, 30, -260)
+  }
+}
+
+// The raised body's highest corner is 479 high, but at 400 back it's under 200.
+test "and one that's over the raised body's tail shows, though the body reaches higher" {
+  tab = open_with(with_pieces(stock.for_vehicle(:plow), [piece((-420, -30, 250), (20, 60, 10))]))
+  tab.click("Body raised")
+  expect extent(tab.attribute(css("#plan .piece"), "d") else "") == (-30, 400, 30, 420)
+}
+
+test "from each side, a piece on the right door is in front of the cab or behind it" {
+  tab = open_with(with_pieces(stock.for_vehicle(:leaf_truck), [piece((50, 90, 100), (40, 40, 30))]))
+  tab.click("Lamp 1: Roof beacon")
+  for (bearing, faces) in [("88", 1), ("60", 2), ("270", 0)] {
+    tab.type("Viewer's bearing", bearing)
+    expect tab.count(css("#street > path[fill^='hsl(150 ']")) == faces
+  }
+
+  tab.click("Print settings")
+  expect draws(tab, "#side-view .piece:last-of-type") and draws(tab, ".right .piece:last-of-type")
+  expect draws(tab, ".left .piece ~ .glass")
 }

@@ -6,6 +6,8 @@
 .tire { fill: var(--part, #10151d); }
 .blade, .brush { fill: var(--part, #5b5140); }
 .piece { fill: var(--piece, #3c6353); }
+/* From above a piece may be in several scraps, and the fill covers the lines between them. */
+path.piece { paint-order: stroke; stroke-width: 5; }
 .picked { fill: #ffffff30; stroke: white; stroke-width: 8; stroke-linejoin: round; }
 
 .marker { cursor: grab; }

@@ -1,14 +1,27 @@
 // Flat drawings of a vehicle and its lamps, in centimeters.
 import ../rules/parts { Part }
 import ../rules/solid { Point }
+import ../street/camera { Vector }
+import ../street/hiding
 import ./callouts { Callout }
 import ./plan_shapes { Dot }
 
+// In meters. From this far up, a picture has no perspective.
+const overhead = Vector { z: 1_000_000.0 }
+
 pub view FromAbove(parts: [Part]) {
-  for i, part in parts.sorted_by(it => it.shape.outline.map(corner => corner.z).max() else 0)
-      key i {
+  own = parts.filter(part => not part.is_piece())
+
+  for i, part in own.sorted_by(it => it.shape.outline.map(corner => corner.z).max() else 0) key i {
     <Footprint class="part {part.finish.name}" part={part}/>
   }
+  for i, faces in hiding.pieces_from(parts, overhead) key i {
+    <path class="part piece" d={faces.flat_map(it => it.scraps).map(path_from_above).join(" ")}/>
+  }
+}
+
+fn path_from_above(corners: List<Vector>) -> Text {
+  "M " + corners.map(it => Dot { x: it.y * 100.0, y: -it.x * 100.0 }.pair()).join(" L ") + " Z"
 }
 
 pub view Footprint(part: Part, ...rect) {

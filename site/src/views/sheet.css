@@ -22,6 +22,7 @@
 .settings-sheet :global(td:not(.wrap)) { white-space: nowrap; }
 .settings-sheet :global(td.wrap) { min-width: 6rem; overflow-wrap: anywhere; }
 .settings-sheet :global(.part) { stroke: #46546a; stroke-width: 4; }
+.settings-sheet :global(path.piece) { stroke-width: 8; }
 
 h2 { overflow-wrap: anywhere; }
 h3 { font-size: 0.9rem; }
