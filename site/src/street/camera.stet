@@ -28,14 +28,35 @@ pub data Pixel { x: F64, y: F64 }
 
 pub type Camera { pub readonly eye: Vector, pub readonly horizon: F64, forward: Vector, zoom: F64 }
 
-pub fn Camera.new(at: Point) -> Camera {
-  eye = in_meters(at)
-  distance = eye.x.hypot(eye.y)
-  zoom = 92.0 * (distance - 3.8)
+// The nearest that any stock vehicle comes to the eye sits here, just above the bottom of the
+// frame.
+const foot = height - 40.0
 
-  // The nearest that any vehicle comes to the eye sits just above the bottom of the frame.
-  horizon = height - 40.0 - zoom * eye.z / (distance - 4.3)
+fn zoomed(eye: Vector, zoom: F64) -> Camera {
+  distance = eye.x.hypot(eye.y)
+  horizon = foot - zoom * eye.z / (distance - 4.3)
   Camera { eye, horizon, zoom, forward: Vector { x: -eye.x, y: -eye.y } / distance }
+}
+
+// In pixels, beside a lamp and above it.
+const room_for_number = 36.0
+
+// It zooms out, if it has to, until `extras` are in the frame too, with `margin` meters round each.
+pub fn Camera.new(at: Point, extras: [Vector] = [], margin: F64 = 0.0) -> Camera {
+  eye = in_meters(at)
+  usual = zoomed(eye, 92.0 * (eye.x.hypot(eye.y) - 3.8))
+
+  // Zooming out shrinks the picture toward the middle of its foot.
+  var excess = 1.0
+  for place in extras {
+    (pixel, around) = (usual.project(place), margin * usual.zoom / usual.depth(place))
+    aside = ((pixel.x - width / 2.0).abs() + around) / (width / 2.0 - room_for_number)
+    above = (foot - pixel.y + around) / (foot - room_for_number)
+    below = (pixel.y - foot) / (height - foot)
+    excess = max(max(excess, aside), max(above, below))
+  }
+
+  zoomed(eye, usual.zoom / excess)
 }
 
 fn Camera.depth(self, place: Vector) -> F64 { (place - @eye).dot(@forward) }

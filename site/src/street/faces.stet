@@ -1,4 +1,5 @@
 // Turns a vehicle's parts into flat faces, in the order that they have to be painted.
+import ../rules/mounting { longest_bracket }
 import ../rules/parts { Finish, Part }
 import ../rules/solid { Point }
 import ./camera { Camera, Vector, in_meters }
@@ -33,6 +34,12 @@ fn Block.new(part: Part, camera: Camera) -> Block {
   corners = faces[0].corners + faces[1].corners
   pixels = corners.map(corner => camera.project(corner))
   Block { faces, corners, across: span(pixels.map(it => it.x)), down: span(pixels.map(it => it.y)) }
+}
+
+// A camera that takes in every piece, and any lamp that's bolted to one.
+pub fn camera_on(parts: [Part], eye: Point) -> Camera {
+  sides = parts.filter(part => part.is_piece()).flat_map(of)
+  Camera(eye, extras: sides.flat_map(it => it.corners), margin: F64(longest_bracket) / 100.0)
 }
 
 fn span(values: [F64]) -> (F64, F64) { (values.min() else 0.0, values.max() else 0.0) }

@@ -1,3 +1,5 @@
+import ../rules/equipment { Equipment }
+import ../rules/samples { piece }
 import ../rules/sight { Viewer, Walk }
 import ../rules/vehicle { Pose, Truck, Vehicle }
 
@@ -19,6 +21,25 @@ test "the whole vehicle is in the frame from anywhere" {
       expect 0.0 <= block.down.0 and block.down.1 <= camera.height
     }
   }
+}
+
+test "so is the largest piece, even when it tips" {
+  walk = Walk { distance: each(8, 20, 60), viewer: each(Viewer.all) }
+  equipment = Equipment { pieces: [piece((-430, -200, 0), (860, 400, 420), tips: true)] }
+  posed = Truck { vehicle: each(Vehicle.all), equipment }.parts(each(Pose.all))
+  for bearing in 0..360 by 15 {
+    for part in posed {
+      block = Block(part, camera_on(posed, walk.eye(bearing)))
+      expect 0.0 <= block.across.0 and block.across.1 <= camera.width
+      expect 0.0 <= block.down.0 and block.down.1 <= camera.height + 0.01
+    }
+  }
+}
+
+test "but the camera doesn't zoom out for a small one" {
+  equipment = Equipment { pieces: [piece((40, -110, 260), (20, 20, 20))] }
+  eye = Walk {}.eye(each(0, 90, 200))
+  expect camera_on(Truck { vehicle: :plow, equipment }.parts(:lowered), eye) == Camera(eye)
 }
 
 fn is_painted_over(top: Finish, under: Finish, bearing: Int) -> Bool {

@@ -3,8 +3,8 @@ import random
 import test_tabs { BoundingBox, BrowserTab, css }
 import ../rules/design { max_lamps }
 import ../rules/fitting { Fitting }
-import ../rules/samples { lamp, plow_with }
-import ./pages { drag, enter, open_paused, open_with }
+import ../rules/samples { cab_shield, lamp, plow_with, with_pieces }
+import ./pages { drag, enter, open_paused, open_with, place }
 
 with test_tabs
 
@@ -113,4 +113,18 @@ test "pressing that number picks its lamp, and dragging it moves the lamp as far
   expect tab.texts(css("#plan .marker.selected")) == ["1"] and tab.count(css("#plan .marker")) == 8
   drag(tab, (0.0, -179.0), (30.0, -179.0))
   expect pages.place(tab) == ["110", "30", "290"]
+}
+
+// Raised, the shield reaches 556 high, which is above all of the stock truck.
+test "a lamp on the raised cab shield is in the pictures, and follows a drag there" {
+  on_shield = lamp("#.", fitting: Fitting { x: 90, y: 0, z: 310, rides_body: true })
+  tab = open_with(with_pieces(plow_with([on_shield]), [cab_shield()]))
+  tab.click("Lamp 1: Lamp")
+  tab.click("Body raised")
+  tab.type("Viewer's bearing", "180")
+  expect readable(tab, "#side-view") == ["1"] and readable(tab, "#plan") == ["1"]
+  expect tab.bounding_box(css("#street .lamp text")).y > tab.bounding_box(css("#street")).y
+
+  drag(tab, (-230.0, -560.0), (-260.0, -520.0), picture: "#side-view")
+  expect place(tab) == ["40", "0", "310"]
 }

@@ -37,9 +37,6 @@ pub view Footprint(part: Part, ...rect) {
   />
 }
 
-pub const side_view_width = 1100.0
-pub const side_view_box = "-580 -495 1100 520"
-
 // `nose` is the way that the vehicle points across the picture.
 pub table Side | nose: Int {
   left         | -1
@@ -51,7 +48,7 @@ pub fn from_side(point: Point, side: Side = :right) -> Dot {
 }
 
 pub view FromSide(parts: [Part], side: Side = :right) {
-  <path class="part" d="M -580 0 H 520"/>
+  <path class="part" d="M -1000 0 H 1000"/>
 
   // The nearest parts are drawn last.
   for i, part in parts.sorted_by(it => if side == :right { it.shape.right } else { -it.shape.left })

@@ -34,8 +34,8 @@ pub view Plan() {
       on.dblclick={pointing.add_lamp_at(event)}
     >
       <circle class="yard" r={ring_radius}/>
+      <outline.FromAbove parts={viewer.scene.parts}/>
       <Ring/>
-      <outline.FromAbove parts={editor.truck.parts(viewer.pose)}/>
       <Beams/>
       if editor.pane == :equipment and editor.picked_piece is some(index) {
         <Picked index={index}/>

@@ -1,25 +1,46 @@
 // The vehicle from its right, where the selected lamp is dragged to its height.
 import ../rules/fitting { Fitting }
+import ../rules/mounting { longest_bracket }
+import ../rules/parts { Part }
 import ../rules/placing
 import ../state/editor
 import ../state/viewer
-import ./outline { from_side, side_view_box, side_view_width }
+import ./callouts { Frame }
+import ./outline { from_side }
 import ./pointing
+
+const usual = Frame { left: -580.0, top: -495.0, width: 1100.0, height: 520.0, radius: 32.0 }
+
+// The frame grows to take in every piece, and any lamp that's bolted to one.
+fn frame_for(parts: [Part]) -> Frame {
+  var left = usual.left, right = usual.left + usual.width
+  var top = usual.top, bottom = usual.top + usual.height
+  margin = F64(longest_bracket) + usual.radius
+  for corner in parts.filter(part => part.is_piece()).flat_map(part => part.shape.outline) {
+    (x, y) = (F64(corner.x) / 10.0, F64(-corner.z) / 10.0)
+    (left, right) = (min(left, x - margin), max(right, x + margin))
+    (top, bottom) = (min(top, y - margin), max(bottom, y))
+  }
+
+  width = right - left
+  Frame { left, top, width, height: bottom - top, radius: usual.radius * width / usual.width }
+}
 
 pub view SideView(index: Size, fitting: Fitting) {
   var pressed_at: (F64, F64)? = none
+  live frame = frame_for(viewer.scene.parts)
 
   fn move(event: PointerEvent) {
     (x, y) = @pressed_at else return
     if not editor.is_dragged_by(event) { return }
-    scale = side_view_width / event.width
+    scale = @frame.width / event.width
     (ahead, up) = ((event.x - x) * scale, (y - event.y) * scale)
     pointing.refit(index, it => placing.moved_from_side(it, viewer.scene, ahead, up))
   }
 
   <svg
     id="side-view"
-    viewBox={side_view_box}
+    viewBox={@frame.view_box()}
     role="img"
     aria-label="The vehicle from its right"
     on.pointerdown={
@@ -29,11 +50,11 @@ pub view SideView(index: Size, fitting: Fitting) {
     }
     on.pointermove={move(event)}
   >
-    <outline.FromSide parts={editor.truck.parts(viewer.pose)}/>
+    <outline.FromSide parts={viewer.scene.parts}/>
     <outline.LampMarker
       number={index + 1}
       at={from_side(fitting.place(viewer.scene))}
-      radius={32.0}
+      radius={@frame.radius}
       is_lit
       is_selected
     />

@@ -3,11 +3,12 @@ import ../rules/fitting { Fitting }
 import ../state/editor
 import ../state/playback
 import ../state/viewer
-import ../street/camera { Camera, Vector, in_meters }
+import ../street/camera { Vector, in_meters }
+import ../street/faces
 import ../street/paint
 import ../street/scenery
 
-live lens = Camera(viewer.eye)
+live lens = faces.camera_on(viewer.scene.parts, viewer.eye)
 
 pub view StreetView() {
   <svg
@@ -69,7 +70,7 @@ view Posts() {
 }
 
 view Vehicle() {
-  for i, patch in paint.vehicle(editor.truck.parts(viewer.pose), @lens) key i {
+  for i, patch in paint.vehicle(viewer.scene.parts, @lens) key i {
     <path
       d={patch.path}
       fill="hsl({patch.color.hue} {patch.color.saturation}% {patch.color.lightness}%)"
