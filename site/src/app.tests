@@ -1,5 +1,7 @@
 import test_tabs { css, role }
-import ./views/pages { open_paused }
+import ./rules/samples { piece, with_pieces }
+import ./rules/stock
+import ./views/pages { open_paused, open_with }
 
 with test_tabs
 
@@ -29,6 +31,7 @@ test "the shortcuts do what the help says, except while a name is being typed" {
   tab = open_paused()
   tab.click("Help")
   expect tab.is_visible("Raise or lower the body")
+  expect tab.has_text(css("dialog"), "In the Equipment tab")
   tab.click("Close")
   for key in [".", ".", ",", "b"] { tab.press(key) }
   expect tab.texts(css("#tick")) == ["Tick 1"]
@@ -58,6 +61,18 @@ test "the page fits a phone and a tablet" {
   for width in [360, 800] {
     tab.resize(width, 800)
     expect not tab.overflows_horizontally(css("html"))
+  }
+}
+
+test "so does the Equipment tab, with a long name that a track shows too" {
+  wall = piece((200, -200, 200), (10, 400, 220), name: "W".repeat(80))
+  tab = open_with(with_pieces(stock.for_vehicle(:plow), [wall]))
+  tab.click("Equipment")
+  tab.click(css(".pieces button"))
+  for width in [360, 800, 1280] {
+    tab.resize(width, 800)
+    expect not tab.overflows_horizontally(css("html"))
+    expect not tab.overflows_horizontally(css(".sidebar [role=tablist]"))
   }
 }
 

@@ -1,10 +1,10 @@
 import json
 import test_tabs { BrowserTab, css }
 import ../rules/design { Design }
-import ../rules/samples { tail_mast }
+import ../rules/samples { cab_shield, piece, tail_mast, with_pieces }
 import ../rules/stock
 import ../rules/vehicle { Vehicle }
-import ./pages { open_as_file, open_paused, open_with, track_of }
+import ./pages { add_piece, open_as_file, open_paused, open_with, track_of }
 
 with test_tabs
 
@@ -99,4 +99,57 @@ test "each vehicle is saved on its own, and no tab can undo another's work on it
     expect lamps_shown(first, vehicle) == expected and lamps_shown(second, vehicle) == expected
     expect first.is_disabled("Undo") == (vehicle == changed)
   }
+}
+
+fn equipment_on_sheet(tab: BrowserTab) -> List<Text> {
+  tab.click("Print settings")
+  listed = tab.texts(css("dialog .pieces tbody tr, dialog .off"))
+  tab.click("Close")
+  listed
+}
+
+test "equipment is saved with its design, and only the stock design resets it" {
+  set_time_limit(120s)
+  both: List<Text> = [
+    "Cab shield 0 ahead, 122 left, 262 high 100 × 244 × 28 body",
+    "Taken off: Wing plow",
+  ]
+  tab = open_paused()
+  add_piece(tab, cab_shield())
+  tab.click("Wing plow")
+  tab.click("Save file")
+  tab.click("Start over")
+  tab.click("With no lamps")
+  expect equipment_on_sheet(tab) == both
+  tab.click("Start over")
+  tab.click("With the stock design")
+  expect equipment_on_sheet(tab) == []
+  open_as_file(tab, tab.downloads()[0].body)
+  tab.reload()
+  expect equipment_on_sheet(tab) == both
+}
+
+test "a file with nine pieces, or one that reaches 421 high, changes nothing" {
+  tall = piece((0, 0, 400), (5, 5, 20))
+  text = json.encode(with_pieces(stock.for_vehicle(:plow), List.filled(8, tall)))
+  (good, bad) = each((`"pieces":[`, `"pieces":[` + json.encode(tall) + ","), (`"z":400`, `"z":401`))
+  tab = open_paused()
+  open_as_file(tab, text.replace(good, bad))
+  expect tab.is_visible("That isn't a design saved by this page, so nothing was changed.")
+  expect tab.is_disabled("Undo") and saved_file(tab) == stock.for_vehicle(:plow)
+  open_as_file(tab, text)
+  expect tab.count(css("#plan .piece")) == 8
+}
+
+test "a piece that's picked isn't mistaken for another once a second tab removes it" {
+  first =
+    open_with(with_pieces(stock.for_vehicle(:plow), [piece((0, 0, 262), (5, 5, 5)), cab_shield()]))
+  second = open_paused()
+  for tab in [first, second] {
+    tab.click("Equipment")
+    tab.click("Piece 1: piece 1")
+  }
+
+  second.click("Remove")
+  expect first.texts(css(".pieces b")) == ["Cab shield"] and not first.is_visible("Remove")
 }

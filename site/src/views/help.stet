@@ -1,6 +1,7 @@
 import icons { Icon }
 import widgets/dialog
 import widgets/shortcuts
+import ../rules/equipment { max_pieces }
 import ./keys
 
 pub view HelpButton() {
@@ -14,6 +15,15 @@ pub view HelpButton() {
         <button class="end" on.click={@is_open = false}>"Close"</button>
       </header>
       <ol>
+        <li>
+          <b>"Equip the truck. "</b>
+          "In the Equipment tab, switch off the parts that this truck doesn't have, "
+          "and add up to {max_pieces} pieces, such as a cab shield or a sign. "
+          "A piece is a box: type its rear, left, bottom corner, measured as a lamp's place is, and its size. "
+          "It blocks light and holds lamps as any part does, "
+          "and has to touch a part or a held piece that moves as it does. "
+          "Nothing checks whether the rising body strikes it."
+        </li>
         <li>
           <b>"Place the lamps. "</b>
           "Double-click the outline to add one, drag it to move it, and turn its white handle to aim it. "

@@ -179,9 +179,31 @@ view Setting(lamp: Lamp, field: Str) {
   }
 }
 
+const piece_columns: List<data_table.Column> = [
+  column("name", "Piece", cell_class: "wrap", has_data: false),
+  column("corner", "Rear, left, bottom corner (cm)", has_data: false),
+  column("size", "Length × width × height (cm)", has_data: false),
+  column("on", "On the", has_data: false),
+]
+
 view EquipmentList(equipment: Equipment) {
+  live rows = List.filled_by(equipment.pieces.size, i => Row { number: i + 1 })
+  live table = data_table.table(@rows, row => "{row.number}", piece_columns)
   live off = Removable.all.filter(part => equipment.off.has(part)).map(part => part.label)
 
+  if not @rows.is_empty() {
+    <data_table.Table class="pieces" table={@table} label="Each piece of equipment" cards={false}>
+      view cell(row, field) {
+        piece = equipment.pieces.get(row.number - 1) else return
+        match field {
+          "name" => <b>{equipment.name_of(row.number - 1)}</b>
+          "corner" => "{words.along(piece.x)}, {words.across(piece.y)}, {piece.z} high"
+          "size" => "{words.for_size(piece)}"
+          else => if piece.tips { "body" } else { "chassis" }
+        }
+      }
+    </data_table.Table>
+  }
   if not @off.is_empty() { <p class="off"><b>"Taken off: "</b>{@off.join("; ")}</p> }
 }
 

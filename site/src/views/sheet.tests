@@ -1,6 +1,7 @@
 import test_tabs { css }
 import ../rules/design { Lamp }
-import ../rules/samples { lamp, plow_with, tail_mast }
+import ../rules/equipment { Equipment, Piece }
+import ../rules/samples { equipped, lamp, piece, plow_with, sign, tail_mast }
 import ../rules/vehicle { Vehicle }
 import ./pages { drawn, enter, open_paused, open_with }
 
@@ -83,12 +84,14 @@ test "the browser's own Print prints the sheet, which fits the paper's width" {
   expect tab.bounding_box(css("dialog .overview")).height < 300.0
 }
 
-test "the largest design prints every lamp, and fits too" {
+test "the largest design prints every lamp and piece, and fits too" {
   busy = Lamp { ..lamp("#.".repeat(32)), name: "W".repeat(80) }
-  tab = open_with(plow_with(List.filled(16, busy)))
+  pieces = List.filled(8, piece((-430, -200, 100), (860, 400, 100), name: "W".repeat(80)))
+  tab = open_with(equipped(plow_with(List.filled(16, busy)), Equipment { pieces }))
   tab.resize(720, 1000)
   tab.set_printing(true)
-  expect tab.count(css("dialog .played")) == 16
+  expect tab.count(css("dialog .played")) == 16 and tab.count(css("dialog .pieces tbody tr")) == 8
+  expect tab.bounding_box(css("dialog .pieces table")).width <= 720.0
   expect not tab.overflows_horizontally(css("html"))
 }
 
@@ -112,4 +115,15 @@ test "Findings and the sheet say which walk a pass covers" {
   expect tab.texts(css(".pane .scope")) == ["Checked only for a pedestrian at 8 m, {rest}"]
   tab.click("Print settings")
   expect tab.texts(css("dialog .scope")) == ["Checked only for a pedestrian at 8 m, {rest}"]
+}
+
+test "the sheet lists each piece, and the parts that are off" {
+  pieces: List<Piece> = [sign(), piece((-300, 20, 235), (30, 10, 5), tips: true)]
+  tab = open_with(equipped(plow_with([]), Equipment { pieces, off: [:spreader, :plow] }))
+  tab.click("Print settings")
+  expect tab.texts(css("dialog .pieces tbody tr")) == [
+    "Sign 150 ahead, 60 left, 260 high 10 × 120 × 90 chassis",
+    "piece 2 300 back, 20 right, 235 high 30 × 10 × 5 body",
+  ]
+  expect tab.texts(css("dialog .off")) == ["Taken off: Plow, with its frame; Spreader"]
 }
