@@ -29,5 +29,6 @@
 }
 .finding:hover { background: #202a3a; }
 .finding b { display: block; font-weight: 600; }
+.piece-warning { display: block; }
 .finding b::first-letter, .piece-warning::first-letter { text-transform: uppercase; }
 .finding small { color: var(--verdict); }

@@ -8,11 +8,27 @@ import ./checks { PieceWarnings }
 import ./number_field { NumberField }
 import ./words
 
+// The warnings are last, so that one that comes or goes moves no control from under the pointer.
 pub view EquipmentForm() {
+  <Removables/>
   <Pieces/>
   if editor.picked_piece is some(index) { <PieceForm key={index} index={index}/> }
   <PieceWarnings truck={editor.truck}/>
-  <Removables/>
+}
+
+view Removables() {
+  <h3>"Parts that are on the truck"</h3>
+  for part in Removable.all.filter(it => it.vehicle == editor.vehicle) {
+    <label>
+      <input
+        type="checkbox"
+        role="switch"
+        checked={not editor.design.equipment.off.has(part)}
+        on.change={change_equipment(it => it.set_on(part, checked))}
+      />
+      {part.label}
+    </label>
+  }
 }
 
 view Pieces() {
@@ -109,20 +125,5 @@ fn in_words(measure: Measure, range: (Int, Int)) -> Text {
     :x => " ({words.along(range.0)} to {words.along(range.1)})"
     :y => " ({words.across(range.0)} to {words.across(range.1)})"
     else => ""
-  }
-}
-
-view Removables() {
-  <h3>"Parts that are on the truck"</h3>
-  for part in Removable.all.filter(it => it.vehicle == editor.vehicle) {
-    <label>
-      <input
-        type="checkbox"
-        role="switch"
-        checked={not editor.design.equipment.off.has(part)}
-        on.change={change_equipment(it => it.set_on(part, checked))}
-      />
-      {part.label}
-    </label>
   }
 }
