@@ -3,10 +3,13 @@ import ./parts { Part }
 import ./solid { Prism }
 import ./vehicle { Truck }
 
+part proofs/holding
+
 // With the body down, a piece is held by one of the truck's own parts, or by a piece that's held.
 // `links` limits how many pieces there may be on the way, counting this one.
 spec fn is_held_within(truck: Truck, index: Size, links: Size) -> Bool {
   links > 0
+    and index < truck.pieces().size
     and ((any part in truck.own_parts() { can_hold(part, truck.pieces()[index]) })
       or any other, part in truck.pieces() {
         can_hold(part, truck.pieces()[index]) and is_held_within(truck, other, links - 1)
@@ -21,15 +24,28 @@ pub fn loose_pieces(truck: Truck) -> List<Size> {
   }
 
   (own, pieces) = (truck.own_parts(), truck.pieces())
-  var is_held = List.filled(pieces.size, false)
+  var is_held = List.filled(pieces.size, false), links: Size = 0
   loop {
+    invariant is_held.size == pieces.size
+    invariant every index in 0..pieces.size {
+      is_held[index] == is_held_within(truck, index, links)
+    }
+
     next = pieces.map(piece => {
       own.any(part => can_hold(part, piece))
         or any other, part in pieces { is_held[other] and can_hold(part, piece) }
     })
 
     if next == is_held { break }
-    is_held = next
+    (is_held, links) = (next, links + 1)
+  }
+
+  prove every more: Size {
+    every index in 0..pieces.size {
+      if is_held_within(truck, index, more) { is_held[index] }
+    }
+  } by {
+    no_more_are_held(truck, is_held, more)
   }
 
   List<Size>.filled_by(pieces.size, index => index).filter(index => not is_held[index])

@@ -1,7 +1,9 @@
 // A line that only grazes a part is clear, so one that ran just where two meet would slip between
 // them. It's shut out if a piece, and whatever meets that piece on the line, are all round it.
 import ./parts { Part }
-import ./solid { Fraction, Point, Prism, between }
+import ./solid { Corner, Fraction, Point, Prism, between }
+
+part proofs/joins
 
 // What's round a line is found by moving it a nanometer, toward each corner of a cube.
 const nanometers_a_millimeter = 1_000_000
@@ -21,22 +23,39 @@ pub spec fn holds(shape: Prism, place: Place) -> Bool {
 
   place.whole > 0
     and shape.left * place.whole <= place.y <= shape.right * place.whole
-    and every i, a in shape.outline {
-      b = shape.corner_after(i)
-      (b.x - a.x) * (place.z - a.z * place.whole) >= (b.z - a.z) * (place.x - a.x * place.whole)
-    }
+    and every i, corner in shape.outline { is_on_or_left_of(corner, shape.corner_after(i), place) }
 }
 
-spec fn is_touched(shape: Prism, from: Point, to: Point, nudge: Nudge, along: Fraction) -> Bool {
-  0 < along.part < along.whole and holds(shape, Place {
+spec fn is_on_or_left_of(a: Corner, b: Corner, place: Place) -> Bool {
+  opaque
+
+  (b.x - a.x) * (place.z - a.z * place.whole) >= (b.z - a.z) * (place.x - a.x * place.whole)
+}
+
+spec fn place_on(from: Point, to: Point, nudge: Nudge, along: Fraction) -> Place {
+  Place {
     x: between(from.x, to.x, along) * nanometers_a_millimeter + nudge.x * along.whole,
     y: between(from.y, to.y, along) * nanometers_a_millimeter + nudge.y * along.whole,
     z: between(from.z, to.z, along) * nanometers_a_millimeter + nudge.z * along.whole,
     whole: along.whole * nanometers_a_millimeter,
-  })
+  }
+}
+
+spec fn is_touched(shape: Prism, from: Point, to: Point, nudge: Nudge, along: Fraction) -> Bool {
+  opaque
+
+  0 < along.part < along.whole and holds(shape, place_on(from, to, nudge, along))
+}
+
+spec fn is_crossed(shape: Prism, from: Point, to: Point, nudge: Nudge) -> Bool {
+  opaque
+
+  any along: Fraction { is_touched(shape, from, to, nudge, along) }
 }
 
 spec fn meet_on(a: Prism, b: Prism, from: Point, to: Point) -> Bool {
+  opaque
+
   any along: Fraction {
     is_touched(a, from, to, Nudge {}, along) and is_touched(b, from, to, Nudge {}, along)
   }
@@ -46,8 +65,7 @@ spec fn meet_on(a: Prism, b: Prism, from: Point, to: Point) -> Bool {
 spec fn is_surrounded(piece: Part, parts: [Part], from: Point, to: Point) -> Bool {
   every nudge in nudges {
     any part in parts {
-      meet_on(piece.shape, part.shape, from, to)
-        and any along: Fraction { is_touched(part.shape, from, to, nudge, along) }
+      meet_on(piece.shape, part.shape, from, to) and is_crossed(part.shape, from, to, nudge)
     }
   }
 }
@@ -66,46 +84,76 @@ pub fn shut_by(parts: [Part], from: Point, to: Point) -> Text? {
 fn surrounds(piece: Part, parts: [Part], from: Point, to: Point) -> Bool {
   claim result == is_surrounded(piece, parts, from, to)
 
-  own = depths(piece.shape, from, to, Nudge {})
-  if not reaches_all(own) { return false }
+  // Few lines touch a piece at all, so this saves nearly all the work.
+  if not crosses(piece.shape, from, to, Nudge {}) { return false }
 
-  joined = parts.filter(part => reaches_all(depths(part.shape, from, to, Nudge {}) + copy own))
-  nudges.all(nudge => joined.any(part => reaches_all(depths(part.shape, from, to, nudge))))
+  joined = parts.filter(part => meet(piece.shape, part.shape, from, to))
+  nudges.all(nudge => joined.any(part => crosses(part.shape, from, to, nudge)))
+}
+
+fn crosses(shape: Prism, from: Point, to: Point, nudge: Nudge) -> Bool {
+  claim result == is_crossed(shape, from, to, nudge)
+
+  reaches_all(depths(shape, from, to, nudge))
+}
+
+fn meet(a: Prism, b: Prism, from: Point, to: Point) -> Bool {
+  claim result == meet_on(a, b, from, to)
+
+  reaches_all(depths(a, from, to, Nudge {}) + depths(b, from, to, Nudge {}))
 }
 
 // How far behind one of a prism's faces a line's two ends are.
 data Depth { start: Int, end: Int }
+
+spec fn Depth.is_behind(self, along: Fraction) -> Bool {
+  opaque
+
+  between(@start, @end, along) >= 0
+}
+
+spec fn is_behind_all(faces: [Depth], along: Fraction) -> Bool {
+  0 < along.part < along.whole and every face in faces { face.is_behind(along) }
+}
 
 fn depths(shape: Prism, from: Point, to: Point, nudge: Nudge) -> List<Depth> {
   claim every along: Fraction {
     is_behind_all(result, along) == is_touched(shape, from, to, nudge, along)
   }
 
-  behind_edges = List.filled_by(shape.outline.size, i => {
-    (a, b) = (shape.outline[i], shape.corner_after(i))
-    behind(Point { x: a.x, y: 0, z: a.z }, (a.z - b.z, 0, b.x - a.x), from, to, nudge)
-  })
+  edges = List.filled_by(
+    shape.outline.size,
+    i => behind_edge(shape.outline[i], shape.corner_after(i), from, to, nudge),
+  )
 
-  behind_edges + [
-    behind(Point { x: 0, y: shape.left, z: 0 }, (0, 1, 0), from, to, nudge),
-    behind(Point { x: 0, y: shape.right, z: 0 }, (0, -1, 0), from, to, nudge),
-  ]
+  edges
+    + [behind_side(shape.left, 1, from, to, nudge), behind_side(shape.right, -1, from, to, nudge)]
 }
 
-// The face goes through `on`, and the prism lies in the direction `inward` from it.
-fn behind(on: Point, inward: (Int, Int, Int), from: Point, to: Point, nudge: Nudge) -> Depth {
-  (x, y, z) = inward
-  moved = x * nudge.x + y * nudge.y + z * nudge.z
-  start = x * (from.x - on.x) + y * (from.y - on.y) + z * (from.z - on.z)
-  end = x * (to.x - on.x) + y * (to.y - on.y) + z * (to.z - on.z)
+fn behind_edge(a: Corner, b: Corner, from: Point, to: Point, nudge: Nudge) -> Depth {
+  claim every along: Fraction {
+    result.is_behind(along) == is_on_or_left_of(a, b, place_on(from, to, nudge, along))
+  }
+
+  (run, rise): (Int, Int) = (b.x - a.x, b.z - a.z)
   Depth {
-    start: start * nanometers_a_millimeter + moved,
-    end: end * nanometers_a_millimeter + moved,
+    start: run * past(a.z, from.z, nudge.z) - rise * past(a.x, from.x, nudge.x),
+    end: run * past(a.z, to.z, nudge.z) - rise * past(a.x, to.x, nudge.x),
   }
 }
 
-spec fn is_behind_all(faces: [Depth], along: Fraction) -> Bool {
-  0 < along.part < along.whole and every face in faces { between(face.start, face.end, along) >= 0 }
+fn behind_side(y: Int, inward: Step, from: Point, to: Point, nudge: Nudge) -> Depth {
+  claim every along: Fraction {
+    place = place_on(from, to, nudge, along)
+    result.is_behind(along) == (inward * (place.y - y * place.whole) >= 0)
+  }
+
+  Depth { start: inward * past(y, from.y, nudge.y), end: inward * past(y, to.y, nudge.y) }
+}
+
+// How many nanometers a nudged coordinate is past a mark.
+fn past(mark: Int, coordinate: Int, step: Step) -> Int {
+  (coordinate - mark) * nanometers_a_millimeter + step
 }
 
 // Whether some place between the line's ends is on or behind every face. That's so unless the line
@@ -113,16 +161,62 @@ spec fn is_behind_all(faces: [Depth], along: Fraction) -> Bool {
 fn reaches_all(faces: [Depth]) -> Bool {
   claim result == any along: Fraction { is_behind_all(faces, along) }
 
-  var enter = Depth { start: 0, end: 1 }, leave = Depth { start: 1, end: 0 }
-  for face in faces {
-    if face.start < 0 {
-      if face.end <= 0 { return false }
-      if i128(face.start) * enter.end < i128(enter.start) * face.end { enter = face }
-    } else if face.end < 0 {
-      if face.start == 0 { return false }
-      if i128(face.end) * leave.start < i128(leave.end) * face.start { leave = face }
-    }
+  var span = Span { enter: Depth { start: 0, end: 1 }, leave: Depth { start: 1, end: 0 } }
+  for done, face in faces {
+    invariant every along: Fraction { span.has(along) == is_behind_all(faces[..done], along) }
+
+    if min(face.start, face.end) < 0 and max(face.start, face.end) <= 0 { return false }
+    span = span.trimmed(face)
   }
 
-  i128(enter.start) * leave.end <= i128(leave.start) * enter.end
+  not span.is_empty()
 }
+
+// The places from where a line last goes in through a face to where it first comes out.
+data Span { enter: Depth, leave: Depth }
+  where enter.start <= 0 < enter.end and leave.end <= 0 < leave.start
+
+spec fn Span.has(self, along: Fraction) -> Bool {
+  0 < along.part < along.whole and @enter.is_behind(along) and @leave.is_behind(along)
+}
+
+fn Span.trimmed(self, face: Depth) -> Span {
+  require min(face.start, face.end) >= 0 or max(face.start, face.end) > 0
+  claim every along: Fraction { result.has(along) == (@has(along) and face.is_behind(along)) }
+
+  rest = if face.start < 0 and face.cross(@enter) < 0 {
+    Span { ..self, enter: face }
+  } else if face.end < 0 and face.cross(@leave) > 0 {
+    Span { ..self, leave: face }
+  } else {
+    self
+  }
+
+  prove every along: Fraction { rest.has(along) == (@has(along) and face.is_behind(along)) } by {
+    order_decides(face, @enter, along)
+    order_decides(@enter, face, along)
+    order_decides(face, @leave, along)
+    order_decides(@leave, face, along)
+  }
+
+  rest
+}
+
+fn Span.is_empty(self) -> Bool {
+  claim result == not any along: Fraction { @has(along) }
+
+  // Adding the tops and the bottoms of two fractions gives one that lies between them.
+  spec part = @leave.start - @enter.start
+  spec middle = Fraction { part, whole: part + @enter.end - @leave.end }
+  prove if @enter.cross(@leave) <= 0 { @has(middle) }
+  prove every along: Fraction {
+    if @has(along) { @enter.cross(@leave) <= 0 }
+  } by {
+    order_decides(@enter, @leave, along)
+  }
+
+  @enter.cross(@leave) > 0
+}
+
+// The sign of this tells which of two faces the line passes through first.
+fn Depth.cross(self, other: Depth) -> i128 { i128(@start) * other.end - i128(other.start) * @end }

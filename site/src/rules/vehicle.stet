@@ -84,6 +84,7 @@ pub fn Truck.pieces(self) -> List<Part> {
 
 fn Truck.parts_as_built(self) -> List<Part> {
   claim if @equipment == Equipment {} { result == @vehicle.stock_parts() }
+  claim every part in result { part.shape.left < part.shape.right }
 
   @own_parts() + @pieces()
 }
@@ -100,14 +101,14 @@ pub fn Truck.parts(self, pose: Pose) -> List<Part> {
       }
   }
 
-  var posed = @parts_as_built()
-  for edit part in posed {
-    if part.tips {
-      part.shape.outline = part.shape.outline.map(corner => @vehicle.tipped(pose, corner))
-    }
-  }
+  @parts_as_built().map(part => @vehicle.posed(part, pose))
+}
 
-  posed
+pub fn Vehicle.posed(self, part: Part, pose: Pose) -> Part {
+  if not part.tips { return part }
+
+  outline = part.shape.outline.map(corner => @tipped(pose, corner))
+  Part { ..part, shape: Prism { ..part.shape, outline } }
 }
 
 pub data Obstacle { name: Text, solid: Solid }
