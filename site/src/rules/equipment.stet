@@ -34,6 +34,16 @@ pub data Piece {
 
 pub Piece is Json
 
+pub spec fn Piece.encloses(self, other: Piece) -> Bool {
+  @tips == other.tips
+    and @x <= other.x
+    and other.x + other.length <= @x + @length
+    and @y <= other.y
+    and other.y + other.width <= @y + @width
+    and @z <= other.z
+    and other.z + other.height <= @z + @height
+}
+
 // The six numbers that are typed for a piece.
 pub type Measure = x | y | z | length | width | height
 
@@ -95,7 +105,16 @@ pub data Equipment { pieces: List<Piece> = [], off: List<Removable> = [] }
 
 pub Equipment is Json
 
+// This is so after any pieces are added or enlarged, and any parts are put back.
+pub spec fn Equipment.has_all_of(self, less: Equipment) -> Bool {
+  (every part in @off { less.off.has(part) }) and every small in less.pieces {
+    any big in @pieces { big.encloses(small) }
+  }
+}
+
 pub fn Equipment.name_of(self, index: Size) -> Text {
+  require index < @pieces.size
+
   name = @pieces[index].name
   if name.is_blank() { "piece {index + 1}" } else { name }
 }

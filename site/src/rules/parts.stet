@@ -14,12 +14,12 @@ pub data Part {
   comes_off_as: Removable? = none,
 }
 
-fn prism(name: Str, finish: Finish, outline: [(Int, Int)], y: (Int, Int)) -> Part {
+inline fn prism(name: Str, finish: Finish, outline: [(Int, Int)], y: (Int, Int)) -> Part {
   corners = outline.map(((x, z)) => Corner { x: x * 10, z: z * 10 })
   Part { name, finish, shape: Prism { outline: corners, left: y.0 * 10, right: y.1 * 10 } }
 }
 
-fn box(name: Str, finish: Finish, x: (Int, Int), y: (Int, Int), z: (Int, Int)) -> Part {
+inline fn box(name: Str, finish: Finish, x: (Int, Int), y: (Int, Int), z: (Int, Int)) -> Part {
   prism(name, finish, [(x.0, z.0), (x.1, z.0), (x.1, z.1), (x.0, z.1)], y)
 }
 

@@ -1,9 +1,12 @@
 // Whether a viewer would see a lamp, if it were lit.
 import json { Json }
+import ./equipment { Piece }
 import ./fitting { Bearing, Fitting }
-import ./joins
-import ./solid { Fraction, Point }
-import ./vehicle { Scene }
+import ./joins { Place }
+import ./solid { Corner, Fraction, Point, Prism, between }
+import ./vehicle { Pose, Scene, Truck, Vehicle }
+
+part proofs/sight
 
 // Meters from the vehicle's middle. Any closer, and the viewer would walk into the plow.
 pub type Distance = Int where 8 <= it <= 60, "Enter from 8 to 60 meters."
@@ -54,4 +57,27 @@ pub fn of(fitting: Fitting, scene: Scene, eye: Point) -> Sight {
 
   if joins.shut_by(scene.parts, place, eye) is some(piece) { return :hidden(piece) }
   :clear
+}
+
+// More equipment never makes a truck look safer, from any place at all.
+pub proof fn more_never_reveals(less: Scene, more: Scene, fitting: Fitting, eye: Point) {
+  require more.truck.vehicle == less.truck.vehicle and more.pose == less.pose
+  require more.truck.equipment.has_all_of(less.truck.equipment)
+  claim if of(fitting, more, eye) is :clear { of(fitting, less, eye) is :clear }
+
+  parts_are_covered(less.truck, more.truck, less.pose)
+  prove fitting.place(more) == fitting.place(less)
+  prove fitting.faces(more, eye) == fitting.faces(less, eye)
+  joins.stays_shut(
+    less.truck.parts(less.pose),
+    more.truck.parts(more.pose),
+    fitting.place(less),
+    eye,
+  )
+}
+
+// So a truck with no pieces is checked just by the insides of its parts.
+pub proof fn only_pieces_have_joins(truck: Truck, pose: Pose, from: Point, to: Point) {
+  require truck.equipment.pieces.is_empty()
+  claim not joins.is_shut(truck.parts(pose), from, to)
 }

@@ -49,7 +49,15 @@ pub proof fn tipping_keeps_distances(vehicle: Vehicle, pose: Pose, a: Corner, b:
   claim squared_distance(vehicle.tipped(pose, a), vehicle.tipped(pose, b)) == squared_distance(a, b)
 }
 
-fn Vehicle.stock_parts(self) -> List<Part> {
+pub spec fn has_sound_shape(part: Part) -> Bool {
+  opaque
+
+  part.shape.left < part.shape.right and every corner in part.shape.outline { is_on_grid(corner) }
+}
+
+pub fn Vehicle.stock_parts(self) -> List<Part> {
+  claim every part in result { has_sound_shape(part) and not part.is_piece() }
+
   match self {
     :plow => parts.plow
     :sweeper => parts.sweeper
@@ -76,22 +84,31 @@ pub fn Truck.own_parts(self) -> List<Part> {
 
 // The pieces as parts, in their list's order, with the body down.
 pub fn Truck.pieces(self) -> List<Part> {
+  claim every part in result { has_sound_shape(part) }
+
   List.filled_by(
     @equipment.pieces.size,
     i => parts.for_piece(@equipment.pieces[i], @equipment.name_of(i)),
   )
 }
 
-fn Truck.parts_as_built(self) -> List<Part> {
+pub fn Truck.parts_as_built(self) -> List<Part> {
+  claim result.size == @own_parts().size + @pieces().size
+  claim every i, part in @own_parts() { result[i] == part }
+  claim every i, part in @pieces() { result[@own_parts().size + i] == part }
+  claim every part in result { has_sound_shape(part) }
+
   claim if @equipment == Equipment {} { result == @vehicle.stock_parts() }
-  claim every part in result { part.shape.left < part.shape.right }
 
   @own_parts() + @pieces()
 }
 
 pub fn Truck.parts(self, pose: Pose) -> List<Part> {
+  claim never panics
+
   // No part is lost, and just those that tip are moved.
   claim result.size == @parts_as_built().size
+  claim every i, built in @parts_as_built() { result[i] == @vehicle.posed(built, pose) }
   claim every i, built in @parts_as_built() {
     Part { ..result[i], shape: Prism { ..result[i].shape, outline: built.shape.outline } } == built
       and result[i].shape.outline.size == built.shape.outline.size
@@ -105,9 +122,16 @@ pub fn Truck.parts(self, pose: Pose) -> List<Part> {
 }
 
 pub fn Vehicle.posed(self, part: Part, pose: Pose) -> Part {
+  proved require has_sound_shape(part)
+  claim never panics
+
   if not part.tips { return part }
 
-  outline = part.shape.outline.map(corner => @tipped(pose, corner))
+  outline = part.shape.outline.map(corner => {
+    prove is_on_grid(corner)
+    @tipped(pose, corner)
+  })
+
   Part { ..part, shape: Prism { ..part.shape, outline } }
 }
 

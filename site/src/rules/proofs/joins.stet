@@ -11,3 +11,77 @@ proof fn order_decides(a: Depth, b: Depth, along: Fraction) {
   prove a.end * of_b - b.end * of_a == -(along.whole - along.part) * a.cross(b)
   prove a.start * of_b - b.start * of_a == along.part * a.cross(b)
 }
+
+// One shape has all of the other, both its inside and its surface.
+pub spec fn encloses(outer: Prism, inner: Prism) -> Bool {
+  opaque
+
+  (every place: Place {
+    if holds(inner, place) { holds(outer, place) }
+  })
+    and every from: Point {
+      every to: Point {
+        every along: Fraction {
+          if inner.is_met(from, to, along) { outer.is_met(from, to, along) }
+        }
+      }
+    }
+}
+
+pub spec fn covers(cover: Part, part: Part) -> Bool {
+  cover.is_piece() == part.is_piece() and encloses(cover.shape, part.shape)
+}
+
+pub spec fn covers_all(more: [Part], less: [Part]) -> Bool {
+  every part in less {
+    any cover in more { covers(cover, part) }
+  }
+}
+
+pub proof fn stays_shut(less: [Part], more: [Part], from: Point, to: Point) {
+  require covers_all(more, less)
+  claim if is_shut(less, from, to) { is_shut(more, from, to) }
+
+  prove every piece in less {
+    every cover in more {
+      if covers(cover, piece) and is_surrounded(piece, less, from, to) {
+        is_surrounded(cover, more, from, to)
+      }
+    }
+  } by {
+    stays_surrounded(piece, cover, less, more, from, to)
+  }
+}
+
+proof fn stays_surrounded(
+  piece: Part,
+  cover: Part,
+  less: [Part],
+  more: [Part],
+  from: Point,
+  to: Point,
+) {
+  require covers_all(more, less)
+  claim if covers(cover, piece) and is_surrounded(piece, less, from, to) {
+    is_surrounded(cover, more, from, to)
+  }
+
+  if not covers(cover, piece) { return }
+  prove every part in less {
+    every other in more {
+      if covers(other, part) and meet_on(piece.shape, part.shape, from, to) {
+        meet_on(cover.shape, other.shape, from, to)
+      }
+    }
+  }
+
+  prove every part in less {
+    every other in more {
+      every nudge in nudges {
+        if covers(other, part) and is_crossed(part.shape, from, to, nudge) {
+          is_crossed(other.shape, from, to, nudge)
+        }
+      }
+    }
+  }
+}
