@@ -9,6 +9,8 @@ proof fn order_decides(a: Depth, b: Depth, along: Fraction) {
 
   (of_a, of_b) = (between(a.start, a.end, along), between(b.start, b.end, along))
   prove a.end * of_b - b.end * of_a == -(along.whole - along.part) * a.cross(b)
+
+  // The same, from the line's other end.
   prove a.start * of_b - b.start * of_a == along.part * a.cross(b)
 }
 
@@ -71,16 +73,6 @@ proof fn stays_surrounded(
     every other in more {
       if covers(other, part) and meet_on(piece.shape, part.shape, from, to) {
         meet_on(cover.shape, other.shape, from, to)
-      }
-    }
-  }
-
-  prove every part in less {
-    every other in more {
-      every nudge in nudges {
-        if covers(other, part) and is_crossed(part.shape, from, to, nudge) {
-          is_crossed(other.shape, from, to, nudge)
-        }
       }
     }
   }

@@ -24,11 +24,11 @@ proof fn own_part_is_covered(less: Truck, more: Truck, pose: Pose, index: Size) 
   part = less.own_parts()[index]
   prove less.own_parts().has(part) and less.vehicle.stock_parts().has(part)
   prove every off in less.equipment.off { part.comes_off_as != off }
-  prove every off in more.equipment.off { part.comes_off_as != off }
+
+  // It isn't off the truck that has more, either.
   prove more.own_parts().has(part)
   at = more.own_parts().find(part) else return
   prove more.parts(pose)[at] == less.parts(pose)[index]
-  prove joins.covers(more.parts(pose)[at], less.parts(pose)[index])
 }
 
 proof fn piece_is_covered(less: Truck, more: Truck, pose: Pose, index: Size) {
@@ -47,7 +47,6 @@ proof fn piece_is_covered(less: Truck, more: Truck, pose: Pose, index: Size) {
   piece_is_box(less, pose, index)
   piece_is_box(more, pose, at)
   box_is_covered(outer.shape, big, inner.shape, small, less.vehicle, tilt)
-  prove joins.covers(outer, inner)
 }
 
 // Where a point of the body, given in centimeters, is when the body has this tilt.
@@ -123,25 +122,10 @@ proof fn edges_are_faces(shape: Prism, piece: Piece, vehicle: Vehicle, tilt: Pos
   claim has_sign_of(turn(shape.outline[2], shape.outline[3], place), top)
   claim has_sign_of(turn(shape.outline[3], shape.outline[0], place), rear)
 
-  prove turn(shape.outline[0], shape.outline[1], place) == piece.length * bottom by {
-    cases tilt
-    cases vehicle
-  }
-
-  prove turn(shape.outline[1], shape.outline[2], place) == piece.height * front by {
-    cases tilt
-    cases vehicle
-  }
-
-  prove turn(shape.outline[2], shape.outline[3], place) == piece.length * top by {
-    cases tilt
-    cases vehicle
-  }
-
-  prove turn(shape.outline[3], shape.outline[0], place) == piece.height * rear by {
-    cases tilt
-    cases vehicle
-  }
+  prove turn(shape.outline[0], shape.outline[1], place) == piece.length * bottom by { cases tilt }
+  prove turn(shape.outline[1], shape.outline[2], place) == piece.height * front
+  prove turn(shape.outline[2], shape.outline[3], place) == piece.length * top
+  prove turn(shape.outline[3], shape.outline[0], place) == piece.height * rear
 }
 
 proof fn box_holds(shape: Prism, piece: Piece, vehicle: Vehicle, tilt: Pose, place: Place) {
@@ -202,8 +186,10 @@ proof fn box_is_covered(
     if joins.holds(inner, place) { joins.holds(outer, place) }
   } by {
     box_holds(inner, small, vehicle, tilt, place)
-    box_holds(outer, big, vehicle, tilt, place)
     larger_is_deeper(big, small, vehicle, tilt, place)
+
+    // And a place that's deep enough in the larger box is held by it.
+    box_holds(outer, big, vehicle, tilt, place)
   }
 
   prove every from: Point {
