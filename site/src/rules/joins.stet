@@ -12,7 +12,7 @@ type Step = Int where -1 <= it <= 1
 data Nudge { x: Step = 0, y: Step = 0, z: Step = 0 }
 
 const nudges: List<Nudge> =
-  List.filled_by(8, i => Nudge { x: i % 2 * 2 - 1, y: i / 2 % 2 * 2 - 1, z: i / 4 * 2 - 1 })
+  List.filled_by(8, i => Nudge { x: i % 2 * 2 - 1, y: i / 2 % 2 * 2 - 1, z: 1 - i / 4 * 2 })
 
 // Any place at all. Each coordinate is divided by `whole` to give millimeters.
 pub spec data Place { x: Int, y: Int, z: Int, whole: Int }
@@ -78,14 +78,21 @@ pub spec fn is_shut(parts: [Part], from: Point, to: Point) -> Bool {
 pub fn shut_by(parts: [Part], from: Point, to: Point) -> Text? {
   claim (result is not none) == is_shut(parts, from, to)
 
+  // Few lines touch a piece at all, and most of those have a side with nothing on it.
+  if not parts.any(part => part.is_piece() and crosses(part.shape, from, to, Nudge {})) {
+    return none
+  }
+
+  touched = parts.filter(part => crosses(part.shape, from, to, Nudge {}))
+  if not nudges.all(nudge => touched.any(part => crosses(part.shape, from, to, nudge))) {
+    return none
+  }
+
   parts.first_where(piece => piece.is_piece() and surrounds(piece, parts, from, to))?.name
 }
 
 fn surrounds(piece: Part, parts: [Part], from: Point, to: Point) -> Bool {
   claim result == is_surrounded(piece, parts, from, to)
-
-  // Few lines touch a piece at all, so this saves nearly all the work.
-  if not crosses(piece.shape, from, to, Nudge {}) { return false }
 
   joined = parts.filter(part => meet(piece.shape, part.shape, from, to))
   nudges.all(nudge => joined.any(part => crosses(part.shape, from, to, nudge)))
