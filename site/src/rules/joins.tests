@@ -84,3 +84,10 @@ fn pieces_alone(pieces: List<Piece>, pose: Pose) -> List<Part> {
 fn stops(parts: [Part], from: Point, to: Point) -> Bool {
   parts.any(part => part.shape.solid().blocks(from, to)) or shut_by(parts, from, to) is not none
 }
+
+test "a lamp on the roof at the foot of a piece isn't buried, on any side of it" {
+  scene = plow_scene([piece((100, -10, 260), (20, 20, 20))])
+  (x, y) = each((1000, 0), (1200, 0), (1100, -100), (1100, 100))
+  expect scene.part_around(Point { x, y, z: 2600 }) is none
+  expect scene.part_around(Point { x: 1100, y: 0, z: 2600 }) == "cab"
+}

@@ -163,8 +163,26 @@ pub fn Scene.new(truck: Truck, pose: Pose) -> Scene {
 // inside neither, but it has one on each side.
 pub fn Scene.part_around(self, point: Point) -> Text? {
   if @part_at(point) is some(name) { return name }
-  _ = try @part_at(Point { x: point.x + 1, y: point.y + 1, z: point.z + 1 })
-  @part_at(Point { x: point.x - 1, y: point.y - 1, z: point.z - 1 })
+  (low, high) = (diagonal(point, 0), diagonal(point, 7))
+  _ = try @part_at(high)
+
+  // At the foot of a piece there's a part on each side too, but it's open to the air.
+  is_by_piece = @is_in_piece(low) or @is_in_piece(high)
+  if is_by_piece and any way in 0..8 { @part_at(diagonal(point, way)) is none } { return none }
+  @part_at(low)
+}
+
+// One of the eight points that are a millimeter away along each axis.
+fn diagonal(point: Point, way: Int) -> Point {
+  Point {
+    x: point.x + way % 2 * 2 - 1,
+    y: point.y + way / 2 % 2 * 2 - 1,
+    z: point.z + way / 4 * 2 - 1,
+  }
+}
+
+fn Scene.is_in_piece(self, point: Point) -> Bool {
+  any i, part in @parts { part.is_piece() and @obstacles[i].solid.contains(point) }
 }
 
 fn Scene.part_at(self, point: Point) -> Text? {
