@@ -18,10 +18,10 @@ A flash pattern editor for a work truck's amber lamps. It checks what can be see
 
 ## Using it
 
-1. Pick the plow truck, the sweeper or the leaf truck. Each starts with lamps that have something wrong with them.
+1. Pick the plow truck, the sweeper or the leaf truck. Each starts with lamps that have something wrong with them. In the Equipment tab, add what your truck carries and take off what it doesn't.
 2. Double-click the outline to place a lamp, drag it to move it, and turn its handle to aim it. The Lamp tab has its height, beam angle, draw and link.
 3. Drag along its track to paint flashes. The arrows beside the track slide it, with any lamps that are linked to it.
-4. Drag the eye round the ring, or press Walk around, and then raise the body. Findings lists each arc that's blind or dark for too long, and any lamp that can't be fitted where it is.
+4. Drag the eye round the ring, or press Walk around, and then raise the body. Findings lists each arc that's blind or dark for too long, and any lamp or piece that can't be fitted where it is.
 5. Press Suggest offsets to lower the peak, and Print settings for the shop's sheet.
 
 Setup has the loop, your limits and the viewer. The browser keeps one design for each vehicle, and Save file and Open keep more. A design has up to 16 lamps and 6 links, on one loop of 2 to 64 ticks.
@@ -42,10 +42,19 @@ The Equipment tab makes the truck match the one in the bay. Equipment belongs to
 The proofs cover the code in rules/, for calls that return. They don't rule out a panic, and they stop where a view takes an answer and shows it.
 
 **A lamp counts only when it's lit, facing the viewer and unobstructed.**
-- Proved: on the design's own vehicle and walk, at each bearing and tick and in either pose, the viewer sees light exactly when some lamp is all three.
-- Proved: a lamp is lit exactly when its pattern, delayed by its offset, says so. It's obstructed exactly when it's under the road, or some point on the line to the eye is inside one of the vehicle's parts, and no part is left out.
+- Proved: on the design's own truck, as it's equipped, and its own walk, at each bearing and tick and in either pose, the viewer sees light exactly when some lamp is all three.
+- Proved: a lamp is lit exactly when its pattern, delayed by its offset, says so. It's obstructed exactly when it's under the road, or some point on the line to the eye is inside a part, or a piece's join shuts that line out. The parts are every piece, at the place and size that were typed, and each of the vehicle's own that isn't off.
 - Proved: a lamp on the body tips just as the body's parts do, any other stays put, and tipping changes no distance between points that are given in whole centimeters.
-- Only tested: whether the eye is in a beam's cone, which uses floats and is compared with a plain model. Also where the eye is, which parts tip and how far, that their outlines are convex, and that no light gets through their seams. The parts' sizes are data. Tests hold each part's corners and sides to a second record of them, and check that it blocks light out to each.
+- Proved: a join shuts a line out exactly when a piece, and the parts that meet it on that line, are still in the way after the line is moved a nanometer in each of eight directions. That this closes every join is only tested, as by cutting boxes into eight and finding that nothing more or less is seen.
+- Only tested: whether the eye is in a beam's cone, which uses floats and is compared with a plain model. Also where the eye is, which parts tip and how far, which ones each switch takes off, that their outlines are convex, and that no light gets through the seams between a vehicle's own parts. The parts' sizes are data. Tests hold each part's corners and sides to a second record of them, and check that it blocks light out to each.
+
+**More equipment never makes a truck look safer.**
+- Proved: after any pieces are added or enlarged, and any parts are put back, no lamp is in sight from any place, in either pose, unless it was before. An enlarged piece is one that takes in its old box and moves as it did.
+- Proved: a truck with no pieces and nothing off has just the vehicle's own parts, in their order, and no join shuts out any line. That its findings, warnings and suggestions are what they were is only tested, and so is opening an older design.
+
+**A piece with nothing to be bolted to is never on a sheet without its warning.**
+- Proved: the list for its tab, Findings and the sheet has just the pieces from which no chain of pieces leads to one of the truck's own parts that's still on.
+- Only tested: whether two links of such a chain touch, which is compared with a plain model, that they move alike, and showing the list.
 
 **A lamp with nothing to be bolted to is never on a sheet without its warning.** That's a lamp that's more than 60 cm, in a straight line with the body down, from every part that moves as it does.
 - Proved: the list of warnings for Findings and the sheet has that warning for every such lamp in the design, and for no other. The distance is exact, to the nearest place on a part's own shape.
@@ -53,19 +62,20 @@ The proofs cover the code in rules/, for calls that return. They don't rule out 
 
 **Dark gaps are exact ticks, including across the loop's end.**
 - Proved: the longest gap given for a spot really occurs there, and none is longer, wherever it starts. A spot passes exactly when it sees some light and that gap is within the limit. The list of a spot's gaps has each one once, at its full length.
-- Proved: the findings take in just the bearings that fail, and each gives its arc's verdict, its longest gap and a bearing that has that gap. For the sheet's findings, the proof runs from the design's own lamps, vehicle, walk and limit.
+- Proved: the findings take in just the bearings that fail, and each gives its arc's verdict, its longest gap and a bearing that has that gap. For the sheet's findings, the proof runs from the design's own lamps, truck, walk and limit.
 - Only tested: that the screen passes on the right survey and limit, that neighboring bearings make one finding, and the names of the sides and arcs.
 
 **Suggested offsets keep linked lamps together, and never raise the peak current.**
 - Proved: the peak is the most that the lit lamps draw at any tick. A suggestion changes nothing but offsets, keeps the lag between any two linked lamps, and makes no spot blind.
-- Checked on every call, by code that's proved to let nothing else through: the peak is strictly lower, and at every bearing of the design's own walk round its own vehicle, in both poses, the longest gap is either within the limit or no longer than it was.
+- Checked on every call, by code that's proved to let nothing else through: the peak is strictly lower, and at every bearing of the design's own walk round its own truck, in both poses, the longest gap is either within the limit or no longer than it was.
 - Only tested: that the search finds anything at all. Tests set it beside trying every timing. It reaches the lowest possible peak for the stock designs and for generated ones with two groups of lamps. Of 300 designs with up to five groups and eight ticks, it improves all 257 that can be improved, and misses the lowest peak in 7, by at most 0.30 A. It can miss by far more on a large design: in a trial by hand, with 16 lamps that could all take turns, it stopped at twice the lowest peak in 8 designs of 12. It can also find nothing where a lower peak exists, and the page stands still for up to about 5 seconds while it searches the largest.
 
 **An edit changes only what it's about.**
 - Proved: painting changes just the ticks that are painted, and resizing the loop keeps the ticks that remain and the other settings. Sliding moves just a lamp and those linked to it. Adding, changing or removing a lamp leaves the rest of the design alone, except that a mirrored lamp may gain a link.
+- Proved: giving a design other equipment changes nothing else in it, and none of those edits to lamps changes its equipment. The range for each of a piece's numbers is just the values that keep it within a lamp's room, and setting one leaves the others alone.
 - Proved: letting go of a drag changes nothing but "Tips with the body", which follows the new part just when the nearest part has gone from one kind to the other. Which part is nearest, where the drag puts the lamp and lowering the body are only tested.
 
-All that's drawn or printed, and the forms, dragging, saving and Undo, are only tested. The findings and the sheet are read back on all three vehicles, and for the sweeper and the leaf truck, with no setting at its default and with blind arcs that are worked out by hand. That no number hides another is tested on generated crowds of 16 lamps. site/test/print.py checks that a real printout has a row for each lamp, in full ink.
+All that's drawn or printed, and the forms, dragging, saving and Undo, are only tested. The findings and the sheet are read back on all three vehicles, and for the sweeper and the leaf truck, with no setting at its default and with blind arcs that are worked out by hand. That no number hides another is tested on generated crowds of 16 lamps. What's drawn of a piece, from above and from the street, is compared with the lines of sight on generated trucks. site/test/print.py checks that a real printout has a row for each lamp, in full ink.
 
 ## What was decided, and what's left out
 
@@ -73,6 +83,11 @@ All that's drawn or printed, and the forms, dragging, saving and Undo, are only 
 - A beam is a cone with a hard edge, and 360° shines every way. An eye within a millimeter of the edge is inside it. A lamp on the body tips with it. Brightness isn't modeled, so this is no check against a lighting standard, and the default limits are only examples.
 - The walk is checked at each whole degree, at the one distance and eye height in Setup. The body is either down or raised to 53°.
 - The vehicles are simplified, and their own parts can't be moved or resized. Glass is opaque, a body counts as full, and a lamp is a point.
+- A line that only grazes a piece is clear, as for any part. A shared face or edge stops one that would pass between two things, and a gap of 1 cm doesn't. So a piece blocks the same light when it's built in halves.
+- A new piece is a 20 cm cube on the rear left corner of the cab's roof. Each of its numbers is checked against the other five as they stand, so a piece may have to be made smaller before it's moved. Picking one marks it while the Equipment tab is open.
+- A piece can be a lamp's nearest part. So with a tipping cab shield just behind the roof beacon, the Lamp tab asks whether the beacon should tip. That question isn't in Findings or on the sheet.
+- A lamp in a piece's join is inside it, but one at its foot, open to the air, isn't. A lamp that's behind several things is said to be behind the first, with the truck's own parts before its pieces.
+- The street and the Lamp tab's side view zoom out, where they have to, to take in every piece and any lamp that's bolted to one.
 - When a drag takes a lamp from nearest a part that tips to nearest one that doesn't, or the reverse, "Tips with the body" follows the new part as the lamp is let go. Any other drag, and a typed place, leave it alone. The nearest part is the one that the Lamp tab names, going by the box around each with the body down.
 - A lamp's place is measured with the body down, so the body is lowered when a lamp that tips is added, or a drag changes the switch. A lamp that's dragged off the raised body stays under the pointer if it's nearest a part that stays put there, and otherwise comes down with the body.
 - A number field that refuses an entry gives its range and unit, and leaves the design alone. A whole number that's past either end of Aim or Offset wraps round. Amps may have a decimal comma.
@@ -87,6 +102,6 @@ All that's drawn or printed, and the forms, dragging, saving and Undo, are only 
 In site/src, rules/ has the rules and their claims, with the lemmas in rules/proofs/, state/ has the vars, street/ has the perspective drawing, and views/ has the rest of what's shown.
 
 The page uses Stet's look, icons, tabs, dialogs, menus, toasts, tooltips, shortcuts, file button, data table and undo history. It leaves out three parts that might seem to fit:
-- extra/sortable, since a lamp's place in the list is its number on the outline and the sheet, and dragging a row already paints it.
+- extra/sortable, since a lamp's or a piece's place in its list is its number, and dragging a row already paints it.
 - extra/zoomable, since the whole ring has to stay in view, and its drag and double click are needed for lamps.
 - extra/panes, since the panels grow with the number of lamps and stack on a phone, rather than dividing a fixed area.
