@@ -15,6 +15,7 @@ A flash pattern editor for a work truck's amber lamps. It checks what can be see
 2. **A suggestion answers only for each spot's longest gap.** So where that's too long already, gaps of 1 and 5 ticks may become 3 and 3, and with a limit of 1, the stock plow truck's 2 and 4 become 2, 4 and 2. The search stays as it is, and can miss the lowest peak, as described below.
 3. **A lamp with nothing to be bolted to is warned of, and still counts,** since a shop may fit a mast. So the findings hold only once that mast is there. A lamp within 60 cm of a part that moves as it does gets no such warning, whether or not that part could carry it.
 4. **Saving, Open and Start over stay as they are,** since Undo brings a design back. Open and Start over don't ask first, and Undo lasts only until a reload or another tab's change. A reload drops an entry that's still being typed, and a browser that's killed can lose up to a minute of edits.
+5. **The Lamp tab may ask whether a lamp beside a tipping piece should tip,** since a piece can be a lamp's nearest part, as a cab shield is for the roof beacon. That question stays out of Findings and the sheet.
 
 ## Using it
 
@@ -22,7 +23,7 @@ A flash pattern editor for a work truck's amber lamps. It checks what can be see
 2. Double-click the outline to place a lamp, drag it to move it, and turn its handle to aim it. The Lamp tab has its height, beam angle, draw and link.
 3. Drag along its track to paint flashes. The arrows beside the track slide it, with any lamps that are linked to it.
 4. Drag the eye round the ring, or press Walk around, and then raise the body. Findings lists each arc that's blind or dark for too long, and any lamp or piece that can't be fitted where it is.
-5. Press Suggest offsets to lower the peak, and Print settings for the shop's sheet.
+5. Pin any lamp that mustn't be retimed. Press Suggest offsets to lower the peak, and Print settings for the shop's sheet.
 
 Setup has the loop, your limits and the viewer. The browser keeps one design for each vehicle, and Save file and Open keep more. A design has up to 16 lamps and 6 links, on one loop of 2 to 64 ticks.
 
@@ -36,6 +37,16 @@ The Equipment tab makes the truck match the one in the bay. Equipment belongs to
 - **Some parts come off:** the plow with its frame, the wing plow, the spreader, the exhaust stack, the hose and the leaf box. One that's off blocks nothing, holds nothing and isn't drawn.
 - **More equipment never brings a lamp into sight,** and a design with no pieces and nothing off is checked as it always was. Designs that were saved before open that way.
 - **Nothing checks whether the rising body strikes a piece, or swings one into the road.**
+
+## Pins
+
+"Pin offset", in the Lamp tab, tells Suggest offsets to leave a lamp alone. A pinned lamp has a pin on its track, and the sheet says "pinned" by its offset. Pins belong to the design, in the browser and in its file. Pinning or unpinning is one Undo, and changes no finding.
+
+- **A suggestion never changes a pinned lamp's offset,** and looks for the lowest peak that it can reach that way. Linked lamps still keep together, so a pin holds the rest of its link too. A pinned lamp draws current and gives light like any other.
+- **With nothing pinned, a suggestion is what it always was.**
+- **A suggestion names the pinned lamps.** If it finds no lower peak, it also says that unpinning one may help.
+- **A pin binds only Suggest offsets.** Typing the offset, sliding the lamp or its link, painting and changing the loop all work as for any lamp, and it stays pinned.
+- **A new lamp starts unpinned, and so does a mirrored twin.** Stock designs, and those that were saved before, have no pins.
 
 ## The rules, and how they're checked
 
@@ -85,7 +96,6 @@ All that's drawn or printed, and the forms, dragging, saving and Undo, are only 
 - The vehicles are simplified, and their own parts can't be moved or resized. Glass is opaque, a body counts as full, and a lamp is a point.
 - A line that only grazes a piece is clear, as for any part. A shared face or edge stops one that would pass between two things, and a gap of 1 cm doesn't. So a piece blocks the same light when it's built in halves.
 - A new piece is a 20 cm cube on the rear left corner of the cab's roof. Each of its numbers is checked against the other five as they stand, so a piece may have to be made smaller before it's moved. Picking one marks it while the Equipment tab is open.
-- A piece can be a lamp's nearest part. So with a tipping cab shield just behind the roof beacon, the Lamp tab asks whether the beacon should tip. That question isn't in Findings or on the sheet.
 - A lamp in a piece's join is inside it, but one at its foot, open to the air, isn't. A lamp that's behind several things is said to be behind the first, with the truck's own parts before its pieces.
 - The street and the Lamp tab's side view zoom out, where they have to, to take in every piece and any lamp that's bolted to one.
 - When a drag takes a lamp from nearest a part that tips to nearest one that doesn't, or the reverse, "Tips with the body" follows the new part as the lamp is let go. Any other drag, and a typed place, leave it alone. The nearest part is the one that the Lamp tab names, going by the box around each with the body down.
