@@ -79,3 +79,39 @@ test "of 300 designs with up to five groups, at most 7 miss their lowest peak, a
 
   expect improved == 257 and misses <= 7
 }
+
+// The same, with any number of the lamps unlinked, and all of them twice for an odd seed.
+fn crowded(seed: Int) -> Design {
+  design = rewired(seed, 6)
+  var lamps = if seed % 2 == 0 { copy design.lamps } else { design.lamps + design.lamps }
+  for edit lamp in lamps[..seed % (lamps.size + 1)] { lamp.link = none }
+  Design { ..design, lamps }
+}
+
+// One digit for each lamp, or a dash if nothing is suggested.
+fn suggested_offsets(design: Design) -> Text {
+  after = suggestion.for_design(design) else return "-"
+  after.lamps.map(lamp => "{lamp.track.offset}").join("")
+}
+
+// These were recorded before there were pins.
+test "with nothing pinned, the suggestions are what they always were" {
+  set_time_limit(120s)
+  recorded = """
+    2015553 3613256132 1421512 0142524425 1277072 00412562334556 51064 2232101234 10461
+    01301223011135 41454 02311032344333 3346121 55203346304014 64031 0020120011 - 46364101336410
+    21625 4052511452 - 60442332643463 22434 52100301405430 60333 0100030000 0020142 42052163670434
+    6365245 2404422302 0302020 2213614226 4501324 42050522105052 00040 33461556635555 65401
+    63202240632645 1003042 22313055303052 3433334 3211414422 - 00535231744064 41225 42223314222331
+    26340 01264003126400 51603 2324410111 5023443 21403060033746 2555210 0124313421 1002000
+    53225354444411 5330112 60212402532371 0624553 -
+    """
+  expect List.filled_by(60, seed => suggested_offsets(crowded(seed))).join(" ")
+    == recorded.replace("\n", " ")
+}
+
+test "and so are the stock designs'" {
+  suggested = Vehicle.all.filter_map(vehicle => suggestion.for_design(stock.for_vehicle(vehicle)))
+  expect suggested.map(design => design.lamps.map(lamp => "{lamp.track.offset}").join(" "))
+    == ["0 12 28 20 20 0 16", "4 0 0 20 20 28 12", "4 0 0 20 20"]
+}
