@@ -93,6 +93,14 @@ test "a cab shield that's typed in changes the findings, and the beacon's track 
   expect tab.is_checked("Tips with the body")
 }
 
+test "only the Lamp tab asks whether a lamp beside a tipping piece should tip" {
+  tab = open_on_pieces([cab_shield()])
+  tab.click("Lamp 1: Roof beacon")
+  expect tab.texts(css(".pane .alert"))
+    == ["The nearest part is the Cab shield, which tips. Should this lamp?"]
+  expect warnings(tab) == []
+}
+
 fn open_on_pieces(pieces: List<Piece>) -> BrowserTab {
   tab = open_with(with_pieces(stock.for_vehicle(:plow), pieces))
   tab.click("Equipment")
