@@ -26,7 +26,16 @@ pub table Link | label: Str {
 
 pub Link is Json
 
-pub data Lamp { name: Text, fitting: Fitting, draw: Centiamps, track: Track, link: Link? = none }
+// A pin keeps suggestions from changing the lamp's offset. It doesn't bind the mechanic.
+pub data Lamp {
+  name: Text,
+  fitting: Fitting,
+  draw: Centiamps,
+  track: Track,
+  link: Link? = none,
+  is_pinned: Bool = false,
+}
+
 pub Lamp is Json
 
 pub fn Lamp.is_linked_to(self, other: Lamp) -> Bool { @link is not none and @link == other.link }

@@ -1,4 +1,4 @@
-import ./samples { lamp, plow_with, written }
+import ./samples { lamp, offsets, plow_with, written }
 
 fn mixed() -> Design {
   plow_with([
@@ -9,8 +9,6 @@ fn mixed() -> Design {
     lamp("#..."),
   ])
 }
-
-fn offsets(design: Design) -> List<Int> { design.lamps.map(each => Int(each.track.offset)) }
 
 test "sliding a lamp takes along just the lamps that are linked to it" {
   expect offsets(mixed().slid(2, -1)) == [3, 0, 1, 0, 0]

@@ -34,6 +34,15 @@ pub fn plow_with(lamps: List<Lamp>) -> Design {
   Design { vehicle: :plow, length: lamps.first()?.track.length() else 8, lamps }
 }
 
+// The lamps are numbered from 1, as they are on the page.
+pub fn pinned(design: Design, numbers: [Int]) -> Design {
+  var lamps = copy design.lamps
+  for number in numbers { lamps[number - 1].is_pinned = true }
+  Design { ..design, lamps }
+}
+
+pub fn offsets(design: Design) -> List<Int> { design.lamps.map(it => Int(it.track.offset)) }
+
 // A design with no setting left at its default. Its one lamp is behind the body and level with the
 // eye, and both its gap of 4 ticks and its peak are just over their limits.
 pub fn tail_mast(vehicle: Vehicle) -> Design {

@@ -1,5 +1,6 @@
 // Looks for good delays, by moving one group of lamps at a time to its best place. It starts from
-// the present timing, and then from several shuffled ones. No rule depends on its being right.
+// the present timing, and then from several shuffled ones. Only its last step, which leaves the
+// pinned lamps in place, is relied on by any rule.
 import random
 import ./design { Design, group_count }
 import ./gaps
@@ -35,11 +36,27 @@ Score is Ordered
 
 type Problem { length: Size, groups: Map<Size, Load>, gap_limit: Int, gaps_before: List<Size> }
 
+// A pin holds its whole link, since linked lamps keep together.
+fn is_held(design: Design, group: Size) -> Bool {
+  any i, lamp in design.lamps { lamp.is_pinned and design.group_of(i) == group }
+}
+
+fn first_held(design: Design) -> Size? {
+  design.group_of(try design.lamps.find_where(lamp => lamp.is_pinned))
+}
+
+// The held groups are searched as one, which moves like any other and is put back at the end.
+// Keeping them still would lose the move that takes all the other lamps past them together.
+fn moves_with(design: Design, group: Size) -> Size {
+  if is_held(design, group) and first_held(design) is some(held) { held } else { group }
+}
+
 fn Problem.new(design: Design, sightings: [List<Bool>]) -> Problem {
   var groups = Map<Size, Load>()
   for i, lamp in design.lamps {
     lit = lamp.track.played().map(is_lit => if is_lit { 1 } else { 0 })
-    edit load = groups.get_or_insert(design.group_of(i), Load(design.length, sightings.size))
+    group = moves_with(design, design.group_of(i))
+    edit load = groups.get_or_insert(group, Load(design.length, sightings.size))
     add_delayed(edit load.current, lit, 0, lamp.draw)
     for row, in_sight in sightings {
       if in_sight[i] { add_delayed(edit load.showing[row], lit, 0, 1) }
@@ -95,6 +112,11 @@ fn peak_with(total: Load, extra: Load, delay: Tick) -> Int {
 
 // A delay for each group. The same design always gets the same answer.
 pub fn best_delays(design: Design, sightings: [List<Bool>]) -> List<Tick> {
+  claim result.size == group_count
+  claim every i, lamp in design.lamps {
+    if lamp.is_pinned { result[design.group_of(i)] == 0 }
+  }
+
   problem = Problem(design, sightings)
   var best = List<Tick>.filled(group_count, 0), shuffler = random.new(1)
   var best_score = problem.settle(edit best)
@@ -105,7 +127,12 @@ pub fn best_delays(design: Design, sightings: [List<Bool>]) -> List<Tick> {
     if score < best_score { (best, best_score) = (delays, score) }
   }
 
-  with_fewest_changes(design, best)
+  held = first_held(design) else return with_fewest_changes(design, best)
+
+  // Delaying every lamp alike changes nothing, so this brings the held ones back.
+  List.filled_by(group_count, group => {
+    (best[moves_with(design, group)] - best[held]).floor_mod(design.length)
+  })
 }
 
 // Delaying every lamp alike changes nothing, so leave as many as possible where they are.

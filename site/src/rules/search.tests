@@ -1,6 +1,7 @@
 // Sets the suggestions beside what trying every timing would give.
 import ./current
 import ./design { Lamp, Link, Setup }
+import ./samples { offsets, pinned }
 import ./sight { Viewer, Walk }
 import ./stock
 import ./suggestion
@@ -9,14 +10,16 @@ import ./vehicle { Pose, Vehicle }
 
 fn suggested_peak(design: Design) -> Int { current.peak(suggestion.for_design(design) else design) }
 
-// The lowest peak of any timing that keeps the links and lets no gap grow past the limit. The first
-// group stays put, since delaying all of them alike changes nothing.
+// The lowest peak of any timing that keeps the links and the pinned offsets, and lets no gap grow
+// past the limit. With no pins the first group stays put, since delaying all alike changes nothing.
 fn lowest_peak(design: Design) -> Int {
   spots = Pose.all.flat_map(pose => survey.all_around(design, pose))
   allowed = Map.of(spots, spot => (spot.in_sight, max(Int(spot.gap), design.setup.gap_limit)))
+  pins = design.lamps.filter(it => it.is_pinned)
   leaders = List
     .filled_by(design.lamps.size, i => i)
-    .filter(i => i > 0 and not design.lamps[..i].any(it => it.is_linked_to(design.lamps[i])))
+    .filter(i => (i > 0 or not pins.is_empty()) and not design.lamps[i].is_pinned)
+    .filter(i => not (pins + design.lamps[..i]).any(it => it.is_linked_to(design.lamps[i])))
 
   var lowest = current.peak(design)
   for number in 0..Int(design.length).pow(leaders.size) {
@@ -80,7 +83,46 @@ test "of 300 designs with up to five groups, at most 7 miss their lowest peak, a
   expect improved == 257 and misses <= 7
 }
 
-// The same, with any number of the lamps unlinked, and all of them twice for an odd seed.
+// Pins from one to three of the lamps.
+fn with_some_pins(design: Design, seed: Int) -> Design {
+  var dice = random.new(seed)
+  count = design.lamps.size
+  pinned(design, List.filled_by(1 + dice.below(3), _ => 1 + dice.below(count)))
+}
+
+test "a design with just one group that's free to move is brought to its lowest peak" (seed: u32) {
+  design = rewired(seed, 5)
+  free = design.lamps[0].link
+  numbers = List.filled_by(design.lamps.size, i => i + 1)
+  held = pinned(design, numbers.filter(number => design.lamps[number - 1].link != free))
+  expect suggested_peak(held) == lowest_peak(held)
+}
+
+// Any timing can be turned round the loop until one lamp is back where it was.
+test "a single pin costs no current" (seed: u16, place: u8) {
+  design = crowded(seed)
+  expect suggested_peak(pinned(design, [1 + place % design.lamps.size])) == suggested_peak(design)
+}
+
+// README.md quotes these figures too.
+test "of 300 designs with pins, at most 4 miss their lowest peak, and no pinned lamp moves" {
+  set_time_limit(120s)
+  var improved = 0, misses = 0
+  for seed in 0..300 {
+    design = with_some_pins(rewired(seed, 5), seed)
+    after = suggestion.for_design(design) else design
+    (now, suggested, lowest) = (current.peak(design), current.peak(after), lowest_peak(design))
+    expect after.lamps.filter(it => it.is_pinned) == design.lamps.filter(it => it.is_pinned)
+    expect lowest <= suggested <= lowest + 30
+    expect (suggested < now) == (lowest < now)
+    if suggested < now { improved += 1 }
+    if suggested > lowest { misses += 1 }
+  }
+
+  expect improved == 232 and misses <= 4
+}
+
+// Rewired lamps, with any number of the lamps unlinked, and all of them twice for an odd seed.
 fn crowded(seed: Int) -> Design {
   design = rewired(seed, 6)
   var lamps = if seed % 2 == 0 { copy design.lamps } else { design.lamps + design.lamps }
@@ -112,6 +154,6 @@ test "with nothing pinned, the suggestions are what they always were" {
 
 test "and so are the stock designs'" {
   suggested = Vehicle.all.filter_map(vehicle => suggestion.for_design(stock.for_vehicle(vehicle)))
-  expect suggested.map(design => design.lamps.map(lamp => "{lamp.track.offset}").join(" "))
+  expect suggested.map(design => offsets(design).map(offset => "{offset}").join(" "))
     == ["0 12 28 20 20 0 16", "4 0 0 20 20 28 12", "4 0 0 20 20"]
 }

@@ -18,6 +18,16 @@ pub fn for_design(before: Design) -> Design? {
       and only_offsets_differ(before, after)
   }
 
+  // No lamp that's pinned, or that's linked to one that is, has to be programmed again.
+  claim if result is some(after) {
+    every i, lamp in before.lamps {
+      if lamp.is_pinned
+          or any other in before.lamps { other.is_pinned and other.is_linked_to(lamp) } {
+        after.lamps[i] == lamp
+      }
+    }
+  }
+
   // Wherever the viewer stands on the design's own walk, and however its body stands.
   claim if result is some(after) {
     every pose: Pose {

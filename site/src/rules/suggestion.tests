@@ -1,8 +1,9 @@
-import ./design { Centiamps, Link, Setup }
+import ./design { Centiamps, Lamp, Link, Setup }
 import ./fitting { Fitting }
-import ./samples { lamp, plow_with }
+import ./samples { lamp, marks, offsets, pinned, plow_with }
 import ./sight { Walk }
-import ./track { Preset, Tick }
+import ./stock
+import ./track { Preset, Tick, Track }
 import ./vehicle { Vehicle }
 
 fn peak_after(design: Design) -> Int? { for_design(design).map(after => current.peak(after)) }
@@ -75,6 +76,47 @@ test "where a spot fails already, a short gap may grow as long as the longest do
   after =
     for_design(Design { ..design, setup: Setup { gap_limit: 2 } }) else panic("none was found")
   expect gaps.all(survey.all_around(after, :lowered)[0].seen).map(it => it.length) == [3, 3]
+}
+
+test "with lamps 1 to 5 pinned, only the tailgate's pair moves" {
+  after = for_design(pinned(stock.for_vehicle(:plow), [1, 2, 3, 4, 5])) else panic("none was found")
+  expect current.peak(after) == 680 and offsets(after)[..5] == [0, 0, 16, 0, 0]
+  expect (offsets(after)[5], offsets(after)[6]) is (4, 20) | (12, 28) | (28, 12)
+}
+
+// The plow truck's Roof beacon, Grille left and Tailgate left, which all flash at the first tick.
+fn three_lamps() -> Design {
+  lamps = [(0, "##.."), (1, "#..."), (5, "#...")].map(((i, pattern)) => Lamp {
+    ..stock.for_vehicle(:plow).lamps[i],
+    track: Track { pattern: marks(pattern) },
+    link: none,
+  })
+
+  Design { ..plow_with(lamps), setup: Setup { gap_limit: 3 } }
+}
+
+test "pinned lamps draw their current, and the one that's free goes where it adds least" {
+  (pins, peak, free, places) =
+    each(([1, 2], 440, 2, [2, 3]), ([1, 3], 520, 1, [2, 3]), ([2, 3], 320, 0, [1, 2]))
+  after = for_design(pinned(three_lamps(), pins)) else panic("none was found")
+  expect current.peak(three_lamps()) == 640 and current.peak(after) == peak
+  expect places.has(offsets(after)[free]) and pins.all(number => offsets(after)[number - 1] == 0)
+}
+
+test "a pin holds the rest of its link, and there's nothing to suggest when all are held" {
+  design = plow_with([lamp("#..."), lamp("#...", link: :a), lamp(".#..", link: :a)])
+  expect for_design(pinned(design, [3])).map(after => offsets(after)[1..] == [0, 0]) == true
+  expect peak_after(pinned(design, [1, 3])) is none
+  expect peak_after(pinned(design, [1, 2, 3])) is none
+}
+
+// The peak falls only if the last beacon flashes with the pinned one, and leaves a tick dark.
+test "a pinned lamp's light counts toward the gaps" {
+  buried = lamp("#.", draw: 500, fitting: Fitting { x: 100, y: 0, z: 150 })
+  for (pattern, peak) in [(".#", none), ("##", some(600))] {
+    design = pinned(plow_with([buried, lamp(pattern), lamp("#.")]), [1, 2])
+    expect peak_after(Design { ..design, setup: Setup { gap_limit: 0 } }) == peak
+  }
 }
 
 type Choice { fitting: Fitting, preset: Preset, offset: Tick, draw: Centiamps, link: Link? }
