@@ -138,6 +138,7 @@ pub fn with_new_lamp(design: Design, ahead: F64, right: F64) -> Design {
   require has_room(design)
   claim only_lamps_differ(design, result) and result.lamps.size == design.lamps.size + 1
   claim every i, kept in design.lamps { result.lamps[i] == kept }
+  claim not result.lamps[design.lamps.size].is_pinned
 
   place = shifted(Fitting { x: 0, y: 0, z: bumper_height }, x: ahead, y: right)
   var fitting = beacon_on_top(place, design.truck()) else facing_out(place)
@@ -178,6 +179,7 @@ fn facing_out(place: Fitting) -> Fitting {
 pub fn with_twin(design: Design, index: Size) -> Design {
   require has_room(design)
   claim only_lamps_differ(design, result) and result.lamps.size == design.lamps.size + 1
+  claim not result.lamps[design.lamps.size].is_pinned
 
   // The only change to the lamps that were there is that this one may gain a link.
   claim every i, kept in design.lamps {
@@ -196,6 +198,7 @@ pub fn with_twin(design: Design, index: Size) -> Design {
     name: twin_name(lamp.name),
     fitting: lamp.fitting.mirrored(),
     link,
+    is_pinned: false,
   }
 
   Design { ..design, lamps: design.with_lamp(index, Lamp { ..lamp, link }).lamps + [twin] }

@@ -4,7 +4,7 @@ import ../rules/design { Design }
 import ../rules/samples { cab_shield, piece, tail_mast, with_pieces }
 import ../rules/stock
 import ../rules/vehicle { Vehicle }
-import ./pages { add_piece, open_as_file, open_paused, open_with, track_of }
+import ./pages { add_piece, flip_pins, open_as_file, open_paused, open_with, pins, track_of }
 
 with test_tabs
 
@@ -152,4 +152,28 @@ test "a piece that's picked isn't mistaken for another once a second tab removes
 
   second.click("Remove")
   expect first.texts(css(".pieces b")) == ["Cab shield"] and not first.is_visible("Remove")
+}
+
+test "pins are saved with their design, and the stock design has none" {
+  tab = open_paused()
+  flip_pins(tab, [1])
+  tab.click("Save file")
+  tab.click("Start over")
+  tab.click("With the stock design")
+  expect pins(tab) == []
+  open_as_file(tab, tab.downloads()[0].body)
+  tab.reload()
+  expect pins(tab) == [1]
+}
+
+test "a design that was saved before there were pins opens with none, from a file or the browser" {
+  old_text = `{"vehicle":"plow","length":2,"lamps":[{"name":"Old beacon","fitting":{"x":110,"y":0,`
+    + `"z":290,"aim":0,"beam":360,"rides_body":false},"draw":320,"track":{"pattern":[true,false],`
+    + `"offset":1}}],"setup":{"unit":"","tick_ms":25,"gap_limit":12,"current_limit":800,"walk":`
+    + `{"distance":20,"viewer":"car_driver"}},"equipment":{"pieces":[],"off":[]}}`
+
+  tab = open_paused()
+  flip_pins(tab, [1])
+  if each(true, false) { open_as_file(tab, old_text) } else { tab.store(:local, "plow", old_text) }
+  expect tab.is_visible("Lamp 1: Old beacon") and pins(tab) == []
 }

@@ -150,6 +150,16 @@ view Timing(index: Size, lamp: Lamp) {
       </select>
     </label>
   </div>
+  <label>
+    <input
+      type="checkbox"
+      role="switch"
+      data-tip="Suggest offsets leaves this lamp where it is, and any that are linked to it"
+      checked={lamp.is_pinned}
+      on.change={change_lamp(index, it => it.is_pinned = checked)}
+    />
+    "Pin offset"
+  </label>
 }
 
 view Buttons(index: Size) {

@@ -19,6 +19,8 @@
   font-weight: 700;
 }
 .link-tag :global(svg) { width: 0.7rem; height: 0.7rem; }
+.pin { flex: none; display: flex; color: var(--amber); }
+.pin :global(svg) { width: 0.85rem; height: 0.85rem; }
 .lane-name .sight { flex-shrink: 9; overflow: hidden; text-overflow: ellipsis; }
 .lane-name .sight.clear { color: #ffd68a; }
 

@@ -16,6 +16,7 @@ pub view LampTrack(index: Size, lamp: Lamp) {
     <button
       class="lane-name plain"
       aria-label="Lamp {index + 1}: {lamp.name}"
+      aria-description={if lamp.is_pinned { "Offset pinned" } else { none }}
       on.click={editor.select(index)}
     >
       <span class="lamp-number">"{index + 1}"</span>
@@ -23,6 +24,7 @@ pub view LampTrack(index: Size, lamp: Lamp) {
       if lamp.link is some(link) {
         <span class="link-tag"><Icon name={icons.link}/>{link.label}</span>
       }
+      if lamp.is_pinned { <span class="pin"><Icon name={icons.pin}/></span> }
       <small class="sight" class.clear={@seen is :clear}>{words.for_sight(@seen)}</small>
     </button>
     <Painter index={index} lamp={lamp} is_dimmed={@seen is not :clear}/>

@@ -36,6 +36,21 @@ pub fn enter(tab: BrowserTab, field: Str, text: Str) {
   tab.press("enter")
 }
 
+// Flips "Pin offset" for each of these lamps.
+pub fn flip_pins(tab: BrowserTab, numbers: [Int]) {
+  for number in numbers {
+    tab.click(css("[data-lamp='{number}'] .lane-name"))
+    tab.click("Pin offset")
+  }
+}
+
+// The numbers of the lamps whose tracks have a pin.
+pub fn pins(tab: BrowserTab) -> List<Int> {
+  List
+    .filled_by(tab.count(css(".lane[data-lamp]")), i => i + 1)
+    .filter(number => tab.count(css("[data-lamp='{number}'] .pin")) > 0)
+}
+
 // Types a piece into the Equipment tab.
 pub fn add_piece(tab: BrowserTab, piece: Piece) {
   tab.click(role(:tab, "Equipment"))

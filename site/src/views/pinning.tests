@@ -1,0 +1,80 @@
+import test_tabs { BrowserTab, css, role }
+import ../rules/vehicle { Vehicle }
+import ./pages { enter, flip_pins, open_paused, pins, track_of }
+
+with test_tabs
+
+fn findings_shown(tab: BrowserTab) -> List<Text> {
+  tab.click(role(:tab, "Findings"))
+  tab.texts(css(".summary dd, .pane .alert, .finding"))
+}
+
+fn offsets_on_sheet(tab: BrowserTab) -> List<Text> {
+  tab.click("Print settings")
+  listed = tab.texts(css("dialog tbody td:nth-child(6)"))
+  tab.click("Close")
+  listed
+}
+
+test "no stock design has a pin" {
+  tab = open_paused()
+  tab.click(each(Vehicle.all).label)
+  expect pins(tab) == []
+}
+
+test "a pin shows on its track and its row of the sheet, changes no finding, and is one Undo" {
+  tab = open_paused()
+  in_stock = findings_shown(tab)
+  flip_pins(tab, [1])
+  expect tab.is_checked("Pin offset") and pins(tab) == [1]
+  expect tab.attribute("Lamp 1: Roof beacon", "aria-description") == "Offset pinned"
+  expect tab.attribute("Lamp 2: Grille left", "aria-description") is none
+  expect findings_shown(tab) == in_stock and in_stock.size == 8
+  expect offsets_on_sheet(tab)
+    == ["0 pinned", "0 link A", "16 link A", "0 link B", "0 link B", "0 link C", "16 link C"]
+
+  tab.click("Undo")
+  expect pins(tab) == [] and tab.is_disabled("Undo")
+  tab.click("Redo")
+  expect pins(tab) == [1]
+
+  tab.click("Add lamp")
+  expect tab.is_visible("Lamp 8: New lamp") and not tab.is_checked("Pin offset")
+  expect pins(tab) == [1]
+}
+
+test "one lamp of a link is pinned alone, and unpinning is one Undo too" {
+  tab = open_paused()
+  flip_pins(tab, [3])
+  expect pins(tab) == [3] and offsets_on_sheet(tab)[1..3] == ["0 link A", "16 pinned link A"]
+  flip_pins(tab, [3])
+  expect pins(tab) == []
+  tab.click("Undo")
+  expect pins(tab) == [3] and tab.is_checked("Pin offset")
+}
+
+test "a pinned lamp's twin is unpinned, and a pin stays with its lamp when another is removed" {
+  tab = open_paused()
+  flip_pins(tab, [4])
+  tab.click("Mirror")
+  expect tab.is_visible("Lamp 8: Door right") and pins(tab) == [4]
+  tab.click("Lamp 1: Roof beacon")
+  tab.click("Remove")
+  expect pins(tab) == [3]
+}
+
+test "a pinned lamp can still be typed, slid with its link, painted and put on a shorter loop" {
+  tab = open_paused()
+  flip_pins(tab, [3])
+  enter(tab, "Offset (ticks)", "18")
+  tab.click("Slide lamp 3 later")
+  tab.click("Slide lamp 2 later")
+  expect tab.value("Offset (ticks)") == "20"
+  tab.type("Pattern", "Single")
+  tab.press_in("Track 3", "enter")
+  expect track_of(tab, 3) == "#...................########...."
+
+  tab.click("Setup")
+  enter(tab, "Loop (ticks)", "16")
+  expect pins(tab) == [3] and offsets_on_sheet(tab)[2] == "4 pinned link A"
+}
