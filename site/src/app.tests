@@ -32,6 +32,7 @@ test "the shortcuts do what the help says, except while a name is being typed" {
   tab.click("Help")
   expect tab.is_visible("Raise or lower the body")
   expect tab.has_text(css("dialog"), "In the Equipment tab")
+  expect tab.has_text(css("dialog"), "Switch on Pin offset in the Lamp tab")
   tab.click("Close")
   for key in [".", ".", ",", "b"] { tab.press(key) }
   expect tab.texts(css("#tick")) == ["Tick 1"]

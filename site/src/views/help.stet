@@ -40,6 +40,11 @@ pub view HelpButton() {
           "A lamp counts only when it's lit, facing the viewer and unobstructed. "
           "Try it with the body raised."
         </li>
+        <li>
+          <b>"Pin what's already programmed. "</b>
+          "Switch on Pin offset in the Lamp tab, and Suggest offsets leaves that lamp's offset as it is, "
+          "along with any lamps that are linked to it. You can still change it yourself."
+        </li>
         <li><b>"Lower the peak. "</b>"Apply the suggested offsets, and print the settings."</li>
       </ol>
       <shortcuts.Sheet commands={keys.commands}/>

@@ -1,4 +1,5 @@
 .suggestion { width: 38rem; max-width: calc(100vw - 1rem); }
+.pins { overflow-wrap: anywhere; }
 .comparison {
   display: grid;
   grid-template-columns: repeat(auto-fit, minmax(14rem, 1fr));

@@ -39,6 +39,7 @@ view Suggestion(before: Design, on.close) {
         "Only offsets change. Linked lamps move together, "
         "and nowhere on the walk does the longest gap grow past your limit."
       </p>
+      <Pins design={before}/>
       <div class="comparison">
         <Outcome title="Now" design={before} top={current.peak(before)}/>
         <Outcome title="Suggested" design={after} top={current.peak(before)}/>
@@ -55,9 +56,24 @@ view Suggestion(before: Design, on.close) {
         "and lets no spot's longest gap grow past your limit. "
         "Shorter flashes or fewer links would give it more room."
       </p>
+      <Pins design={before} advice="Unpinning one may help."/>
       <footer class="row"><button class="end" on.click={on.close()}>"Close"</button></footer>
     }
   </dialog.Dialog>
+}
+
+view Pins(design: Design, advice: Str = "") {
+  live pinned = design.lamps.filter(lamp => lamp.is_pinned)
+  live holds_others =
+    design.lamps.any(lamp => not lamp.is_pinned and @pinned.any(it => it.is_linked_to(lamp)))
+
+  if @pinned.is_empty() { return }
+
+  <p class="pins">
+    <b>"Pinned: "</b>"{words.for_pins(design)}."
+    if @holds_others { " A lamp that's linked to a pinned one stays as it is too." }
+    if not advice.is_empty() { " {advice}" }
+  </p>
 }
 
 view Outcome(title: Str, design: Design, top: Int) {

@@ -1,9 +1,9 @@
 import test_tabs { BrowserTab, css }
 import ../rules/design { Design, Lamp, Setup }
-import ../rules/samples { lamp, marks, plow_with, sign, with_pieces }
+import ../rules/samples { lamp, marks, pinned, plow_with, sign, with_pieces }
 import ../rules/stock
 import ../rules/track { Track }
-import ./pages { open_paused, open_with, track_of }
+import ./pages { enter, flip_pins, open_paused, open_with, pins, track_of }
 
 with test_tabs
 
@@ -90,4 +90,89 @@ test "a suggestion goes by the truck as it's equipped" {
   signed = open_with(with_pieces(design, [sign()]))
   signed.click("Suggest offsets")
   expect signed.is_visible("No lower peak was found")
+}
+
+// The peaks now and as suggested, and then what's said of the pins. This leaves the dialog open.
+fn offer(tab: BrowserTab) -> List<Text> {
+  tab.click("Suggest offsets")
+  tab.texts(css(".outcome h3 b")) + tab.texts(css("dialog .pins"))
+}
+
+test "the sweeper's pinned beacon is named, and keeps its offset and its pin" {
+  tab = open_paused()
+  tab.click("Sweeper")
+  flip_pins(tab, [1])
+  expect offer(tab) == ["10.60 A", "5.60 A", "Pinned: Roof beacon (lamp 1)."]
+  tab.click("Apply offsets")
+  expect tab.texts(css("#summary-peak dd")) == ["5.60 A"]
+  expect tab.value("Offset (ticks)") == "0" and pins(tab) == [1]
+}
+
+test "with lamps 1 to 5 pinned, just the tailgate's pair is listed as moving" {
+  tab = open_paused()
+  flip_pins(tab, [1, 2, 3, 4, 5])
+  expect offer(tab)[..2] == ["8.80 A", "6.80 A"]
+  expect [(4, 20), (12, 28), (28, 12)].any(((left, right)) => {
+    tab.texts(css("dialog tbody tr"))
+      == ["6 Tailgate left C 0 {left}", "7 Tailgate right C 16 {right}"]
+  })
+}
+
+test "when pins leave no lower peak, they're named, and unpinning them brings the offer back" {
+  six = "Grille left (lamp 2), Grille right (lamp 3), Door left (lamp 4), Door right (lamp 5), "
+    + "Tailgate left (lamp 6), Tailgate right (lamp 7)"
+
+  tab = open_paused()
+  flip_pins(tab, [2, 3, 4, 5, 6, 7])
+  expect offer(tab) == ["Pinned: {six}. Unpinning one may help."]
+  expect tab.is_visible("No lower peak was found")
+  tab.click("Close")
+
+  flip_pins(tab, [1])
+  expect offer(tab) == ["Pinned: Roof beacon (lamp 1), {six}. Unpinning one may help."]
+  expect tab.is_visible("No lower peak was found")
+  tab.click("Close")
+
+  flip_pins(tab, [1, 2, 3, 4, 5, 6, 7])
+  expect offer(tab) == ["8.80 A", "5.60 A"]
+  tab.click("Apply offsets")
+  tab.click("Print settings")
+  expect tab.texts(css("dialog tbody td:nth-child(6) b")).join(" ") == "0 12 28 20 20 0 16"
+}
+
+test "with no pins, finding no lower peak says nothing of them" {
+  tab = open_with(plow_with([lamp("##")]))
+  expect offer(tab) == [] and tab.is_visible("No lower peak was found")
+}
+
+test "a pinned lamp is held at the offset that it was last given" {
+  tab = open_paused()
+  flip_pins(tab, [1])
+  enter(tab, "Offset (ticks)", "5")
+  tab.click("Slide lamp 1 later")
+  expect tab.value("Offset (ticks)") == "6" and pins(tab) == [1]
+  expect offer(tab) == ["8.80 A", "6.40 A", "Pinned: Roof beacon (lamp 1)."]
+  tab.click("Apply offsets")
+  expect tab.value("Offset (ticks)") == "6" and pins(tab) == [1]
+}
+
+test "a pinned lamp with no name is called by its number, and its link is said to stay too" {
+  nameless = Lamp { ..lamp("#.", link: :a), name: "" }
+  tab = open_with(pinned(plow_with([lamp("#.", link: :a), nameless, lamp("#.")]), [2]))
+  expect offer(tab) == [
+    "3.00 A",
+    "2.00 A",
+    "Pinned: lamp 2. A lamp that's linked to a pinned one stays as it is too.",
+  ]
+  expect tab.texts(css("dialog tbody tr")) == ["3 Lamp – 0 1"]
+}
+
+test "an open suggestion heeds a pin that another tab has just set" {
+  (tab, other) = (open_paused(), open_paused())
+  tab.click("Suggest offsets")
+  flip_pins(other, [4])
+  tab.click("Apply offsets")
+  tab.click("Lamp 4: Door left")
+  expect tab.value("Offset (ticks)") == "0" and pins(tab) == [4]
+  expect tab.texts(css("#summary-peak dd")) == ["5.60 A"]
 }

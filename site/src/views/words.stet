@@ -66,6 +66,17 @@ pub fn for_problem(problem: Problem, index: Size, lamp: Lamp) -> Text {
   }
 }
 
+// Each has its number, since names may be blank or alike.
+pub fn for_pins(design: Design) -> Text {
+  var named = List<Text>()
+  for i, lamp in design.lamps {
+    if not lamp.is_pinned { continue }
+    named.push(if lamp.name.is_blank() { "lamp {i + 1}" } else { "{lamp.name} (lamp {i + 1})" })
+  }
+
+  named.join(", ")
+}
+
 pub fn for_loose_piece(equipment: Equipment, index: Size) -> Text {
   "{equipment.name_of(index)} has nothing to be bolted to. "
     + "It touches no part or held piece that {for_motion(equipment.pieces[index].tips)}."
