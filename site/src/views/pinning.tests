@@ -1,6 +1,8 @@
 import test_tabs { BrowserTab, css, role }
+import ../rules/design { Lamp }
+import ../rules/samples { lamp, plow_with }
 import ../rules/vehicle { Vehicle }
-import ./pages { enter, flip_pins, open_paused, pins, track_of }
+import ./pages { enter, flip_pins, open_paused, open_with, pins, track_of }
 
 with test_tabs
 
@@ -77,4 +79,29 @@ test "a pinned lamp can still be typed, slid with its link, painted and put on a
   tab.click("Setup")
   enter(tab, "Loop (ticks)", "16")
   expect pins(tab) == [3] and offsets_on_sheet(tab)[2] == "4 pinned link A"
+}
+
+// Otherwise "12–15", in the beacon's steps, would be broken across two lines.
+test "a pin takes no room from the sheet's other columns" {
+  tab = open_paused()
+  flip_pins(tab, [7])
+  tab.resize(720, 1000)
+  tab.set_printing(true)
+  steps = css("dialog tbody tr:nth-of-type(1) td:nth-child(5) div")
+  expect tab.texts(steps) == ["0–1, 4–5, 8–9, 12–15"] and tab.bounding_box(steps).height < 25.0
+}
+
+test "sixteen pinned lamps with long names fit a phone, and the paper" {
+  busy = Lamp { ..lamp("#.".repeat(32), link: :a), name: "W".repeat(80), is_pinned: true }
+  tab = open_with(plow_with(List.filled(16, busy)))
+  tab.resize(360, 800)
+  expect not tab.overflows_horizontally(css("html"))
+  expect tab.bounding_box(css("[data-lamp='16'] .pin")).width > 10.0
+  tab.click("Suggest offsets")
+  expect tab.has_text(css("dialog .pins"), "(lamp 16). Unpinning one may help.")
+  expect not tab.overflows_horizontally(css("dialog"))
+  tab.resize(720, 1000)
+  tab.set_printing(true)
+  expect tab.count(css("dialog td small", text: "pinned")) == 16
+  expect not tab.overflows_horizontally(css("html"))
 }

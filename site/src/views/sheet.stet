@@ -173,7 +173,7 @@ view Setting(lamp: Lamp, field: Str) {
     "pattern" => <div>{words.for_pattern(lamp.track.pattern)}</div>
     "offset" => <div>
       <b>"{lamp.track.offset}"</b>
-      if lamp.is_pinned { " pinned" }
+      if lamp.is_pinned { <small>"pinned"</small> }
       if lamp.link is some(link) { <small>"link {link.label}"</small> }
     </div>
     else => <div class="played"><strips.Flashes lit={lamp.track.played()}/></div>
