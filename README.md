@@ -81,8 +81,15 @@ The proofs cover the code in rules/, for calls that return. They don't rule out 
 - Checked on every call, by code that's proved to let nothing else through: the peak is strictly lower, and at every bearing of the design's own walk round its own truck, in both poses, the longest gap is either within the limit or no longer than it was.
 - Only tested: that the search finds anything at all. Tests set it beside trying every timing. It reaches the lowest possible peak for the stock designs and for generated ones with two groups of lamps. Of 300 designs with up to five groups and eight ticks, it improves all 257 that can be improved, and misses the lowest peak in 7, by at most 0.30 A. It can miss by far more on a large design: in a trial by hand, with 16 lamps that could all take turns, it stopped at twice the lowest peak in 8 designs of 12. It can also find nothing where a lower peak exists, and the page stands still for up to about 5 seconds while it searches the largest.
 
+**A suggestion never changes a pinned lamp's offset.**
+- Proved: a suggestion leaves every pinned lamp just as it was, and every lamp that's linked to one. It sets and clears no pin. The rules above hold with pins too.
+- Only tested: that with nothing pinned, the offsets are those that were recorded before there were pins, for the stock designs and 60 generated ones.
+- Only tested: how low it gets with pins. It reaches the lowest possible peak when just one group of lamps is free, and a single pin costs no current. Of 300 designs with up to five groups and one to three pins, it improves all 232 that can be improved, and misses the lowest peak in 4, by at most 0.30 A.
+- Only tested: the switch, the marks, naming the pinned lamps, that a pin changes no finding, and opening an older design.
+
 **An edit changes only what it's about.**
 - Proved: painting changes just the ticks that are painted, and resizing the loop keeps the ticks that remain and the other settings. Sliding moves just a lamp and those linked to it. Adding, changing or removing a lamp leaves the rest of the design alone, except that a mirrored lamp may gain a link.
+- Proved: sliding and resizing the loop keep every pin, and a new lamp or a twin has none.
 - Proved: giving a design other equipment changes nothing else in it, and none of those edits to lamps changes its equipment. The range for each of a piece's numbers is just the values that keep it within a lamp's room, and setting one leaves the others alone.
 - Proved: letting go of a drag changes nothing but "Tips with the body", which follows the new part just when the nearest part has gone from one kind to the other. Which part is nearest, where the drag puts the lamp and lowering the body are only tested.
 
@@ -91,6 +98,8 @@ All that's drawn or printed, and the forms, dragging, saving and Undo, are only 
 ## What was decided, and what's left out
 
 - "Together" means that linked lamps are delayed by the same amount, so a pair that alternates goes on alternating.
+- A lamp that's linked to a pinned one is held with it, and the suggestion says so, but only the pinned one is marked and named. So a pinned lamp's new twin is held too, until it's taken out of the link.
+- A loop that's shortened to a pinned lamp's offset or less wraps that offset round, as it does any other.
 - A beam is a cone with a hard edge, and 360° shines every way. An eye within a millimeter of the edge is inside it. A lamp on the body tips with it. Brightness isn't modeled, so this is no check against a lighting standard, and the default limits are only examples.
 - The walk is checked at each whole degree, at the one distance and eye height in Setup. The body is either down or raised to 53°.
 - The vehicles are simplified, and their own parts can't be moved or resized. Glass is opaque, a body counts as full, and a lamp is a point.
