@@ -50,50 +50,53 @@ The Equipment tab makes the truck match the one in the bay. Equipment belongs to
 
 ## The rules, and how they're checked
 
-The proofs cover the code in rules/, for calls that return. They don't rule out a panic, and they stop where a view takes an answer and shows it.
+The proofs are about how an answer or an edit is worked out. They don't rule out a panic. All that's drawn or printed is only tested, and so are the buttons, forms, dragging, saving and Undo, including which edit a press makes.
+
+Below, a *spot* is one whole degree of the walk in Setup, with the body either down or raised. A *join* is where a piece meets another piece or a part.
 
 **A lamp counts only when it's lit, facing the viewer and unobstructed.**
-- Proved: on the design's own truck, as it's equipped, and its own walk, at each bearing and tick and in either pose, the viewer sees light exactly when some lamp is all three.
+- Proved: at every spot and tick, with the truck as it's equipped, the viewer sees light exactly when some lamp is all three.
 - Proved: a lamp is lit exactly when its pattern, delayed by its offset, says so. It's obstructed exactly when it's under the road, or some point on the line to the eye is inside a part, or a piece's join shuts that line out. The parts are every piece, at the place and size that were typed, and each of the vehicle's own that isn't off.
 - Proved: a lamp on the body tips just as the body's parts do, any other stays put, and tipping changes no distance between points that are given in whole centimeters.
 - Proved: a join shuts a line out exactly when a piece, and the parts that meet it on that line, are still in the way after the line is moved a nanometer in each of eight directions. That this closes every join is only tested, as by cutting boxes into eight and finding that nothing more or less is seen.
 - Only tested: whether the eye is in a beam's cone, which uses floats and is compared with a plain model. Also where the eye is, which parts tip and how far, which ones each switch takes off, that their outlines are convex, and that no light gets through the seams between a vehicle's own parts. The parts' sizes are data. Tests hold each part's corners and sides to a second record of them, and check that it blocks light out to each.
 
 **More equipment never makes a truck look safer.**
-- Proved: after any pieces are added or enlarged, and any parts are put back, no lamp is in sight from any place, in either pose, unless it was before. An enlarged piece is one that takes in its old box and moves as it did.
+- Proved: after any pieces are added or enlarged, and any parts are put back, no lamp is in sight from any place, with the body down or raised, unless it was before. An enlarged piece is one that takes in its old box and moves as it did.
 - Proved: a truck with no pieces and nothing off has just the vehicle's own parts, in their order, and no join shuts out any line. That its findings, warnings and suggestions are what they were is only tested, and so is opening an older design.
 
 **A piece with nothing to be bolted to is never on a sheet without its warning.**
-- Proved: the list for its tab, Findings and the sheet has just the pieces from which no chain of pieces leads to one of the truck's own parts that's still on.
-- Only tested: whether two links of such a chain touch, which is compared with a plain model, that they move alike, and showing the list.
+- Proved: a piece is listed for a warning exactly when it isn't held by one of the truck's own parts that's still on, either directly or through other pieces.
+- Only tested: whether one thing holds another, which means that they touch and move alike. Touching is compared with a plain model.
 
 **A lamp with nothing to be bolted to is never on a sheet without its warning.** That's a lamp that's more than 60 cm, in a straight line with the body down, from every part that moves as it does.
 - Proved: the list of warnings for Findings and the sheet has that warning for every such lamp in the design, and for no other. The distance is exact, to the nearest place on a part's own shape.
-- Only tested: that the Lamp tab, Findings and the sheet show it, by number and name, and their warnings that a lamp is inside a part or under the road. Of those two, a lamp gets the first that's found, with the body down and then raised.
+- Only tested: the other warnings, that a lamp is inside a part or under the road. Of those two, a lamp gets the first that's found, with the body down and then raised.
 
 **Dark gaps are exact ticks, including across the loop's end.**
 - Proved: the longest gap given for a spot really occurs there, and none is longer, wherever it starts. A spot passes exactly when it sees some light and that gap is within the limit. The list of a spot's gaps has each one once, at its full length.
-- Proved: the findings take in just the bearings that fail, and each gives its arc's verdict, its longest gap and a bearing that has that gap. For the sheet's findings, the proof runs from the design's own lamps, truck, walk and limit.
-- Only tested: that the screen passes on the right survey and limit, that neighboring bearings make one finding, and the names of the sides and arcs.
+- Proved: the findings cover just the spots that fail. Each says rightly whether its arc is blind or dark for too long, its longest gap, and a spot that has that gap.
+- Only tested: that the Findings tab works from the design's own lamps, truck, walk and limit, which is proved for the sheet. Also that neighboring spots make one finding, and the names of the sides and arcs.
 
 **Suggested offsets keep linked lamps together, and never raise the peak current.**
-- Proved: the peak is the most that the lit lamps draw at any tick. A suggestion changes nothing but offsets, keeps the lag between any two linked lamps, and makes no spot blind.
-- Checked on every call, by code that's proved to let nothing else through: the peak is strictly lower, and at every bearing of the design's own walk round its own truck, in both poses, the longest gap is either within the limit or no longer than it was.
-- Only tested: that the search finds anything at all. Tests set it beside trying every timing. It reaches the lowest possible peak for the stock designs and for generated ones with two groups of lamps. Of 300 designs with up to five groups and eight ticks, it improves all 257 that can be improved, and misses the lowest peak in 7, by at most 0.30 A. It can miss by far more on a large design: in a trial by hand, with 16 lamps that could all take turns, it stopped at twice the lowest peak in 8 designs of 12. It can also find nothing where a lower peak exists, and the page stands still for up to about 5 seconds while it searches the largest.
+- Proved: the peak is the most that the lit lamps draw at any tick. A suggestion changes nothing but offsets, delays linked lamps by the same amount, and makes no spot blind.
+- Checked on every call, by code that's proved to let nothing else through: the peak is strictly lower, and at every spot, the longest gap is either within the limit or no longer than it was.
+- Only tested: that the search finds anything at all. Tests compare it with trying every timing. A *group* is a set of linked lamps, or one lamp with no link. The search reaches the lowest possible peak for the stock designs and for generated ones with two groups of lamps. Of 300 designs with up to five groups and eight ticks, it improves all 257 that can be improved, and misses the lowest peak in 7, by at most 0.30 A. It can miss by far more on a large design: in a trial by hand, with 16 lamps that could all take turns, it stopped at twice the lowest peak in 8 designs of 12. It can also find nothing where a lower peak exists, and the page has stood still for as long as 9 seconds while it searched the largest.
 
 **A suggestion never changes a pinned lamp's offset.**
 - Proved: a suggestion leaves every pinned lamp just as it was, and every lamp that's linked to one. It sets and clears no pin. The rules above hold with pins too.
 - Only tested: that with nothing pinned, the offsets are those that were recorded before there were pins, for the stock designs and 60 generated ones.
-- Only tested: how low it gets with pins. It reaches the lowest possible peak when just one group of lamps is free, and a single pin costs no current. Of 300 designs with up to five groups and one to three pins, it improves all 232 that can be improved, and misses the lowest peak in 4, by at most 0.30 A.
-- Only tested: the switch, the marks, naming the pinned lamps, that a pin changes no finding, and opening an older design.
+- Only tested: how low it gets with pins. It reaches the lowest possible peak when just one group of lamps is free, and a single pin costs no current. Of 300 designs with up to five groups and one to three pins, it improves all 232 that can be improved, and misses the lowest peak in 4, by at most 0.30 A. On other designs it can miss by more, and can advise unpinning where a lower peak needs none. REVIEWS.md has one where it misses by 0.80 A.
+- Only tested: that a pin changes no finding, and that an older design opens with none.
 
 **An edit changes only what it's about.**
-- Proved: painting changes just the ticks that are painted, and resizing the loop keeps the ticks that remain and the other settings. Sliding moves just a lamp and those linked to it. Adding, changing or removing a lamp leaves the rest of the design alone, except that a mirrored lamp may gain a link.
-- Proved: sliding and resizing the loop keep every pin, and a new lamp or a twin has none.
-- Proved: giving a design other equipment changes nothing else in it, and none of those edits to lamps changes its equipment. The range for each of a piece's numbers is just the values that keep it within a lamp's room, and setting one leaves the others alone.
-- Proved: letting go of a drag changes nothing but "Tips with the body", which follows the new part just when the nearest part has gone from one kind to the other. Which part is nearest, where the drag puts the lamp and lowering the body are only tested.
+- Proved: painting changes just the ticks that are painted. Sliding moves just a lamp and those linked to it. Adding, changing or removing a lamp leaves the rest of the design alone, except that a mirrored lamp may gain a link.
+- Proved: after the loop is resized, the ticks that remain play as they did, new ones are dark, and only the lamps' steps and offsets can have changed. Those can change even for a pinned lamp, and what the offset becomes is only tested.
+- Proved: a pinned lamp is still pinned after sliding or resizing the loop, and a new lamp or a twin is unpinned.
+- Proved: giving a design other equipment changes nothing else in it, and none of those edits to lamps changes its equipment. The range for each of a piece's numbers is just the values that keep it within a lamp's room, and setting one leaves the other five alone.
+- Proved: letting go of a drag keeps the lamp where it was dragged, and changes nothing else but "Tips with the body". That follows the nearest part just when the lamp has gone from a part that tips to one that doesn't, or the reverse. Which part is nearest, where the drag puts the lamp and lowering the body are only tested.
 
-All that's drawn or printed, and the forms, dragging, saving and Undo, are only tested. The findings and the sheet are read back on all three vehicles, and for the sweeper and the leaf truck, with no setting at its default and with blind arcs that are worked out by hand. That no number hides another is tested on generated crowds of 16 lamps. What's drawn of a piece, from above and from the street, is compared with the lines of sight on generated trucks. site/test/print.py checks that a real printout has a row for each lamp, in full ink.
+In the page's tests, the findings and the sheet are read back on all three vehicles, and for the sweeper and the leaf truck, with no setting at its default and with blind arcs that are worked out by hand. That no number hides another is tested on generated crowds of 16 lamps. What's drawn of a piece, from above and from the street, is compared with the lines of sight on generated trucks. site/test/print.py checks that a real printout has a row for each lamp, in full ink.
 
 ## What was decided, and what's left out
 
