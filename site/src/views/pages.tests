@@ -3,12 +3,20 @@ import json
 import test_tabs { BrowserTab, css, open_tab, role, wait }
 import ../rules/design { Design }
 import ../rules/equipment { Piece }
+import ../rules/stock
+import ../rules/vehicle { Vehicle }
 
 // The plow truck's stock lamps, stopped at the start of the loop.
 pub fn open_paused() -> BrowserTab {
   tab = open_tab("/")
   tab.type("Tick", "1")
   tab.type("Tick", "0")
+  tab
+}
+
+pub fn open_in_window(width: Int, height: Int) -> BrowserTab {
+  tab = open_paused()
+  tab.resize(width, height)
   tab
 }
 
@@ -20,9 +28,19 @@ pub fn open_equipment() -> BrowserTab {
 
 pub fn open_with(design: Design) -> BrowserTab {
   tab = open_paused()
-  tab.store(:local, design.vehicle.name.replace("_", "-"), json.encode(design))
+  store(tab, design)
   tab.click(design.vehicle.label)
   tab
+}
+
+fn key_of(vehicle: Vehicle) -> Text { vehicle.name.replace("_", "-") }
+
+pub fn store(tab: BrowserTab, design: Design) {
+  tab.store(:local, key_of(design.vehicle), json.encode(design))
+}
+
+pub fn saved(tab: BrowserTab, vehicle: Vehicle = :plow) -> Design {
+  json.decode<Design>(tab.stored(:local, key_of(vehicle)) else return stock.for_vehicle(vehicle))
 }
 
 pub fn open_as_file(tab: BrowserTab, contents: [u8]) {
@@ -79,6 +97,47 @@ pub fn drag(tab: BrowserTab, from: (F64, F64), to: (F64, F64), picture: Str = "#
   tab.pointer_down()
   tab.point_at(css(picture), to.0, to.1)
   tab.pointer_up()
+}
+
+// A hand works in the window's own pixels, so it stays where it is if the page moves under it.
+pub type Hand = mouse | finger
+pub data Pixel { x: F64, y: F64 }
+
+pub fn middle_of(tab: BrowserTab, target: Str) -> Pixel {
+  box = tab.bounding_box(target)
+  Pixel { x: (box.x + box.width / 2.0).round(), y: (box.y + box.height / 2.0).round() }
+}
+
+// It may move this many pixels right and down before it lets go.
+pub fn Hand.press(self, tab: BrowserTab, at: Pixel, right: F64 = 0.0, down: F64 = 0.0) {
+  (front, x, y) = in_front(tab, at)
+  if self == :mouse {
+    tab.point_at(front, x, y)
+    tab.pointer_down()
+  } else {
+    tab.finger_down(front, x, y)
+  }
+
+  if right != 0.0 or down != 0.0 { @move(tab, Pixel { x: at.x + right, y: at.y + down }) }
+  if self == :mouse { tab.pointer_up() } else { tab.finger_up() }
+}
+
+fn Hand.move(self, tab: BrowserTab, to: Pixel) {
+  (front, x, y) = in_front(tab, to)
+  if self == :mouse { tab.point_at(front, x, y) } else { tab.finger_move(front, x, y) }
+}
+
+pub fn Hand.press_twice(self, tab: BrowserTab, at: Pixel) {
+  @press(tab, at)
+  wait(200ms)
+  @press(tab, at)
+}
+
+// The open dialog or else the page, and where a pixel is in that.
+fn in_front(tab: BrowserTab, at: Pixel) -> (Text, F64, F64) {
+  front = css(if tab.count(css("dialog")) > 0 { "dialog" } else { "html" })
+  box = tab.bounding_box(front)
+  (front, at.x - box.x, at.y - box.y)
 }
 
 // Where the Lamp tab says that its lamp is.
