@@ -116,6 +116,7 @@ In the page's tests, the findings and the sheet are read back on all three vehic
 - An arc is named for its middle. One of more than 180 bearings is named for the middle of what it leaves out, as in "all but the front".
 - The sheet shows each lamp from above and from its own side, which is the right for one on the center line. The Lamp tab shows its one lamp from the right, whichever side that's on.
 - Where lamps are too close for their numbers, each is a dot, with a line to its number. On the outline, pressing or dragging the number picks or moves that lamp.
+- A double click or tap on a button that closes a dialog or a menu, or that goes away, does just what one click does. So does one outside a dialog. The second press is one that comes within half a second in the same place, or that the browser counts as one.
 - One pointer drags at a time, and a second finger is ignored until the first lifts.
 - A lit lamp draws a steady current, with no inrush, and a dark one draws none.
 

@@ -3,6 +3,7 @@ import widgets/tabs
 import widgets/toasts
 import widgets/tooltips
 import ./state/editor
+import ./views/double_clicks
 import ./views/keys
 import ./views/plan { Plan }
 import ./views/pointing
@@ -15,6 +16,7 @@ view Page() {
   // A drag ends here, since the element that it began on may have gone by then.
   <main
     class="dark"
+    on.mount={double_clicks.listen()}
     on.keydown={keys.press(event)}
     on.pointerup={pointing.end_drag(event)}
     on.pointercancel={if editor.is_dragged_by(event) { editor.cancel_drag() }}

@@ -72,7 +72,10 @@ test "whatever is behind a button that goes away, a second press does nothing" {
   (tab, hand) = (open_in_window(width, height), each(Hand.all))
   for closer in Closer.all {
     once = closer.outcome(tab, at => hand.press(tab, at))
-    twice = closer.outcome(tab, at => hand.press_twice(tab, at))
+    twice = closer.outcome(tab, at => {
+      if hand == :mouse { tab.double_click(closer.button) } else { hand.press_twice(tab, at) }
+    })
+
     expect (closer, twice) == (closer, once)
   }
 }
