@@ -110,7 +110,12 @@ pub fn middle_of(tab: BrowserTab, target: Str) -> Pixel {
 
 // It may move this many pixels right and down before it lets go.
 pub fn Hand.press(self, tab: BrowserTab, at: Pixel, right: F64 = 0.0, down: F64 = 0.0) {
-  (front, x, y) = in_front(tab, at)
+  to = Pixel { x: at.x + right, y: at.y + down }
+  @drag(tab, at, [to].filter(it => it != at))
+}
+
+pub fn Hand.drag(self, tab: BrowserTab, from: Pixel, through: [Pixel]) {
+  (front, x, y) = in_front(tab, from)
   if self == :mouse {
     tab.point_at(front, x, y)
     tab.pointer_down()
@@ -118,7 +123,7 @@ pub fn Hand.press(self, tab: BrowserTab, at: Pixel, right: F64 = 0.0, down: F64 
     tab.finger_down(front, x, y)
   }
 
-  if right != 0.0 or down != 0.0 { @move(tab, Pixel { x: at.x + right, y: at.y + down }) }
+  for pixel in through { @move(tab, pixel) }
   if self == :mouse { tab.pointer_up() } else { tab.finger_up() }
 }
 
