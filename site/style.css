@@ -134,5 +134,6 @@ main { max-width: 110rem; margin-inline: auto; padding: 0 0.75rem 0.75rem; }
   .bench, .top-bar > :not(.tools), .tools > :not(dialog), dialog:not(.settings-sheet) {
     display: none;
   }
+  main { min-height: 0 !important; }
   :focus-visible { outline: none; }
 }

@@ -8,6 +8,7 @@ import ./views/keys
 import ./views/plan { Plan }
 import ./views/pointing
 import ./views/preview { Preview }
+import ./views/scrolling
 import ./views/sidebar { Sidebar }
 import ./views/top_bar { TopBar }
 import ./views/tracks { Tracks }
@@ -16,7 +17,11 @@ view Page() {
   // A drag ends here, since the element that it began on may have gone by then.
   <main
     class="dark"
-    on.mount={double_clicks.listen()}
+    style.min-height="{scrolling.least_height}px"
+    on.mount={
+      double_clicks.listen()
+      scrolling.listen()
+    }
     on.keydown={keys.press(event)}
     on.pointerup={pointing.end_drag(event)}
     on.pointercancel={if editor.is_dragged_by(event) { editor.cancel_drag() }}

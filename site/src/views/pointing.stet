@@ -1,4 +1,4 @@
-// What the pointer does on the view from above.
+// What the pointer does on the view from above, and what the side view shares of that.
 import ../rules/design { Lamp }
 import ../rules/fitting { Fitting }
 import ../rules/placing
@@ -20,9 +20,25 @@ pub const frame = Frame {
   radius: 26.0,
 }
 
-type Grip = eye(pointer: Int) | lamp(index: Size, from: Dot) | aim(index: Size)
+// Where a drag began in the window, and how many centimeters there are to a pixel. Its picture is
+// nothing to measure from, since a scroll bar that comes or goes can shift it.
+pub type Press { x: F64, y: F64, scale: F64 }
+
+pub fn Press.new(event: PointerEvent, picture: Frame) -> Press {
+  Press { x: event.client_x, y: event.client_y, scale: picture.width / event.width }
+}
+
+// How many centimeters the pointer has dragged to the right and down, or none if it isn't dragging.
+pub fn Press.travel(self, event: PointerEvent) -> (F64, F64)? {
+  (right, down) = ((event.client_x - @x) * @scale, (event.client_y - @y) * @scale)
+  is_click = editor.design == editor.saved and right.hypot(down) < wobble
+  if editor.is_dragged_by(event) and not is_click { (right, down) } else { none }
+}
+
+type Grip = eye(pointer: Int) | lamp(index: Size) | aim(index: Size, from: Dot)
 
 var grip: Grip? = none
+var pressed: Press? = none
 
 pub live numbers = callouts.lay_out(
   List.filled_by(editor.design.lamps.size, i => (i, dot_of(editor.design.lamps[i].fitting))),
@@ -46,13 +62,10 @@ fn grip_at(dot: Dot) -> Grip? {
   var choices = List<(Grip, Dot)>()
   for index, lamp in editor.design.lamps {
     is_selected = editor.selected == index
-    choices.insert(
-      if is_selected { 0 } else { choices.size },
-      (:lamp(index, dot), dot_of(lamp.fitting)),
-    )
-    choices.push((:lamp(index, dot), @numbers[index].disc))
+    choices.insert(if is_selected { 0 } else { choices.size }, (:lamp(index), dot_of(lamp.fitting)))
+    choices.push((:lamp(index), @numbers[index].disc))
     if is_selected and aim_handle(lamp.fitting) is some(handle) {
-      choices.push((:aim(index), handle))
+      choices.push((:aim(index, dot), handle))
     }
   }
 
@@ -64,7 +77,8 @@ pub fn press(event: PointerEvent) {
   if event.button != 0 or editor.ignores(event) { return }
   dot = dot_under(event)
   @grip = grip_at(dot)
-  if @grip is some(:lamp(index, _) | :aim(index)) {
+  if @grip is some(:lamp(index) | :aim(index, _)) {
+    @pressed = Press(event, frame)
     await editor.begin_drag(event)
     editor.select(index)
   } else if middle.distance_to(dot) >= ring_radius {
@@ -74,15 +88,14 @@ pub fn press(event: PointerEvent) {
 }
 
 pub fn move(event: PointerEvent) {
-  dot = dot_under(event)
+  if @grip == :eye(event.id) { viewer.stand_at(middle.bearing_to(dot_under(event))) }
+  (right, down) = @pressed?.travel(event) else return
   match @grip {
-    some(:eye(pointer)) if pointer == event.id => viewer.stand_at(middle.bearing_to(dot))
-    some(:lamp(index, from)) if editor.is_dragged_by(event) => {
-      if editor.design == editor.saved and from.distance_to(dot) < wobble { return }
-      refit(index, it => placing.moved_from_above(it, viewer.scene, from.y - dot.y, dot.x - from.x))
-    }
-    some(:aim(index)) if editor.is_dragged_by(event) =>
+    some(:lamp(index)) => refit(index, it => placing.moved_from_above(it, viewer.scene, -down, right))
+    some(:aim(index, from)) => {
+      dot = Dot { x: from.x + right, y: from.y + down }
       refit(index, it => Fitting { ..it, aim: dot_of(it).bearing_to(dot) })
+    }
     else => {}
   }
 }

@@ -7,7 +7,7 @@ import ../state/editor
 import ../state/viewer
 import ./callouts { Frame }
 import ./outline { from_side }
-import ./pointing
+import ./pointing { Press }
 
 const usual = Frame { left: -580.0, top: -495.0, width: 1100.0, height: 520.0, radius: 32.0 }
 
@@ -27,15 +27,12 @@ fn frame_for(parts: [Part]) -> Frame {
 }
 
 pub view SideView(index: Size, fitting: Fitting) {
-  var pressed_at: (F64, F64)? = none
+  var pressed: Press? = none
   live frame = frame_for(viewer.scene.parts)
 
   fn move(event: PointerEvent) {
-    (x, y) = @pressed_at else return
-    if not editor.is_dragged_by(event) { return }
-    scale = @frame.width / event.width
-    (ahead, up) = ((event.x - x) * scale, (y - event.y) * scale)
-    pointing.refit(index, it => placing.moved_from_side(it, viewer.scene, ahead, up))
+    (ahead, down) = @pressed?.travel(event) else return
+    pointing.refit(index, it => placing.moved_from_side(it, viewer.scene, ahead, -down))
   }
 
   <svg
@@ -45,7 +42,7 @@ pub view SideView(index: Size, fitting: Fitting) {
     aria-label="The vehicle from its right"
     on.pointerdown={
       if event.button != 0 or editor.ignores(event) { return }
-      @pressed_at = (event.x, event.y)
+      @pressed = Press(event, @frame)
       await editor.begin_drag(event)
     }
     on.pointermove={move(event)}

@@ -126,3 +126,23 @@ test "a double click on a lamp of a scrolled page adds none" {
   tab.double_click(css("#plan [data-lamp='6']"))
   expect saved(tab).lamps == stock.for_vehicle(:plow).lamps
 }
+
+test "the room that keeps the page still goes once it's scrolled away" {
+  tab = open_in_window(1366, 768)
+  tab.click("Lamp 6: Tailgate left")
+  usual = tab.bounding_box(css("main")).height
+  open_long_findings(tab)
+  scroll_to_bottom(tab)
+  at = lamp_on_outline(tab, 6)
+  Hand.mouse.press(tab, at)
+  expect lamp_on_outline(tab, 6) == at and tab.bounding_box(css("main")).height > usual
+  scroll(tab, -2000.0)
+  expect tab.bounding_box(css("main")).height == usual
+}
+
+test "removing a lamp doesn't leave a phone's window empty" {
+  tab = open_in_window(640, 360)
+  tab.click("Lamp 6: Tailgate left")
+  tab.click("Remove")
+  expect 0.0 < tab.bounding_box(css(".pane .empty")).y < 360.0
+}
