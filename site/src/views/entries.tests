@@ -1,6 +1,9 @@
 // A press takes the entry that's being typed, and then works, as if Enter had been pressed first.
-import test_tabs { BrowserTab, css }
-import ./pages { Hand, enter, middle_of, open_in_window, pins, saved }
+import test_tabs { BrowserTab, css, role, wait }
+import ../rules/design { Design }
+import ../rules/samples { sign, with_pieces }
+import ../rules/stock
+import ./pages { Hand, enter, middle_of, open_in_window, pins, saved, store }
 
 with test_tabs
 
@@ -40,4 +43,67 @@ test "and it's pinned after an entry that clears a warning" {
   tab.type("Height (cm)", "270")
   Hand.mouse.press(tab, middle_of(tab, "Pin offset"))
   expect heights(tab)[0] == 270 and tab.count(css(".pane .alert")) == 0 and pins(tab) == [1]
+}
+
+// Each entry moves or covers some of the controls in its tab, or shortens the page.
+table Entry      | pane: Str   | field: Str        | before: Str | typed: Str {
+  brings_warning | "Lamp"      | "Height (cm)"     | "290"       | "400"
+  clears_warning | "Lamp"      | "Height (cm)"     | "400"       | "290"
+  refused        | "Lamp"      | "Height (cm)"     | "290"       | "999"
+  long_name      | "Equipment" | "Name of piece 1" | "Sign"      | "Arrow board and its two posts, behind the cab"
+}
+
+fn Entry.controls(self) -> List<Text> {
+  in_tab: List<Text> = if @pane == "Lamp" {
+    ["Pin offset", css("label", text: "Pin offset"), "Mirror", "Remove", "Beam (°)"]
+  } else {
+    ["Tips with the body", "Remove"]
+  }
+
+  in_tab + ["Slide lamp 2 later", "Undo"]
+}
+
+// The design after the entry and a press on a control, and whether that control has the focus.
+fn Entry.outcome(self, tab: BrowserTab, control: Str, press: fn()) -> (Design, Bool) {
+  store(tab, with_pieces(stock.for_vehicle(:plow), [sign()]))
+  tab.click("Slide lamp 4 later")
+  tab.click("Lamp 1: Roof beacon")
+  tab.click(role(:tab, @pane))
+  if @pane == "Equipment" { tab.click("Piece 1: Sign") }
+  enter(tab, @field, @before)
+  tab.type(@field, @typed)
+  press()
+
+  // Any notice has gone by now.
+  tab.hover("Help")
+  wait(10s)
+  (saved(tab), tab.is_visible(control) and tab.is_focused(control))
+}
+
+test "whatever an entry moves, a press does what it does after Enter" {
+  set_time_limit(120s)
+  (entry, hand) = (each(Entry.all), each(Hand.all))
+  tab = open_in_window(1366, 768)
+  tab.set_frame_rate(4)
+  for control in entry.controls() {
+    after_enter = entry.outcome(tab, control, () => {
+      tab.press("enter")
+      wait(10s)
+      tab.click(control)
+    })
+
+    at_once = entry.outcome(tab, control, () => {
+      tab.hover(control)
+      hand.press(tab, middle_of(tab, control))
+    })
+
+    expect (control, at_once) == (control, after_enter)
+  }
+}
+
+test "a press that's dragged off its button takes the entry, and does no more" {
+  tab = open_on_beacon()
+  tab.type("Height (cm)", "310")
+  Hand.mouse.press(tab, middle_of(tab, "Remove"), down: 200.0)
+  expect heights(tab) == [310, 130, 130, 120, 120, 237, 237]
 }
