@@ -119,6 +119,7 @@ In the page's tests, the findings and the sheet are read back on all three vehic
 - A double click or tap on a button that closes a dialog or a menu, or that goes away, does just what one click does. So does one outside a dialog. The second press is one that comes within half a second in the same place, or that the browser counts as one.
 - A press in either picture is only a click until the pointer has gone 10 cm on the drawing, which is 2 to 4 pixels. That goes for a lamp's handle too. A drag goes by how far the pointer has moved in the window, so scrolling in the middle of one doesn't move the lamp.
 - A press or an entry that shortens a scrolled page doesn't make it jump. The room that's left at the bottom goes as it's scrolled away.
+- A press takes any entry that's being typed, and then works the control that it was aimed at, even if the entry moves or covers that.
 - One pointer drags at a time, and a second finger is ignored until the first lifts.
 - A lit lamp draws a steady current, with no inrush, and a dark one draws none.
 

@@ -4,6 +4,7 @@ import widgets/toasts
 import widgets/tooltips
 import ./state/editor
 import ./views/double_clicks
+import ./views/entries
 import ./views/keys
 import ./views/plan { Plan }
 import ./views/pointing
@@ -20,6 +21,7 @@ view Page() {
     style.min-height="{scrolling.least_height}px"
     on.mount={
       double_clicks.listen()
+      entries.listen()
       scrolling.listen()
     }
     on.keydown={keys.press(event)}

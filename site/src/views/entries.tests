@@ -55,12 +55,12 @@ table Entry      | pane: Str   | field: Str        | before: Str | typed: Str {
 
 fn Entry.controls(self) -> List<Text> {
   in_tab: List<Text> = if @pane == "Lamp" {
-    ["Pin offset", css("label", text: "Pin offset"), "Mirror", "Remove", "Beam (°)"]
+    ["Pin offset", css("[role=switch][data-tip]"), "Mirror", "Remove", "Beam (°)"]
   } else {
     ["Tips with the body", "Remove"]
   }
 
-  in_tab + ["Slide lamp 2 later", "Undo"]
+  in_tab + ["Slide lamp 2 later", role(:button, "Undo")]
 }
 
 // The design after the entry and a press on a control, and whether that control has the focus.
