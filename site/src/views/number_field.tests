@@ -1,5 +1,5 @@
 import test_tabs { BrowserTab, css, open_blank_tab, role }
-import ./pages { enter, open_paused, refusal }
+import ./pages { enter, open_paused, refusal, saved }
 
 with test_tabs
 
@@ -86,4 +86,32 @@ test "a draw may be typed as the mechanic's language writes it" {
 
 test "but a thousand isn't taken for one" {
   expect refusal(open_on_lamp(), "Draw (A)", "1,000").contains("0 to 99.99 A")
+}
+
+// Only Chromium's own fields would drop a key, and asking about the layout moves the test there.
+fn open_in_chromium() -> BrowserTab {
+  tab = open_paused()
+  tab.click("Lamp 2: Grille left")
+  expect tab.bounding_box("Height (cm)").width > 0.0
+  tab
+}
+
+test "a decimal comma or a unit is refused, and isn't dropped from the entry" {
+  tab = open_in_chromium()
+  expect refusal(tab, "Aim (°)", "22,5") == "Aim (°): Enter a whole number from 0 to 359°. ×"
+  expect refusal(tab, "Height (cm)", "5 ft").contains("0 to 420 cm")
+  expect tab.value("Aim (°)") == "345" and tab.value("Height (cm)") == "150"
+  tab.click(role(:tab, "Setup"))
+  expect refusal(tab, "One tick (ms)", "12,5").contains("20 to 250 ms")
+  expect tab.value("One tick (ms)") == "25" and tab.is_disabled("Undo")
+}
+
+test "the arrow keys, wrapping, a minus sign and a comma in amps all work" {
+  tab = open_in_chromium()
+  tab.press_in("Height (cm)", "up")
+  expect tab.value("Height (cm)") == "151" and saved(tab).lamps[1].fitting.z == 151
+  enter(tab, "Aim (°)", "370")
+  enter(tab, "Right (cm)", "-70")
+  enter(tab, "Draw (A)", "1,5")
+  expect ["Aim (°)", "Right (cm)", "Draw (A)"].map(it => tab.value(it)) == ["10", "-70", "1.50"]
 }
