@@ -115,3 +115,46 @@ test "the arrow keys, wrapping, a minus sign and a comma in amps all work" {
   enter(tab, "Draw (A)", "1,5")
   expect ["Aim (°)", "Right (cm)", "Draw (A)"].map(it => tab.value(it)) == ["10", "-70", "1.50"]
 }
+
+// With its stray characters dropped, or all that follows them, each would be a number that fits.
+const strays: List<Text> = ["2,4", "2 4", "24 ft", "2_4", "24,", "~24", "2²"]
+
+test "no whole-number field takes a part of an entry, whether it's typed, pasted or stepped" {
+  set_time_limit(120s)
+  pane = each("Lamp", "Setup", "Equipment")
+  tab = open_in_chromium()
+  tab.click(role(:tab, pane))
+  if pane == "Equipment" { tab.click("Add piece") }
+  before = saved(tab)
+  labels = tab.texts(css(".fields label:has(input)"))
+    .filter(label => label.ends_with(")") and not label.ends_with("(A)"))
+  expect labels.size == if pane == "Setup" { 4 } else { 6 }
+  for label in labels {
+    for i, mistake in strays {
+      tab.type(label, if i % 3 == 1 { "" } else { mistake })
+      if i % 3 == 1 { tab.paste(label, mistake) }
+      tab.press(if i % 3 == 2 { "up" } else { "enter" })
+      expect (mistake, saved(tab)) == (mistake, before)
+      expect tab.has_text(css(".toast"), "{label}: Enter a whole number from ")
+      tab.click("Dismiss")
+    }
+  }
+}
+
+test "an arrow key steps from what's typed, and saves it" {
+  (field, typed, key, shown) = each(
+    ("Height (cm)", "200", "down", "199"),
+    ("Height (cm)", "149", "up", "150"),
+    ("Height (cm)", "", "up", "1"),
+    ("Height (cm)", "420", "up", "150"),
+    ("Aim (°)", "0", "down", "359"),
+  )
+  tab = open_in_chromium()
+  tab.type(field, typed)
+  tab.press(key)
+  expect tab.value(field) == shown
+  tab.press("tab")
+  tab.reload()
+  tab.click("Lamp 2: Grille left")
+  expect tab.value(field) == shown
+}
