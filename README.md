@@ -112,7 +112,7 @@ In the page's tests, the findings and the sheet are read back on all three vehic
 - The street and the Lamp tab's side view zoom out, where they have to, to take in every piece and any lamp that's bolted to one.
 - When a drag takes a lamp from nearest a part that tips to nearest one that doesn't, or the reverse, "Tips with the body" follows the new part as the lamp is let go. Any other drag, and a typed place, leave it alone. The nearest part is the one that the Lamp tab names, going by the box around each with the body down.
 - A lamp's place is measured with the body down, so the body is lowered when a lamp that tips is added, or a drag changes the switch. A lamp that's dragged off the raised body stays under the pointer if it's nearest a part that stays put there, and otherwise comes down with the body.
-- A number field that refuses an entry gives its range and unit, and leaves the design alone. A whole number that's past either end of Aim or Offset wraps round. Amps may have a decimal comma.
+- A number field that refuses an entry gives its range and unit, and leaves the design alone. A whole-number field refuses anything but digits and a sign, apart from spaces at either end. Its arrow keys and its own arrows step by one. A whole number that's past either end of Aim or Offset wraps round. Amps may have a decimal comma.
 - An arc is named for its middle. One of more than 180 bearings is named for the middle of what it leaves out, as in "all but the front".
 - The sheet shows each lamp from above and from its own side, which is the right for one on the center line. The Lamp tab shows its one lamp from the right, whichever side that's on.
 - Where lamps are too close for their numbers, each is a dot, with a line to its number. On the outline, pressing or dragging the number picks or moves that lamp.

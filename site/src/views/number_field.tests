@@ -62,10 +62,7 @@ test "each one gives its range for whatever it refuses, and takes both ends of t
 }
 
 test "so does one that's left with keys that make no number" {
-  tab = open_on_lamp()
-
-  // Asking about the layout moves the test to Chromium, whose number field lets an "e" be typed.
-  expect tab.bounding_box("Height (cm)").width > 0.0
+  tab = open_in_chromium()
   tab.press_in("Height (cm)", "e")
   tab.press("enter")
   tab.press("tab")
@@ -157,4 +154,30 @@ test "an arrow key steps from what's typed, and saves it" {
   tab.reload()
   tab.click("Lamp 2: Grille left")
   expect tab.value(field) == shown
+}
+
+test "so do the arrows in the field, for a mouse" {
+  tab = open_in_chromium()
+  tab.type("Height (cm)", "200")
+  tab.click(css(":focus + .steppers > :first-child"))
+  expect saved(tab).lamps[1].fitting.z == 201
+  tab.double_click(css(":focus + .steppers > :last-child"))
+  expect saved(tab).lamps[1].fitting.z == 199 and tab.value("Height (cm)") == "199"
+}
+
+test "a step from what's typed is one Undo, and the field follows it" {
+  tab = open_in_chromium()
+  tab.type("Height (cm)", "200")
+  tab.press("up")
+  tab.click("Undo")
+  expect tab.value("Height (cm)") == "150" and tab.is_disabled("Undo")
+}
+
+test "the number that a field began with can be typed again after a step" {
+  tab = open_in_chromium()
+  tab.type("Height (cm)", "200")
+  tab.press("up")
+  tab.type("Height (cm)", "150")
+  tab.press(each("enter", "tab"))
+  expect saved(tab).lamps[1].fitting.z == 150
 }

@@ -91,7 +91,8 @@ pub fn move(event: PointerEvent) {
   if @grip == :eye(event.id) { viewer.stand_at(middle.bearing_to(dot_under(event))) }
   (right, down) = @pressed?.travel(event) else return
   match @grip {
-    some(:lamp(index)) => refit(index, it => placing.moved_from_above(it, viewer.scene, -down, right))
+    some(:lamp(index)) =>
+      refit(index, it => placing.moved_from_above(it, viewer.scene, -down, right))
     some(:aim(index, from)) => {
       dot = Dot { x: from.x + right, y: from.y + down }
       refit(index, it => Fitting { ..it, aim: dot_of(it).bearing_to(dot) })

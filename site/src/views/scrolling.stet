@@ -1,5 +1,6 @@
 // A page that gets shorter while it's scrolled to the bottom would jump from under the pointer, as
-// when picking a lamp puts away a long list of findings. So a press holds it at the length it needs.
+// when picking a lamp puts away a long list of findings. So a press holds it at the length it
+// needs.
 import browser
 
 // In pixels.
