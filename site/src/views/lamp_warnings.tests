@@ -4,6 +4,7 @@ import test_tabs { css }
 import ../rules/design { Design, max_lamps }
 import ../rules/fitting { Fitting }
 import ../rules/samples { lamp, millimeters_to_own_parts, plow_with }
+import ../rules/stock
 import ../rules/vehicle { Vehicle }
 import ./pages { drag, enter, open_as_file, open_paused, open_with, place, warnings }
 
@@ -85,4 +86,24 @@ test "whatever the design, the sheet warns of just the lamps that are over 60 cm
     expect printed.any(it => it.starts_with(warning))
       == (millimeters_to_own_parts(fitting, vehicle) > 600.0)
   }
+}
+
+test "a lamp on an open edge or corner isn't inside anything, but one that's shut in a seam is" {
+  (vehicle, fitting, said) = each(
+    (Vehicle.leaf_truck, Fitting { x: 20, y: 45, z: 85 }, ""),
+    (Vehicle.leaf_truck, Fitting { x: 20, y: 45, z: 60 }, ""),
+    (Vehicle.sweeper, Fitting { x: 150, y: 45, z: 95 }, ""),
+    (Vehicle.sweeper, Fitting { x: -275, y: 65, z: 138, rides_body: true }, ""),
+    (
+      Vehicle.leaf_truck,
+      Fitting { x: 20, y: 0, z: 60 },
+      "Lamp 1, Roof beacon, is inside the frame with the body down.",
+    ),
+  )
+  var design = stock.for_vehicle(vehicle)
+  design.lamps[0].fitting = fitting
+  tab = open_with(design)
+  tab.click("Lamp 1: Roof beacon")
+  expect tab.has_text(css(".pane"), "is inside") == not said.is_empty()
+  expect warnings(tab).join(" ") == said
 }
