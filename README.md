@@ -108,7 +108,7 @@ In the page's tests, the findings and the sheet are read back on all three vehic
 - The vehicles are simplified, and their own parts can't be moved or resized. Glass is opaque, a body counts as full, and a lamp is a point.
 - A line that only grazes a piece is clear, as for any part. A shared face or edge stops one that would pass between two things, and a gap of 1 cm doesn't. So a piece blocks the same light when it's built in halves.
 - A new piece is a 20 cm cube on the rear left corner of the cab's roof. Each of its numbers is checked against the other five as they stand, so a piece may have to be made smaller before it's moved. Picking one marks it while the Equipment tab is open.
-- A lamp in a piece's join is inside it, but one at its foot, open to the air, isn't. A lamp that's behind several things is said to be behind the first, with the truck's own parts before its pieces.
+- A lamp that's shut in a seam or a piece's join is inside it. One on a face, an edge or a corner with any air beside it, however thin a wedge, isn't inside anything, so a drag can leave a lamp there. A lamp that's behind several things is said to be behind the first, with the truck's own parts before its pieces.
 - The street and the Lamp tab's side view zoom out, where they have to, to take in every piece and any lamp that's bolted to one.
 - When a drag takes a lamp from nearest a part that tips to nearest one that doesn't, or the reverse, "Tips with the body" follows the new part as the lamp is let go. Any other drag, and a typed place, leave it alone. The nearest part is the one that the Lamp tab names, going by the box around each with the body down.
 - A lamp's place is measured with the body down, so the body is lowered when a lamp that tips is added, or a drag changes the switch. A lamp that's dragged off the raised body stays under the pointer if it's nearest a part that stays put there, and otherwise comes down with the body.

@@ -16,7 +16,7 @@ pub data Corner { x: Millimeters, z: Millimeters }
 // seen from the right.
 pub data Prism { outline: List<Corner>, left: Millimeters, right: Millimeters }
 
-type Slope = Int where -200_000 <= it <= 200_000
+pub type Slope = Int where -200_000 <= it <= 200_000
 
 // A flat face through the point `on`. The solid lies in the direction (x, y, z) from it.
 type Wall { on: Point, x: Slope = 0, y: Slope = 0, z: Slope = 0 }
@@ -66,6 +66,30 @@ fn wall_along(a: Corner, b: Corner) -> Wall {
 }
 
 pub fn Solid.contains(self, point: Point) -> Bool { @walls.all(wall => wall.depth(point) > 0) }
+
+// Whether the point is in the solid or on its surface.
+pub fn Solid.touches(self, point: Point) -> Bool { @walls.all(wall => wall.depth(point) >= 0) }
+
+// A way out from a point. It's a hair counterclockwise of (x, z), as seen from the right, and a hair
+// to the left or the right as y is -1 or 1, so it never runs along a wall.
+pub data Way { x: Slope, y: Slope, z: Slope }
+
+// Whether the very first step along the way is inside the solid.
+pub fn Solid.fills(self, point: Point, way: Way) -> Bool {
+  @walls.all(wall => {
+    inward = Int(wall.x) * way.x + Int(wall.y) * way.y + Int(wall.z) * way.z
+    turning_inward = Int(wall.z) * way.x - Int(wall.x) * way.z
+    (wall.depth(point), inward, turning_inward) > (0, 0, 0)
+  })
+}
+
+// The ways that skim the outside of each edge of the outline that the point is on.
+pub fn Solid.ways_past(self, point: Point) -> List<Way> {
+  edges = @walls.filter(wall => wall.y == 0 and wall.depth(point) == 0)
+  edges.flat_map(wall => on_both_sides(-wall.z, wall.x))
+}
+
+pub fn on_both_sides(x: Slope, z: Slope) -> List<Way> { [Way { x, y: -1, z }, Way { x, y: 1, z }] }
 
 // Any fraction of the way along a line, however fine.
 pub spec data Fraction { part: Int, whole: Int }

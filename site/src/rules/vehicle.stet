@@ -159,30 +159,16 @@ pub fn Scene.new(truck: Truck, pose: Pose) -> Scene {
   Scene { truck, pose, parts: posed, obstacles }
 }
 
-// The name of the part that a point is buried in. A point on the seam where two parts meet is
-// inside neither, but it has one on each side.
+// The name of the part that a point is buried in. A point on a seam is inside no part, but it's
+// buried too if every way out is filled.
 pub fn Scene.part_around(self, point: Point) -> Text? {
   if @part_at(point) is some(name) { return name }
-  (low, high) = (diagonal(point, 0), diagonal(point, 7))
-  _ = try @part_at(high)
 
-  // At the foot of a piece there's a part on each side too, but it's open to the air.
-  is_by_piece = @is_in_piece(low) or @is_in_piece(high)
-  if is_by_piece and any way in 0..8 { @part_at(diagonal(point, way)) is none } { return none }
-  @part_at(low)
-}
-
-// One of the eight points that are a millimeter away along each axis.
-fn diagonal(point: Point, way: Int) -> Point {
-  Point {
-    x: point.x + way % 2 * 2 - 1,
-    y: point.y + way / 2 % 2 * 2 - 1,
-    z: point.z + way / 4 * 2 - 1,
-  }
-}
-
-fn Scene.is_in_piece(self, point: Point) -> Bool {
-  any i, part in @parts { part.is_piece() and @obstacles[i].solid.contains(point) }
+  // Any wedge of air, however thin, begins at some part's edge, unless it takes up a whole side.
+  touched = @obstacles.filter(it => it.solid.touches(point))
+  ways = solid.on_both_sides(-1, -1) + touched.flat_map(it => it.solid.ways_past(point))
+  if not ways.all(way => touched.any(it => it.solid.fills(point, way))) { return none }
+  touched.first_where(it => it.solid.fills(point, ways[0]))?.name
 }
 
 fn Scene.part_at(self, point: Point) -> Text? {
