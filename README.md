@@ -71,7 +71,7 @@ Below, a *spot* is one whole degree of the walk in Setup, with the body either d
 
 **A lamp with nothing to be bolted to is never on a sheet without its warning.** That's a lamp that's more than 60 cm, in a straight line with the body down, from every part that moves as it does.
 - Proved: the list of warnings for Findings and the sheet has that warning for every such lamp in the design, and for no other. The distance is exact, to the nearest place on a part's own shape.
-- Only tested: the other warnings, that a lamp is inside a part or under the road. Of those two, a lamp gets the first that's found, with the body down and then raised.
+- Only tested: the other warnings, that a lamp is inside a part or under the road. Of those two, a lamp gets the first that's found, with the body down and then raised. Being inside is compared with a plain model at every corner and edge of each vehicle, with and without pieces there.
 
 **Dark gaps are exact ticks, including across the loop's end.**
 - Proved: the longest gap given for a spot really occurs there, and none is longer, wherever it starts. A spot passes exactly when it sees some light and that gap is within the limit. The list of a spot's gaps has each one once, at its full length.
@@ -95,6 +95,12 @@ Below, a *spot* is one whole degree of the walk in Setup, with the body either d
 - Proved: a pinned lamp is still pinned after sliding or resizing the loop, and a new lamp or a twin is unpinned.
 - Proved: giving a design other equipment changes nothing else in it, and none of those edits to lamps changes its equipment. The range for each of a piece's numbers is just the values that keep it within a lamp's room, and setting one leaves the other five alone.
 - Proved: letting go of a drag keeps the lamp where it was dragged, and changes nothing else but "Tips with the body". That follows the nearest part just when the lamp has gone from a part that tips to one that doesn't, or the reverse. Which part is nearest, where the drag puts the lamp and lowering the body are only tested.
+
+**A click works the control that it was aimed at, and changes nothing else.**
+- Only tested, in Chromium, with a mouse and an emulated finger: two presses on a button that goes away do what one does, in four sizes of window. A slip in a picture moves nothing, and a drag on a scrolled page ends as it does at the top. A press after an entry does what it does after Enter.
+
+**A number is never saved with part of its entry dropped.**
+- Only tested, in Chromium: every whole-number field refuses stray characters, whether they're typed or pasted.
 
 In the page's tests, the findings and the sheet are read back on all three vehicles, and for the sweeper and the leaf truck, with no setting at its default and with blind arcs that are worked out by hand. That no number hides another is tested on generated crowds of 16 lamps. What's drawn of a piece, from above and from the street, is compared with the lines of sight on generated trucks. site/test/print.py checks that a real printout has a row for each lamp, in full ink.
 

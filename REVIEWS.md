@@ -1,5 +1,7 @@
 # Reviews
 
+The three bugs below have since been fixed, and so have the decimal comma and the tap on the side view.
+
 ## 2027-01-08, after "Pin a lamp's offset"
 
 One bug was found. The built page was driven in Chromium, with real mouse and key events.
