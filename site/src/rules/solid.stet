@@ -70,8 +70,8 @@ pub fn Solid.contains(self, point: Point) -> Bool { @walls.all(wall => wall.dept
 // Whether the point is in the solid or on its surface.
 pub fn Solid.touches(self, point: Point) -> Bool { @walls.all(wall => wall.depth(point) >= 0) }
 
-// A way out from a point. It's a hair counterclockwise of (x, z), as seen from the right, and a hair
-// to the left or the right as y is -1 or 1, so it never runs along a wall.
+// A way out from a point. It's a hair counterclockwise of (x, z), as seen from the right, and a
+// hair to the left or the right as y is -1 or 1, so it never runs along a wall.
 pub data Way { x: Slope, y: Slope, z: Slope }
 
 // Whether the very first step along the way is inside the solid.
