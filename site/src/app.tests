@@ -1,7 +1,7 @@
 import test_tabs { css, role }
 import ./rules/samples { piece, with_pieces }
 import ./rules/stock
-import ./views/pages { open_paused, open_with }
+import ./views/page_steps { open_paused, open_with }
 
 with test_tabs
 

@@ -13,7 +13,7 @@ test "a lamp is unsupported just if it's over 60 cm from its parts" (
   }
 }
 
-// The cab shield's top right corner is at (25, 122, 262), and 20² + 40² + 40² is 60².
+// The top right corner of the dump body's front wall is (25, 122, 262), and 20² + 40² + 40² is 60².
 test "the distance is a straight line, past a corner too" {
   at_limit = Fitting { x: 45, y: 162, z: 302, rides_body: true }
   expect problems(at_limit, Truck(:plow)) == []

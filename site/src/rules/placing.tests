@@ -69,9 +69,9 @@ test "each stock lamp tips just if the part that it's on does" {
 
 test "a lamp that's dragged from the top of the raised body to the roof goes where the pointer is" {
   scene = Scene(Truck(:plow), :raised)
-  on_shield = Fitting { x: 10, y: 0, z: 262, rides_body: true }
-  expect on_shield.place(scene) == Point { x: -2396, y: 0, z: 4672 }
-  expect moved_from_side(on_shield, scene, 339.6, -197.2) == Fitting { x: 100, y: 0, z: 270 }
+  on_front_wall = Fitting { x: 10, y: 0, z: 262, rides_body: true }
+  expect on_front_wall.place(scene) == Point { x: -2396, y: 0, z: 4672 }
+  expect moved_from_side(on_front_wall, scene, 339.6, -197.2) == Fitting { x: 100, y: 0, z: 270 }
 }
 
 test "a new lamp stands on a piece, however thin, and moves as that does" {

@@ -1,6 +1,6 @@
 import json
 import test_tabs { BrowserTab, css, role }
-import ../views/pages { enter, open_paused }
+import ../views/page_steps { enter, open_paused }
 
 with test_tabs
 

@@ -3,7 +3,7 @@ import ../rules/design { Design, Setup }
 import ../rules/fitting { Fitting }
 import ../rules/samples { lamp, plow_with, tail_mast }
 import ../rules/vehicle { Vehicle }
-import ./pages { open_paused, open_with, styled }
+import ./page_steps { open_paused, open_with, styled }
 
 with test_tabs
 

@@ -3,7 +3,7 @@ import test_tabs { BrowserTab, css, wait }
 import ../rules/design { Design }
 import ../rules/samples { offsets }
 import ../rules/stock
-import ./pages { Hand, Pixel, flip_pins, middle_of, open_in_window, saved, store, track_of }
+import ./page_steps { Hand, Pixel, flip_pins, middle_of, open_in_window, saved, store, track_of }
 
 with test_tabs
 

@@ -4,7 +4,7 @@ import ../rules/design { Design }
 import ../rules/fitting { Fitting }
 import ../rules/samples { lamp, piece, tail_mast, with_pieces }
 import ../rules/stock
-import ./pages { open_with }
+import ./page_steps { open_with }
 
 with test_tabs
 

@@ -3,7 +3,7 @@ import test_tabs { BrowserTab, css, role, wait }
 import ../rules/design { Design }
 import ../rules/samples { sign, with_pieces }
 import ../rules/stock
-import ./pages { Hand, enter, middle_of, open_in_window, pins, saved, store }
+import ./page_steps { Hand, enter, middle_of, open_in_window, pins, saved, store }
 
 with test_tabs
 

@@ -2,7 +2,7 @@ import test_tabs { BrowserTab, css, role }
 import ../rules/samples { cab_shield, piece, sign, with_pieces }
 import ../rules/stock
 import ../rules/vehicle { Vehicle }
-import ./pages { add_piece, enter, open_equipment, open_with, piece_fields, refusal, warnings }
+import ./page_steps { add_piece, enter, open_equipment, open_with, piece_fields, refusal, warnings }
 
 with test_tabs
 

@@ -4,7 +4,7 @@ import ../rules/design { Design }
 import ../rules/samples { cab_shield, piece, tail_mast, with_pieces }
 import ../rules/stock
 import ../rules/vehicle { Vehicle }
-import ./pages { add_piece, flip_pins, open_as_file, open_paused, open_with, pins, track_of }
+import ./page_steps { add_piece, flip_pins, open_as_file, open_paused, open_with, pins, track_of }
 
 with test_tabs
 

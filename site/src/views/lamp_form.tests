@@ -1,6 +1,6 @@
 import test_tabs { BrowserTab, css, role, wait }
 import ../rules/samples { tail_mast }
-import ./pages { enter, open_paused, open_with, place, track_of }
+import ./page_steps { enter, open_paused, open_with, place, track_of }
 
 with test_tabs
 

@@ -1,5 +1,5 @@
 import test_tabs { BrowserTab }
-import ./pages { open_paused, track_of }
+import ./page_steps { open_paused, track_of }
 
 with test_tabs
 

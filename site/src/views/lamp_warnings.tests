@@ -6,7 +6,7 @@ import ../rules/fitting { Fitting }
 import ../rules/samples { lamp, millimeters_to_own_parts, plow_with }
 import ../rules/stock
 import ../rules/vehicle { Vehicle }
-import ./pages { drag, enter, open_as_file, open_paused, open_with, place, warnings }
+import ./page_steps { drag, enter, open_as_file, open_paused, open_with, place, warnings }
 
 with test_tabs
 

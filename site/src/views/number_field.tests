@@ -1,5 +1,5 @@
 import test_tabs { BrowserTab, css, open_blank_tab, role }
-import ./pages { enter, open_paused, refusal, saved }
+import ./page_steps { enter, open_paused, refusal, saved }
 
 with test_tabs
 

@@ -2,7 +2,7 @@ import test_tabs { BrowserTab, css, role }
 import ../rules/design { Lamp }
 import ../rules/samples { lamp, plow_with }
 import ../rules/vehicle { Vehicle }
-import ./pages { enter, flip_pins, open_paused, open_with, pins, track_of }
+import ./page_steps { enter, flip_pins, open_paused, open_with, pins, track_of }
 
 with test_tabs
 

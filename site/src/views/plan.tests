@@ -3,7 +3,7 @@ import ../rules/design { Design, Setup }
 import ../rules/fitting { Fitting }
 import ../rules/samples { lamp, plow_with }
 import ../rules/vehicle { Pose, Vehicle }
-import ./pages { drag, open_paused, open_with }
+import ./page_steps { drag, open_paused, open_with }
 
 with test_tabs
 

@@ -1,5 +1,5 @@
 import test_tabs { BrowserTab, css, wait }
-import ./pages { drawn, open_paused }
+import ./page_steps { drawn, open_paused }
 
 with test_tabs
 

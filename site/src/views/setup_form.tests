@@ -1,5 +1,5 @@
 import test_tabs { BrowserTab, css }
-import ./pages { enter, open_paused, styled, track_of }
+import ./page_steps { enter, open_paused, styled, track_of }
 
 with test_tabs
 

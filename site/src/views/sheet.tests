@@ -3,7 +3,7 @@ import ../rules/design { Lamp }
 import ../rules/equipment { Equipment, Piece }
 import ../rules/samples { equipped, lamp, piece, plow_with, sign, tail_mast }
 import ../rules/vehicle { Vehicle }
-import ./pages { drawn, enter, open_paused, open_with }
+import ./page_steps { drawn, enter, open_paused, open_with }
 
 with test_tabs
 

@@ -2,7 +2,7 @@
 import test_tabs { BrowserTab, css, role, wait }
 import ../rules/design { Design }
 import ../rules/stock
-import ./pages { Hand, Pixel, enter, middle_of, open_in_window, place, saved, store }
+import ./page_steps { Hand, Pixel, enter, middle_of, open_in_window, place, saved, store }
 
 with test_tabs
 

@@ -3,7 +3,7 @@ import ../rules/design { Design, Lamp, Setup }
 import ../rules/samples { lamp, marks, pinned, plow_with, sign, with_pieces }
 import ../rules/stock
 import ../rules/track { Track }
-import ./pages { enter, flip_pins, open_paused, open_with, pins, track_of }
+import ./page_steps { enter, flip_pins, open_paused, open_with, pins, track_of }
 
 with test_tabs
 

@@ -1,6 +1,6 @@
 import test_tabs { css, open_blank_tab, wait }
 import ../rules/samples { tail_mast }
-import ./pages { drawn, open_paused, open_with, styled, track_of }
+import ./page_steps { drawn, open_paused, open_with, styled, track_of }
 
 with test_tabs
 

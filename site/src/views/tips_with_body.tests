@@ -8,7 +8,7 @@ import ../rules/samples { cab_shield, lamp, tail_mast, with_pieces }
 import ../rules/solid { Point }
 import ../rules/stock
 import ../rules/vehicle { Pose, Scene, Truck }
-import ./pages { drag, enter, open_paused, open_with, place }
+import ./page_steps { drag, enter, open_paused, open_with, place }
 
 with test_tabs
 

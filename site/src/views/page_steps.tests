@@ -1,4 +1,4 @@
-// Steps that the page tests share.
+// Steps and readings that the page tests share. This file has no tests of its own.
 import json
 import test_tabs { BrowserTab, css, open_tab, role, wait }
 import ../rules/design { Design }

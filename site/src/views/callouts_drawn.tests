@@ -4,7 +4,7 @@ import test_tabs { BoundingBox, BrowserTab, css }
 import ../rules/design { max_lamps }
 import ../rules/fitting { Fitting }
 import ../rules/samples { cab_shield, lamp, plow_with, with_pieces }
-import ./pages { drag, enter, open_paused, open_with, place }
+import ./page_steps { drag, enter, open_paused, open_with, place }
 
 with test_tabs
 
@@ -112,7 +112,7 @@ test "pressing that number picks its lamp, and dragging it moves the lamp as far
   tab.double_click(css("#plan"))
   expect tab.texts(css("#plan .marker.selected")) == ["1"] and tab.count(css("#plan .marker")) == 8
   drag(tab, (0.0, -179.0), (30.0, -179.0))
-  expect pages.place(tab) == ["110", "30", "290"]
+  expect page_steps.place(tab) == ["110", "30", "290"]
 }
 
 // Raised, the shield reaches 556 high, which is above all of the stock truck.
