@@ -29,28 +29,31 @@ test "there's nothing to suggest for no lamps, steady lamps or lamps that alread
   expect peak_after(plow_with([lamp("#."), lamp(".#")])) is none
 }
 
-// The beacons take turns. The heavy lamp is buried in the cab, so the peak is lowest when both
-// beacons keep clear of it, and so flash together.
+// A heavy lamp that's inside the cab, so it draws current and is never seen.
+fn buried(pattern: Str) -> Lamp {
+  lamp(pattern, draw: 500, fitting: Fitting { x: 100, y: 0, z: 150 })
+}
+
+// The beacons take turns. The peak is lowest when both keep clear of the heavy lamp, and so flash
+// together.
 test "current isn't saved by opening a gap that's over the limit" {
-  buried = lamp("#.", draw: 500, fitting: Fitting { x: 100, y: 0, z: 150 })
-  design = plow_with([buried, lamp("#."), lamp(".#")])
+  design = plow_with([buried("#."), lamp("#."), lamp(".#")])
   expect peak_after(Design { ..design, setup: Setup { gap_limit: 1 } }) == 500
   expect peak_after(Design { ..design, setup: Setup { gap_limit: 0 } }) is none
 }
 
 // The steady roof beacon covers for the pair on the tail, until the raised body hides it.
 test "nor by opening a gap that shows only with the body raised" {
-  buried = lamp("#.", draw: 500, fitting: Fitting { x: 100, y: 0, z: 150 })
   tail = Fitting { x: -400, y: 0, z: 80 }
-  design = plow_with([buried, lamp("##"), lamp("#.", fitting: tail), lamp(".#", fitting: tail)])
+  design =
+    plow_with([buried("#."), lamp("##"), lamp("#.", fitting: tail), lamp(".#", fitting: tail)])
   expect peak_after(Design { ..design, setup: Setup { gap_limit: 1 } }) == 600
   expect peak_after(Design { ..design, setup: Setup { gap_limit: 0 } }) is none
 }
 
 // As above, the peak falls only if the pair stops taking turns. That's fine if nobody can see them.
 fn with_pair(fitting: Fitting, vehicle: Vehicle = :plow, walk: Walk = Walk {}) -> Design {
-  buried = lamp("#.", draw: 500, fitting: Fitting { x: 100, y: 0, z: 150 })
-  design = plow_with([buried, lamp("#.", fitting: fitting), lamp(".#", fitting: fitting)])
+  design = plow_with([buried("#."), lamp("#.", fitting: fitting), lamp(".#", fitting: fitting)])
   Design { ..design, vehicle, setup: Setup { gap_limit: 0, walk } }
 }
 
@@ -71,8 +74,7 @@ test "and those on its own walk" {
 
 // The heavy lamp rests only at ticks 0 and 4, so the beacons' gaps of 1 and 5 become 3 and 3.
 test "where a spot fails already, a short gap may grow as long as the longest doesn't" {
-  buried = lamp(".###.###", draw: 500, fitting: Fitting { x: 100, y: 0, z: 150 })
-  design = plow_with([buried, lamp("#......."), lamp("..#.....")])
+  design = plow_with([buried(".###.###"), lamp("#......."), lamp("..#.....")])
   after =
     for_design(Design { ..design, setup: Setup { gap_limit: 2 } }) else panic("none was found")
   expect gaps.all(survey.all_around(after, :lowered)[0].seen).map(it => it.length) == [3, 3]
@@ -112,9 +114,8 @@ test "a pin holds the rest of its link, and there's nothing to suggest when all 
 
 // The peak falls only if the last beacon flashes with the pinned one, and leaves a tick dark.
 test "a pinned lamp's light counts toward the gaps" {
-  buried = lamp("#.", draw: 500, fitting: Fitting { x: 100, y: 0, z: 150 })
   for (pattern, peak) in [(".#", none), ("##", some(600))] {
-    design = pinned(plow_with([buried, lamp(pattern), lamp("#.")]), [1, 2])
+    design = pinned(plow_with([buried("#."), lamp(pattern), lamp("#.")]), [1, 2])
     expect peak_after(Design { ..design, setup: Setup { gap_limit: 0 } }) == peak
   }
 }

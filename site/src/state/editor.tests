@@ -1,6 +1,5 @@
-import json
 import test_tabs { BrowserTab, css, role }
-import ../views/page_steps { enter, open_paused }
+import ../views/page_steps { enter, open_paused, saved, store }
 
 with test_tabs
 
@@ -21,13 +20,13 @@ fn Gesture.finish(self, tab: BrowserTab, finger: Int = 1) {
   tab.finger_up(finger: finger)
 }
 
-// The design that some steps leave in storage, starting from the stock one.
-fn saved_after(tab: BrowserTab, steps: fn()) -> Design {
-  tab.store(:local, "plow", json.encode(stock.for_vehicle(:plow)))
+// The design after some steps, starting from the stock one with lamp 1 picked.
+fn outcome(tab: BrowserTab, steps: fn()) -> Design {
+  store(tab, stock.for_vehicle(:plow))
   tab.click("Lamp 1: Roof beacon")
   steps()
   tab.focus("Help")
-  json.decode<Design>(tab.stored(:local, "plow") else "")
+  saved(tab)
 }
 
 test "an entry counts as if Enter had been pressed, whatever a finger drags next" {
@@ -41,7 +40,7 @@ test "an entry counts as if Enter had been pressed, whatever a finger drags next
     ("Setup", "Loop (ticks)", "12"),
   ] {
     if pane == "Setup" and gesture == :height { continue }
-    designs = [true, false].map(presses_enter => saved_after(tab, () => {
+    designs = [true, false].map(presses_enter => outcome(tab, () => {
       tab.click(role(:tab, pane))
       if presses_enter { enter(tab, field, text) } else { tab.type(field, text) }
       gesture.begin(tab)
@@ -56,14 +55,14 @@ test "a drag saves the same, whatever a second finger does in the middle of it" 
   set_time_limit(120s)
   first = each(Gesture.all)
   tab = open_paused()
-  alone = saved_after(tab, () => {
+  alone = outcome(tab, () => {
     first.begin(tab)
     first.finish(tab)
   })
 
   expect alone != stock.for_vehicle(:plow)
   for second in Gesture.all {
-    expect alone == saved_after(tab, () => {
+    expect alone == outcome(tab, () => {
       first.begin(tab)
       second.begin(tab, finger: 2)
       second.finish(tab, finger: 2)
@@ -74,7 +73,7 @@ test "a drag saves the same, whatever a second finger does in the middle of it" 
 
 test "a drag ends when its finger lifts, even if the picture that it began on has gone" {
   tab = open_paused()
-  kept = saved_after(tab, () => {
+  kept = outcome(tab, () => {
     Gesture.height.begin(tab)
     tab.finger_move(css("#side-view"), 110.0, -350.0)
     tab.press_in(role(:tab, "Lamp"), "right")

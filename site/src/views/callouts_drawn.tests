@@ -1,25 +1,23 @@
 // Each picture has to show its lamps' numbers, where they can be read.
 import random
-import test_tabs { BoundingBox, BrowserTab, css }
+import test_tabs { BrowserTab, css }
 import ../rules/design { max_lamps }
 import ../rules/fitting { Fitting }
 import ../rules/samples { cab_shield, lamp, plow_with, with_pieces }
-import ./page_steps { drag, enter, open_paused, open_with, place }
+import ./page_steps { Pixel, drag, enter, open_paused, open_with, place }
 
 with test_tabs
-
-fn middle_of(box: BoundingBox) -> (F64, F64) { (box.x + box.width / 2.0, box.y + box.height / 2.0) }
 
 // The numbers that are inside a picture, and whose discs no other disc touches.
 fn readable(tab: BrowserTab, picture: Str) -> List<Text> {
   numbers = tab.texts(css("{picture} .marker"))
   discs = numbers.map(it => tab.bounding_box(css("{picture} [data-lamp='{it}'] circle")))
   frame = tab.bounding_box(css(picture))
+  middles = discs.map(Pixel.in_middle)
   var found = List<Text>()
   for i, disc in discs {
-    (x, y) = middle_of(disc)
-    touching =
-      discs.count(it => (middle_of(it).0 - x).hypot(middle_of(it).1 - y) < disc.width * 0.9)
+    Pixel { x, y } = middles[i]
+    touching = middles.count(it => (it.x - x).hypot(it.y - y) < disc.width * 0.9)
     is_inside = frame.x < x < frame.x + frame.width and frame.y < y < frame.y + frame.height
     if touching == 1 and is_inside { found.push(numbers[i]) }
   }
@@ -112,7 +110,7 @@ test "pressing that number picks its lamp, and dragging it moves the lamp as far
   tab.double_click(css("#plan"))
   expect tab.texts(css("#plan .marker.selected")) == ["1"] and tab.count(css("#plan .marker")) == 8
   drag(tab, (0.0, -179.0), (30.0, -179.0))
-  expect page_steps.place(tab) == ["110", "30", "290"]
+  expect place(tab) == ["110", "30", "290"]
 }
 
 // Raised, the shield reaches 556 high, which is above all of the stock truck.

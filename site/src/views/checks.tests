@@ -3,13 +3,13 @@ import ../rules/design { Design, Setup }
 import ../rules/fitting { Fitting }
 import ../rules/samples { lamp, plow_with, tail_mast }
 import ../rules/vehicle { Vehicle }
-import ./page_steps { open_paused, open_with, styled }
+import ./page_steps { open_paused, open_with, styled, summary }
 
 with test_tabs
 
 test "the stock plow truck has long gaps, a blind spot and too high a peak" {
   tab = open_paused()
-  expect tab.texts(css(".summary dd")) == ["16 ticks", "Blind", "8.80 A"]
+  expect summary(tab) == ["16 ticks", "Blind", "8.80 A"]
   expect tab.texts(css("#summary-peak.over small")) == ["Over 8.00 A"]
 }
 
@@ -47,7 +47,7 @@ test "a pose with nothing wrong says so" {
 test "a vehicle with no lamps is blind from every side" {
   tab = open_with(plow_with([]))
   expect tab.texts(css(".finding b")) == ["every side", "every side"]
-  expect tab.texts(css(".summary dd")) == ["Blind", "Blind", "0.00 A"]
+  expect summary(tab) == ["Blind", "Blind", "0.00 A"]
   expect tab.is_visible("There are no lamps yet. Double-click the outline to place one.")
 }
 

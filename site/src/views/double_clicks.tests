@@ -3,11 +3,11 @@ import test_tabs { BrowserTab, css, wait }
 import ../rules/design { Design }
 import ../rules/samples { offsets }
 import ../rules/stock
-import ./page_steps { Hand, Pixel, flip_pins, middle_of, open_in_window, saved, store, track_of }
+import ./page_steps {
+  Hand, Pixel, flip_pins, middle_of, open_in_window, saved, store, summary, track_of,
+}
 
 with test_tabs
-
-fn summary(tab: BrowserTab) -> List<Text> { tab.texts(css(".summary dd")) }
 
 test "a double click on Apply offsets changes only the offsets, and is one Undo" {
   tab = open_in_window(1920, 1080)

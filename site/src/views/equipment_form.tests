@@ -2,7 +2,9 @@ import test_tabs { BrowserTab, css, role }
 import ../rules/samples { cab_shield, piece, sign, with_pieces }
 import ../rules/stock
 import ../rules/vehicle { Vehicle }
-import ./page_steps { add_piece, enter, open_equipment, open_with, piece_fields, refusal, warnings }
+import ./page_steps {
+  add_piece, enter, on_sheet, open_equipment, open_with, piece_fields, refusal, warnings,
+}
 
 with test_tabs
 
@@ -48,9 +50,7 @@ test "the leaf box comes off, and goes back on" {
   expect tab.texts(css("#summary-lowered dd")) == ["16 ticks"]
   expect tab.count(css("#plan .band.blind")) == 0
   expect shapes_drawn(tab).0 == [10, 10, 10, 10, 10] and shapes_drawn(tab).1 < in_street
-  tab.click("Print settings")
-  expect tab.texts(css("dialog .off")) == ["Taken off: Leaf box"]
-  tab.click("Close")
+  expect on_sheet(tab, ".off") == ["Taken off: Leaf box"]
 
   tab.click("Equipment")
   tab.click("Leaf box")

@@ -4,7 +4,9 @@ import ../rules/design { Design }
 import ../rules/samples { cab_shield, piece, tail_mast, with_pieces }
 import ../rules/stock
 import ../rules/vehicle { Vehicle }
-import ./page_steps { add_piece, flip_pins, open_as_file, open_paused, open_with, pins, track_of }
+import ./page_steps {
+  add_piece, flip_pins, on_sheet, open_as_file, open_paused, open_with, pins, track_of,
+}
 
 with test_tabs
 
@@ -101,15 +103,9 @@ test "each vehicle is saved on its own, and no tab can undo another's work on it
   }
 }
 
-fn equipment_on_sheet(tab: BrowserTab) -> List<Text> {
-  tab.click("Print settings")
-  listed = tab.texts(css("dialog .pieces tbody tr, dialog .off"))
-  tab.click("Close")
-  listed
-}
-
 test "equipment is saved with its design, and only the stock design resets it" {
   set_time_limit(120s)
+  equipment = ".pieces tbody tr, .off"
   both: List<Text> = [
     "Cab shield 0 ahead, 122 left, 262 high 100 × 244 × 28 body",
     "Taken off: Wing plow",
@@ -120,13 +116,13 @@ test "equipment is saved with its design, and only the stock design resets it" {
   tab.click("Save file")
   tab.click("Start over")
   tab.click("With no lamps")
-  expect equipment_on_sheet(tab) == both
+  expect on_sheet(tab, equipment) == both
   tab.click("Start over")
   tab.click("With the stock design")
-  expect equipment_on_sheet(tab) == []
+  expect on_sheet(tab, equipment) == []
   open_as_file(tab, tab.downloads()[0].body)
   tab.reload()
-  expect equipment_on_sheet(tab) == both
+  expect on_sheet(tab, equipment) == both
 }
 
 test "a file with nine pieces, or one that reaches 421 high, changes nothing" {

@@ -1,6 +1,6 @@
 import test_tabs { BrowserTab, css, role, wait }
 import ../rules/samples { tail_mast }
-import ./page_steps { enter, open_paused, open_with, place, track_of }
+import ./page_steps { enter, open_paused, open_with, place, summary, track_of }
 
 with test_tabs
 
@@ -8,7 +8,7 @@ test "a lamp on the tail of the chassis cures the raised body's blind spot" {
   tab = open_paused()
   tab.click("Add lamp")
   expect place(tab) == ["-380", "45", "80"] and tab.value("Aim (°)") == "180"
-  expect tab.texts(css(".summary dd")) == ["16 ticks", "20 ticks", "10.00 A"]
+  expect summary(tab) == ["16 ticks", "20 ticks", "10.00 A"]
   enter(tab, "Beam (°)", "20")
   expect tab.texts(css("#summary-raised dd")) == ["Blind"]
 }

@@ -1,6 +1,6 @@
 // Steps and readings that the page tests share. This file has no tests of its own.
 import json
-import test_tabs { BrowserTab, css, open_tab, role, wait }
+import test_tabs { BoundingBox, BrowserTab, css, open_tab, role, wait }
 import ../rules/design { Design }
 import ../rules/equipment { Piece }
 import ../rules/stock
@@ -103,9 +103,14 @@ pub fn drag(tab: BrowserTab, from: (F64, F64), to: (F64, F64), picture: Str = "#
 pub type Hand = mouse | finger
 pub data Pixel { x: F64, y: F64 }
 
+pub fn Pixel.in_middle(box: BoundingBox) -> Pixel {
+  Pixel { x: box.x + box.width / 2.0, y: box.y + box.height / 2.0 }
+}
+
+// The whole pixel that a hand would aim at.
 pub fn middle_of(tab: BrowserTab, target: Str) -> Pixel {
-  box = tab.bounding_box(target)
-  Pixel { x: (box.x + box.width / 2.0).round(), y: (box.y + box.height / 2.0).round() }
+  Pixel { x, y } = Pixel.in_middle(tab.bounding_box(target))
+  Pixel { x: x.round(), y: y.round() }
 }
 
 // It may move this many pixels right and down before it lets go.
@@ -176,13 +181,25 @@ pub fn track_of(tab: BrowserTab, number: Int, length: Int = 32) -> Text {
   drawn(tab, ".lane[data-lamp='{number}']", length: length)
 }
 
+// The longest gap with the body down, the longest with it raised, and the peak.
+pub fn summary(tab: BrowserTab) -> List<Text> { tab.texts(css(".summary dd")) }
+
+// Opens the sheet, reads all that a selector finds on it, and closes it again.
+pub fn on_sheet(tab: BrowserTab, selector: Str) -> List<Text> {
+  tab.click("Print settings")
+  found = tab.texts(css("dialog :is({selector})"))
+  tab.click("Close")
+  found
+}
+
+// Selects each lamp's offset on the sheet, with any pin or link.
+pub const offset_cells = "tbody td:nth-child(6)"
+
 // Findings and the sheet have to say the same.
 pub fn warnings(tab: BrowserTab) -> List<Text> {
   tab.click(role(:tab, "Findings"))
   on_screen = tab.texts(css(".pane .alert"))
-  tab.click("Print settings")
-  expect tab.texts(css("dialog .alert")) == on_screen
-  tab.click("Close")
+  expect on_sheet(tab, ".alert") == on_screen
   tab.click(role(:tab, "Lamp"))
   on_screen
 }

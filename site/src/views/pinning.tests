@@ -2,20 +2,15 @@ import test_tabs { BrowserTab, css, role }
 import ../rules/design { Lamp }
 import ../rules/samples { lamp, plow_with }
 import ../rules/vehicle { Vehicle }
-import ./page_steps { enter, flip_pins, open_paused, open_with, pins, track_of }
+import ./page_steps {
+  enter, flip_pins, offset_cells, on_sheet, open_paused, open_with, pins, track_of,
+}
 
 with test_tabs
 
 fn findings_shown(tab: BrowserTab) -> List<Text> {
   tab.click(role(:tab, "Findings"))
   tab.texts(css(".summary dd, .pane .alert, .finding"))
-}
-
-fn offsets_on_sheet(tab: BrowserTab) -> List<Text> {
-  tab.click("Print settings")
-  listed = tab.texts(css("dialog tbody td:nth-child(6)"))
-  tab.click("Close")
-  listed
 }
 
 test "no stock design has a pin" {
@@ -32,7 +27,7 @@ test "a pin shows on its track and its row of the sheet, changes no finding, and
   expect tab.attribute("Lamp 1: Roof beacon", "aria-description") == "Offset pinned"
   expect tab.attribute("Lamp 2: Grille left", "aria-description") is none
   expect findings_shown(tab) == in_stock and in_stock.size == 8
-  expect offsets_on_sheet(tab)
+  expect on_sheet(tab, offset_cells)
     == ["0 pinned", "0 link A", "16 link A", "0 link B", "0 link B", "0 link C", "16 link C"]
 
   tab.click("Undo")
@@ -48,7 +43,7 @@ test "a pin shows on its track and its row of the sheet, changes no finding, and
 test "one lamp of a link is pinned alone, and unpinning is one Undo too" {
   tab = open_paused()
   flip_pins(tab, [3])
-  expect pins(tab) == [3] and offsets_on_sheet(tab)[1..3] == ["0 link A", "16 pinned link A"]
+  expect pins(tab) == [3] and on_sheet(tab, offset_cells)[1..3] == ["0 link A", "16 pinned link A"]
   flip_pins(tab, [3])
   expect pins(tab) == []
   tab.click("Undo")
@@ -78,7 +73,7 @@ test "a pinned lamp can still be typed, slid with its link, painted and put on a
 
   tab.click("Setup")
   enter(tab, "Loop (ticks)", "16")
-  expect pins(tab) == [3] and offsets_on_sheet(tab)[2] == "4 pinned link A"
+  expect pins(tab) == [3] and on_sheet(tab, offset_cells)[2] == "4 pinned link A"
 }
 
 // Otherwise "12–15", in the beacon's steps, would be broken across two lines.

@@ -3,7 +3,9 @@ import ../rules/design { Design, Lamp, Setup }
 import ../rules/samples { lamp, marks, pinned, plow_with, sign, with_pieces }
 import ../rules/stock
 import ../rules/track { Track }
-import ./page_steps { enter, flip_pins, open_paused, open_with, pins, track_of }
+import ./page_steps {
+  enter, flip_pins, offset_cells, on_sheet, open_paused, open_with, pins, summary, track_of,
+}
 
 with test_tabs
 
@@ -49,11 +51,10 @@ test "a suggestion's figures are the summary's, before and after, on each vehicl
   tab.click("Suggest offsets")
   promised = tab.texts(css(".outcome b"))
   tab.click("Apply offsets")
-  expect promised == before + summary(tab) and promised[3] == "5.60 A"
-}
 
-fn summary(tab: BrowserTab) -> List<Text> {
-  ["peak", "lowered", "raised"].flat_map(figure => tab.texts(css("#summary-{figure} dd")))
+  // The suggestion gives each peak first, where the summary gives it last.
+  expect promised == [before, summary(tab)].flat_map(figures => figures[2..] + figures[..2])
+  expect promised[3] == "5.60 A"
 }
 
 test "a suggestion that's turned down changes nothing" {
@@ -136,8 +137,7 @@ test "when pins leave no lower peak, they're named, and unpinning them brings th
   flip_pins(tab, [1, 2, 3, 4, 5, 6, 7])
   expect offer(tab) == ["8.80 A", "5.60 A"]
   tab.click("Apply offsets")
-  tab.click("Print settings")
-  expect tab.texts(css("dialog tbody td:nth-child(6) b")).join(" ") == "0 12 28 20 20 0 16"
+  expect on_sheet(tab, "{offset_cells} b").join(" ") == "0 12 28 20 20 0 16"
 }
 
 test "with no pins, finding no lower peak says nothing of them" {

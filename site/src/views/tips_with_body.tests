@@ -1,5 +1,4 @@
 // What a drag does to "Tips with the body".
-import json
 import test_tabs { BrowserTab, css }
 import ../rules/design { Design }
 import ../rules/fitting { Fitting }
@@ -8,7 +7,7 @@ import ../rules/samples { cab_shield, lamp, tail_mast, with_pieces }
 import ../rules/solid { Point }
 import ../rules/stock
 import ../rules/vehicle { Pose, Scene, Truck }
-import ./page_steps { drag, enter, open_paused, open_with, place }
+import ./page_steps { drag, enter, open_paused, open_with, place, saved }
 
 with test_tabs
 
@@ -47,10 +46,6 @@ fn leaf_truck_with(fitting: Fitting) -> Design {
   Design { ..tail_mast(:leaf_truck), lamps: [lamp("####....", fitting: fitting)] }
 }
 
-fn saved_fitting(tab: BrowserTab) -> Fitting {
-  json.decode<Design>(tab.stored(:local, "leaf-truck") else "").lamps[0].fitting
-}
-
 // Each lamp starts on the leaf box or on the cab, with its switch on or off, and goes to either.
 test "the switch follows a drag to the other kind of part, and no other drag, in each view and pose" {
   set_time_limit(120s)
@@ -69,7 +64,7 @@ test "the switch follows a drag to the other kind of part, and no other drag, in
           drawn_in(picture, target),
           picture: picture,
         )
-        after = saved_fitting(tab)
+        after = saved(tab, vehicle: :leaf_truck).lamps[0].fitting
         (was, now) =
           (nearest_part(before, Truck(:leaf_truck)), nearest_part(after, Truck(:leaf_truck)))
         expect after != before
@@ -77,7 +72,8 @@ test "the switch follows a drag to the other kind of part, and no other drag, in
         expect is_raised(tab) == (pose == :raised and after.rides_body == rides_body)
 
         tab.click("Undo")
-        expect saved_fitting(tab) == before and tab.is_disabled("Undo")
+        expect saved(tab, vehicle: :leaf_truck).lamps[0].fitting == before
+          and tab.is_disabled("Undo")
       }
 
       tab.close()
