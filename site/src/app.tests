@@ -1,10 +1,11 @@
 import test_tabs { css, role }
 import ./rules/samples { piece, with_pieces }
 import ./rules/stock
-import ./views/page_steps { open_paused, open_with }
+import ./views/page_steps { offset_cells, on_sheet, open_paused, open_with, summary }
 
 with test_tabs
 
+// This is the example in README.md.
 test "a mechanic takes the stock plow truck to a clean sheet" {
   tab = open_paused()
 
@@ -16,12 +17,17 @@ test "a mechanic takes the stock plow truck to a clean sheet" {
   // An alternating pair on the tail shows while the body is raised.
   tab.click("Add lamp")
   tab.click("Mirror")
+  expect summary(tab) == ["8 ticks", "8 ticks", "10.00 A"]
+
   tab.click("Suggest offsets")
+  expect tab.is_visible("Lower the peak by 3.60 A")
   tab.click("Apply offsets")
   expect tab.count(css(".summary .fine")) == 3
 
-  tab.click("Print settings")
-  expect tab.texts(css(".warnings li")) == [
+  expect on_sheet(tab, "{offset_cells} b").join(" ") == "0 28 12 20 20 0 16 25 9"
+  expect on_sheet(tab, ".facts li")[2..]
+    == ["Peak: 6.40 A, within the 8.00 A limit", "Average: 4.60 A"]
+  expect on_sheet(tab, ".warnings li") == [
     "Body down: Within the limit from every side",
     "Body raised: Within the limit from every side",
   ]

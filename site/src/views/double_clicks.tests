@@ -39,6 +39,17 @@ test "and one on the pinned sweeper's suggestion gives the peak that was offered
     == stock.for_vehicle(:sweeper).lamps[2].track.pattern
 }
 
+test "one outside Help closes it, and doesn't paint the track behind" {
+  tab = open_in_window(1920, 1080)
+  track = tab.bounding_box("Track 3")
+  tab.click("Help")
+  left_end = Pixel { ..Pixel.in_middle(track), x: track.x + 5.0 }
+  expect left_end.x < tab.bounding_box(css("dialog")).x
+  each(Hand.all).press_twice(tab, left_end)
+  expect tab.count(css("dialog")) == 0
+  expect saved(tab) == stock.for_vehicle(:plow) and tab.is_disabled("Undo")
+}
+
 // Each button goes away when it's pressed, and is there after a click on `opener`.
 table Closer | opener: Str         | button: Str {
   apply      | "Suggest offsets"   | "Apply offsets"

@@ -3,7 +3,7 @@ import test_tabs { BrowserTab, css, role, wait }
 import ../rules/design { Design }
 import ../rules/samples { sign, with_pieces }
 import ../rules/stock
-import ./page_steps { Hand, enter, middle_of, open_in_window, pins, saved, store }
+import ./page_steps { Hand, Pixel, enter, middle_of, open_in_window, pins, saved, store }
 
 with test_tabs
 
@@ -26,6 +26,15 @@ test "a lamp is pinned after an entry that brings a warning, and a suggestion le
   tab.click("Suggest offsets")
   tab.click("Apply offsets")
   expect tab.value("Offset (ticks)") == "0" and tab.texts(css("#summary-peak dd")) == ["5.60 A"]
+}
+
+test "a press on the switch's words pins it as one on the switch does" {
+  tab = open_on_beacon()
+  tab.type("Height (cm)", "310")
+  switch = middle_of(tab, "Pin offset")
+  each(Hand.all)
+    .press(tab, Pixel { ..switch, x: switch.x + tab.bounding_box("Pin offset").width * 1.5 })
+  expect heights(tab)[0] == 310 and pins(tab) == [1]
 }
 
 test "it's mirrored or removed after one too" {

@@ -1,6 +1,9 @@
 import test_tabs { BrowserTab, css, role, wait }
 import ../rules/samples { tail_mast }
-import ./page_steps { enter, open_paused, open_with, place, summary, track_of }
+import ../rules/stock
+import ./page_steps {
+  enter, offset_cells, on_sheet, open_paused, open_with, place, saved, set_loop, summary, track_of,
+}
 
 with test_tabs
 
@@ -113,6 +116,55 @@ test "Remove takes away one lamp, and Mirror makes its twin again" {
   tab.click("Mirror")
   expect tab.value("Name of lamp 7") == "Grille right" and place(tab) == ["330", "65", "150"]
   expect tab.value("Offset (ticks)") == "16" and tab.value("Aim (°)") == "15"
+}
+
+test "a lamp on the center line gets a twin in the same place, and one Undo takes back their link" {
+  tab = open_paused()
+  tab.click("Lamp 1: Roof beacon")
+  tab.click("Mirror")
+  expect tab.value("Name of lamp 8") == "Roof beacon twin" and place(tab) == ["110", "0", "290"]
+  offsets = on_sheet(tab, offset_cells)
+  expect (offsets[0], offsets[7]) == ("0 link D", "16 link D") and summary(tab)[2] == "8.80 A"
+  expect on_sheet(tab, ".warnings li") == [
+    "Body down: Within the limit from every side",
+    "Body raised, rear, 159° to 201°: No lamp is ever seen",
+  ]
+
+  tab.click("Undo")
+  expect saved(tab) == stock.for_vehicle(:plow)
+}
+
+test "with all six links in use, a twin is added with none" {
+  tab = open_paused()
+  for (number, link) in [(3, "D"), (5, "E"), (7, "F")] {
+    tab.click(css("[data-lamp='{number}'] .lane-name"))
+    tab.type("Link", link)
+  }
+
+  tab.click("Lamp 1: Roof beacon")
+  tab.click("Mirror")
+  expect tab.is_visible("Lamp 8: Roof beacon twin")
+  expect saved(tab).lamps.map(lamp => lamp.link?.label else "-").join("") == "-ADBECF-"
+}
+
+test "a short loop offers just the patterns that fit it" {
+  tab = open_paused()
+  set_loop(tab, 8)
+  tab.click("Lamp 1: Roof beacon")
+  expect tab.value("Pattern") == ""
+  expect tab.texts(css("select:not([data-tip]) option")).join(", ")
+    == "Custom, Single, Double, Half on, Steady, Off"
+
+  tab.type("Pattern", "Off")
+  expect summary(tab)[2] == "5.60 A"
+  tab.click("Findings")
+  expect tab.texts(css("#findings-lowered .blind b"))
+    == ["front right, 29° to 31°", "right side, 51° to 152°"]
+
+  tab.click("Lamp 1: Roof beacon")
+  tab.type("Pattern", "Steady")
+  tab.type("Viewer's bearing", "320")
+  expect summary(tab)[2] == "8.80 A" and tab.texts(css("#gap-here")) == ["Never dark from here"]
 }
 
 test "what's typed for a lamp is what the sheet prints" {

@@ -6,7 +6,9 @@ import ../rules/fitting { Fitting }
 import ../rules/samples { lamp, millimeters_to_own_parts, plow_with }
 import ../rules/stock
 import ../rules/vehicle { Vehicle }
-import ./page_steps { drag, enter, open_as_file, open_paused, open_with, place, warnings }
+import ./page_steps {
+  drag, enter, open_as_file, open_equipment, open_paused, open_with, place, warnings,
+}
 
 with test_tabs
 
@@ -66,6 +68,22 @@ test "and that the raised body swings one under the road" {
     "Lamp 7, Tailgate right, has nothing to be bolted to. It's more than 60 cm from every part that tips.",
     "Lamp 7, Tailgate right, is under the road with the body raised.",
   ]
+}
+
+test "a lamp or a piece with no name is called by its number" {
+  tab = open_equipment()
+  tab.click("Add piece")
+  tab.click("Lamp 1: Roof beacon")
+  enter(tab, "Name of lamp 1", "")
+  enter(tab, "Ahead (cm)", "50")
+  enter(tab, "Right (cm)", "-100")
+  enter(tab, "Height (cm)", "270")
+  expect tab.texts(css(".pane .alert")) == ["Body down, this lamp is inside piece 1."]
+  expect warnings(tab) == ["Lamp 1 is inside piece 1 with the body down."]
+
+  tab.click("Equipment")
+  enter(tab, "Name of piece 1", "Toolbox")
+  expect warnings(tab) == ["Lamp 1 is inside the Toolbox with the body down."]
 }
 
 test "whatever the design, the sheet warns of just the lamps that are over 60 cm from their parts" {

@@ -1,5 +1,5 @@
 import test_tabs { BrowserTab, css, open_blank_tab, role }
-import ./page_steps { enter, open_paused, refusal, saved }
+import ./page_steps { Hand, enter, middle_of, open_in_window, open_paused, refusal, saved }
 
 with test_tabs
 
@@ -163,6 +163,31 @@ test "so do the arrows in the field, for a mouse" {
   expect saved(tab).lamps[1].fitting.z == 201
   tab.double_click(css(":focus + .steppers > :last-child"))
   expect saved(tab).lamps[1].fitting.z == 199 and tab.value("Height (cm)") == "199"
+}
+
+// A field's own arrows show only while the mouse is over it, or it has the focus.
+fn click_arrow(tab: BrowserTab, field: Str, arrow: Str) {
+  tab.hover(field)
+  Hand.mouse.press(tab, middle_of(tab, css(".stepped:hover .steppers > {arrow}")))
+}
+
+test "another field's arrow takes the entry and then steps, and each is one Undo" {
+  tab = open_in_window(1920, 1080)
+  tab.click("Lamp 1: Roof beacon")
+  tab.type("Height (cm)", "400")
+  click_arrow(tab, "Offset (ticks)", ":last-child")
+  expect tab.value("Height (cm)") == "400" and tab.value("Offset (ticks)") == "31"
+  expect tab.has_text(css(".pane .alert"), "has nothing to be bolted to")
+
+  click_arrow(tab, "Beam (°)", ":first-child")
+  expect tab.texts(css(".toast")) == ["Beam (°): Enter a whole number from 10 to 360°. ×"]
+  expect tab.value("Beam (°)") == "360"
+  tab.click("Dismiss")
+
+  tab.click("Undo")
+  expect tab.value("Height (cm)") == "400" and tab.value("Offset (ticks)") == "0"
+  tab.click("Undo")
+  expect tab.value("Height (cm)") == "290" and tab.is_disabled("Undo")
 }
 
 test "a step from what's typed is one Undo, and the field follows it" {

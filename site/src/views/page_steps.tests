@@ -54,6 +54,11 @@ pub fn enter(tab: BrowserTab, field: Str, text: Str) {
   tab.press("enter")
 }
 
+pub fn set_loop(tab: BrowserTab, ticks: Int) {
+  tab.click(role(:tab, "Setup"))
+  enter(tab, "Loop (ticks)", "{ticks}")
+}
+
 // Flips "Pin offset" for each of these lamps.
 pub fn flip_pins(tab: BrowserTab, numbers: [Int]) {
   for number in numbers {

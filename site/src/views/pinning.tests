@@ -3,7 +3,7 @@ import ../rules/design { Lamp }
 import ../rules/samples { lamp, plow_with }
 import ../rules/vehicle { Vehicle }
 import ./page_steps {
-  enter, flip_pins, offset_cells, on_sheet, open_paused, open_with, pins, track_of,
+  enter, flip_pins, offset_cells, on_sheet, open_paused, open_with, pins, set_loop, track_of,
 }
 
 with test_tabs
@@ -71,9 +71,22 @@ test "a pinned lamp can still be typed, slid with its link, painted and put on a
   tab.press_in("Track 3", "enter")
   expect track_of(tab, 3) == "#...................########...."
 
-  tab.click("Setup")
-  enter(tab, "Loop (ticks)", "16")
+  set_loop(tab, 16)
   expect pins(tab) == [3] and on_sheet(tab, offset_cells)[2] == "4 pinned link A"
+}
+
+test "changing the loop can change the steps and the offset that are printed for a pinned lamp" {
+  timing = "tbody td:nth-child(5), {offset_cells}"
+  tab = open_paused()
+  flip_pins(tab, [1])
+  enter(tab, "Offset (ticks)", "20")
+  set_loop(tab, 40)
+  expect on_sheet(tab, timing)[..2] == ["0–1, 4–5, 8–9, 20–23", "20 pinned"]
+
+  tab.click("Undo")
+  set_loop(tab, 16)
+  printed = on_sheet(tab, timing)
+  expect printed[..2] == ["12–15", "4 pinned"] and printed[4..6] == ["never", "0 link A"]
 }
 
 // Otherwise "12–15", in the beacon's steps, would be broken across two lines.
