@@ -2,12 +2,11 @@
 import widgets/tabs
 import widgets/toasts
 import widgets/tooltips
-import ./state/editor
 import ./views/double_clicks
+import ./views/drags
 import ./views/entries
 import ./views/keys
 import ./views/plan { Plan }
-import ./views/pointing
 import ./views/preview { Preview }
 import ./views/scrolling
 import ./views/sidebar { Sidebar }
@@ -25,8 +24,8 @@ view Page() {
       scrolling.listen()
     }
     on.keydown={keys.press(event)}
-    on.pointerup={pointing.end_drag(event)}
-    on.pointercancel={if editor.is_dragged_by(event) { editor.cancel_drag() }}
+    on.pointerup={drags.end(event)}
+    on.pointercancel={if drags.is_by(event) { drags.cancel() }}
   >
     <TopBar/>
     <tabs.Panel id="vehicles" class="bench">

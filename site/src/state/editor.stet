@@ -1,10 +1,8 @@
 // The design that's being worked on. Every change to it comes through here, to be saved and undone.
-import browser
 import storage
 import extra/undo { History }
 import ../rules/design { Design, Lamp, Setup }
 import ../rules/equipment { Equipment, Piece }
-import ../rules/placing
 import ../rules/stock
 import ../rules/vehicle { Vehicle }
 
@@ -37,9 +35,6 @@ pub live is_unreadable = match @vehicle {
   :leaf_truck => @leaf_truck.is_unreadable
 }
 
-// A drag changes a draft, which is saved as one step when the pointer is let go.
-type Drag { pointer: Int, draft: Design }
-
 pub table Pane | label: Str {
   findings     | "Findings"
   lamp         | "Lamp"
@@ -48,12 +43,15 @@ pub table Pane | label: Str {
 }
 
 pub var pane = Pane.findings
-var drag: Drag? = none
 var histories = Vehicle.all.map(_ => History<Design>.new())
 var selection: Size? = none
 pub var picked_piece: Size? = none
 
-pub live design = @drag?.draft else @saved
+// During a drag, a draft is shown in place of the saved design. views/drags.stet looks after it.
+var draft: Design? = none
+
+pub live has_draft = @draft is not none
+pub live design = @draft else @saved
 pub live truck = @saved.truck()
 
 pub live selected: Size? = if @selection is some(index) and index < @design.lamps.size {
@@ -66,7 +64,7 @@ pub live can_undo = @histories[Int(@vehicle)].can_undo()
 pub live can_redo = @histories[Int(@vehicle)].can_redo()
 
 pub fn choose_vehicle(chosen: Vehicle) {
-  (@drag, @selection, @picked_piece) = (none, none, none)
+  (@draft, @selection, @picked_piece) = (none, none, none)
   @open_vehicle.set(chosen)
 }
 
@@ -81,7 +79,7 @@ pub fn show_pane(chosen: Pane) { @pane = chosen }
 
 // This ends any drag, since its draft was made from the design that's being replaced.
 fn save(next: Design) {
-  @drag = none
+  @draft = none
   match @vehicle {
     :plow => @plow.set(next)
     :sweeper => @sweeper.set(next)
@@ -92,7 +90,7 @@ fn save(next: Design) {
 // Once another tab has changed a design, Undo here would erase that tab's work.
 fn start_afresh(changed: Vehicle) {
   @histories[Int(changed)].clear()
-  if changed == @vehicle { (@drag, @selection, @picked_piece) = (none, none, none) }
+  if changed == @vehicle { (@draft, @selection, @picked_piece) = (none, none, none) }
 }
 
 pub fn change(next: Design) {
@@ -140,29 +138,6 @@ fn restore(restored: Design) {
   save(restored)
 }
 
-pub fn begin_drag(event: PointerEvent) {
-  // A mouse's press saves what's being typed, but a finger's or a pen's leaves it in its field.
-  if event.touch or event.pen {
-    document.active_element?.blur()
-    await next_draw()
-  }
+pub fn set_draft(next: Design) { @draft = next }
 
-  @drag = Drag { pointer: event.id, draft: @saved }
-}
-
-pub fn is_dragged_by(event: PointerEvent) -> Bool { @drag?.pointer == event.id }
-
-// One pointer drags at a time, and any other is ignored until it's done.
-pub fn ignores(event: PointerEvent) -> Bool { @drag is not none and not is_dragged_by(event) }
-
-pub fn drag_to(draft: Design) {
-  if @drag is some(held) { @drag = Drag { pointer: held.pointer, draft } }
-}
-
-pub fn end_drag(event: PointerEvent) {
-  if not is_dragged_by(event) { return }
-  change(placing.let_go(@saved, @design))
-  @drag = none
-}
-
-pub fn cancel_drag() { @drag = none }
+pub fn drop_draft() { @draft = none }

@@ -2,7 +2,7 @@
 // rest lands on whatever was behind. Stet drops the second click, but the tracks, the pictures and
 // the sliders act as soon as the pointer goes down, so the whole press is dropped here.
 import browser
-import ../state/editor
+import ./drags
 
 // A second press is this soon, and within this many pixels of the first.
 const double_click_time = 500ms
@@ -44,7 +44,7 @@ fn is_second_press(event: browser.PointerEvent) -> Bool {
 fn count_press(event: MouseEvent) {
   if event.detail > 1 and has_control_gone() {
     @is_dropping = true
-    editor.cancel_drag()
+    drags.cancel()
   }
 
   if @is_dropping { drop(event) }

@@ -3,6 +3,7 @@ import widgets/shortcuts { Command }
 import ../state/editor
 import ../state/playback
 import ../state/viewer
+import ./drags
 
 pub type Shortcut = play | step_back | step_on | walk | tip_body | undo | redo | cancel
 
@@ -29,6 +30,6 @@ pub fn press(event: KeyEvent) {
     :tip_body => viewer.set_pose(if viewer.pose == :raised { :lowered } else { :raised })
     :undo => editor.undo()
     :redo => editor.redo()
-    :cancel => editor.cancel_drag()
+    :cancel => drags.cancel()
   }
 }

@@ -6,6 +6,7 @@ import ../rules/track { Tick }
 import ../state/editor
 import ../state/playback
 import ../state/viewer
+import ./drags
 import ./strips
 import ./words
 
@@ -46,18 +47,18 @@ view Painter(index: Size, lamp: Lamp, is_dimmed: Bool) {
   }
 
   fn begin(event: PointerEvent) {
-    if event.button != 0 or editor.ignores(event) { return }
-    await editor.begin_drag(event)
+    if not await drags.begin(event) { return }
     @stroke_start = tick_under(event)
     extend(event)
   }
 
   fn extend(event: PointerEvent) {
-    if not editor.is_dragged_by(event) { return }
+    if not drags.is_by(event) { return }
     start = @stroke_start else return
-    (end, before) = (tick_under(event), editor.saved.lamps[index])
-    painted = before.track.painted(min(start, end), max(start, end), not before.track.is_lit(start))
-    editor.drag_to(editor.saved.with_lamp(index, Lamp { ..before, track: painted }))
+    end = tick_under(event)
+    drags.change_lamp(index, it => {
+      it.track = it.track.painted(min(start, end), max(start, end), not it.track.is_lit(start))
+    })
   }
 
   fn flip(tick: Tick) {

@@ -29,8 +29,8 @@ pub view Plan() {
       aria-label="The vehicle from above"
       on.pointerdown={await pointing.press(event)}
       on.pointermove={pointing.move(event)}
-      on.pointerup={pointing.release(event)}
-      on.pointercancel={pointing.release(event)}
+      on.pointerup={pointing.drop_eye()}
+      on.pointercancel={pointing.drop_eye()}
       on.dblclick={pointing.add_lamp_at(event)}
     >
       <circle class="yard" r={ring_radius}/>

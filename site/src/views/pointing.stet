@@ -1,16 +1,15 @@
-// What the pointer does on the view from above, and what the side view shares of that.
-import ../rules/design { Lamp }
+// What the pointer does on the view from above.
 import ../rules/fitting { Fitting }
 import ../rules/placing
 import ../state/editor
 import ../state/viewer
 import ./callouts { Frame }
+import ./drags { Ruler }
 import ./plan_shapes { Dot, from_above, half_size, middle, ring_radius }
 
-// These are centimeters on the drawing. A press that moves less than `wobble` is just a click.
+// These are centimeters on the drawing.
 const grab_radius = 45.0
 const aim_reach = 130.0
-const wobble = 10.0
 
 pub const frame = Frame {
   left: -half_size,
@@ -20,25 +19,10 @@ pub const frame = Frame {
   radius: 26.0,
 }
 
-// Where a drag began in the window, and how many centimeters there are to a pixel. Its picture is
-// nothing to measure from, since a scroll bar that comes or goes can shift it.
-pub type Press { x: F64, y: F64, scale: F64 }
-
-pub fn Press.new(event: PointerEvent, picture: Frame) -> Press {
-  Press { x: event.client_x, y: event.client_y, scale: picture.width / event.width }
-}
-
-// How many centimeters the pointer has dragged to the right and down, or none if it isn't dragging.
-pub fn Press.travel(self, event: PointerEvent) -> (F64, F64)? {
-  (right, down) = ((event.client_x - @x) * @scale, (event.client_y - @y) * @scale)
-  is_click = editor.design == editor.saved and right.hypot(down) < wobble
-  if editor.is_dragged_by(event) and not is_click { (right, down) } else { none }
-}
-
 type Grip = eye(pointer: Int) | lamp(index: Size) | aim(index: Size, from: Dot)
 
 var grip: Grip? = none
-var pressed: Press? = none
+var ruler: Ruler? = none
 
 pub live numbers = callouts.lay_out(
   List.filled_by(editor.design.lamps.size, i => (i, dot_of(editor.design.lamps[i].fitting))),
@@ -74,12 +58,12 @@ fn grip_at(dot: Dot) -> Grip? {
 }
 
 pub fn press(event: PointerEvent) {
-  if event.button != 0 or editor.ignores(event) { return }
+  if drags.ignores(event) { return }
   dot = dot_under(event)
   @grip = grip_at(dot)
   if @grip is some(:lamp(index) | :aim(index, _)) {
-    @pressed = Press(event, frame)
-    await editor.begin_drag(event)
+    if not await drags.begin(event) { return }
+    @ruler = Ruler(event, frame)
     editor.select(index)
   } else if middle.distance_to(dot) >= ring_radius {
     @grip = :eye(event.id)
@@ -89,36 +73,23 @@ pub fn press(event: PointerEvent) {
 
 pub fn move(event: PointerEvent) {
   if @grip == :eye(event.id) { viewer.stand_at(middle.bearing_to(dot_under(event))) }
-  (right, down) = @pressed?.travel(event) else return
+  (right, down) = @ruler?.travel(event) else return
   match @grip {
-    some(:lamp(index)) =>
-      refit(index, it => placing.moved_from_above(it, viewer.scene, -down, right))
+    some(:lamp(index)) => drags.change_lamp(index, it => {
+      it.fitting = placing.moved_from_above(it.fitting, viewer.scene, -down, right)
+    })
     some(:aim(index, from)) => {
       dot = Dot { x: from.x + right, y: from.y + down }
-      refit(index, it => Fitting { ..it, aim: dot_of(it).bearing_to(dot) })
+      drags.change_lamp(index, it => it.fitting.aim = dot_of(it.fitting).bearing_to(dot))
     }
     else => {}
   }
 }
 
-// Drafts a change to a lamp's fitting, starting from how it was when the drag began.
-pub fn refit(index: Size, changed: fn(Fitting) -> Fitting) {
-  lamp = editor.saved.lamps[index]
-  editor.drag_to(editor.saved.with_lamp(index, Lamp { ..lamp, fitting: changed(lamp.fitting) }))
+// Moving the eye changes no design, so it isn't one of the drags that the page ends.
+pub fn drop_eye() {
+  if @grip is some(:eye(_)) { @grip = none }
 }
-
-pub fn release(event: PointerEvent) {
-  if @grip is some(:eye(_)) or not editor.ignores(event) { @grip = none }
-}
-
-// A lamp that starts or stops tipping is where it was put only while the body is down.
-pub fn end_drag(event: PointerEvent) {
-  before = switches()
-  editor.end_drag(event)
-  if switches() != before { viewer.set_pose(:lowered) }
-}
-
-fn switches() -> List<Bool> { editor.saved.lamps.map(lamp => lamp.fitting.rides_body) }
 
 pub fn add_lamp_at(event: PointerEvent) {
   dot = dot_under(event)

@@ -3,11 +3,10 @@ import ../rules/fitting { Fitting }
 import ../rules/mounting { longest_bracket }
 import ../rules/parts { Part }
 import ../rules/placing
-import ../state/editor
 import ../state/viewer
 import ./callouts { Frame }
+import ./drags { Ruler }
 import ./outline { from_side }
-import ./pointing { Press }
 
 const usual = Frame { left: -580.0, top: -495.0, width: 1100.0, height: 520.0, radius: 32.0 }
 
@@ -27,12 +26,14 @@ fn frame_for(parts: [Part]) -> Frame {
 }
 
 pub view SideView(index: Size, fitting: Fitting) {
-  var pressed: Press? = none
+  var ruler: Ruler? = none
   live frame = frame_for(viewer.scene.parts)
 
   fn move(event: PointerEvent) {
-    (ahead, down) = @pressed?.travel(event) else return
-    pointing.refit(index, it => placing.moved_from_side(it, viewer.scene, ahead, -down))
+    (ahead, down) = @ruler?.travel(event) else return
+    drags.change_lamp(index, it => {
+      it.fitting = placing.moved_from_side(it.fitting, viewer.scene, ahead, -down)
+    })
   }
 
   <svg
@@ -40,11 +41,7 @@ pub view SideView(index: Size, fitting: Fitting) {
     viewBox={@frame.view_box()}
     role="img"
     aria-label="The vehicle from its right"
-    on.pointerdown={
-      if event.button != 0 or editor.ignores(event) { return }
-      @pressed = Press(event, @frame)
-      await editor.begin_drag(event)
-    }
+    on.pointerdown={if await drags.begin(event) { @ruler = Ruler(event, @frame) }}
     on.pointermove={move(event)}
   >
     <outline.FromSide parts={viewer.scene.parts}/>

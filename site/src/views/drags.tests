@@ -1,5 +1,7 @@
 import test_tabs { BrowserTab, css, role }
-import ../views/page_steps { enter, open_paused, saved, store }
+import ../rules/design { Design }
+import ../rules/stock
+import ./page_steps { drag, enter, open_paused, saved, store }
 
 with test_tabs
 
@@ -82,4 +84,16 @@ test "a drag ends when its finger lifts, even if the picture that it began on ha
   })
 
   expect kept.lamps[0].fitting.z == 350
+}
+
+test "a drag whose picture has gone doesn't pass to the lamp that was last dragged on the outline" {
+  tab = open_paused()
+  drag(tab, (0.0, -110.0), (40.0, -150.0))
+  before = saved(tab)
+  tab.point_at(css("#side-view"), 150.0, -290.0)
+  tab.pointer_down()
+  tab.press_in(role(:tab, "Lamp"), "right")
+  tab.point_at(css("#plan"), -100.0, 100.0)
+  tab.pointer_up()
+  expect saved(tab) == before and before != stock.for_vehicle(:plow)
 }
