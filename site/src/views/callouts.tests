@@ -2,8 +2,8 @@ import ../rules/design { max_lamps }
 import ../rules/fitting { Fitting }
 import ../rules/vehicle { Pose, Scene, Truck }
 import ./outline { from_side }
+import ./plan_layout
 import ./plan_shapes { from_above }
-import ./pointing
 import ./sheet
 
 fn expect_readable(places: [Dot], frame: Frame) {
@@ -36,7 +36,7 @@ test "no number covers another, or another's lamp, and one with room to spare st
       z: first.z + (it.z - first.z) / shrink,
     })
 
-    expect_readable(crowded.map(it => from_above(it.place(posed))), pointing.frame)
+    expect_readable(crowded.map(it => from_above(it.place(posed))), plan_layout.frame)
     expect_readable(crowded.map(it => from_above(it.place(lowered))), sheet.top_frame)
     expect_readable(crowded.map(it => from_side(it.place(lowered))), sheet.side_frame)
   }

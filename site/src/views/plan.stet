@@ -5,8 +5,9 @@ import ../state/editor
 import ../state/playback
 import ../state/viewer
 import ./outline
+import ./plan_grips
+import ./plan_layout { aim_handle, dot_of, frame }
 import ./plan_shapes { middle, ring_radius, viewer_radius }
-import ./pointing { dot_of, frame }
 
 const beam_reach = 230.0
 
@@ -17,7 +18,7 @@ pub view Plan() {
       <button
         class="small"
         disabled={not placing.has_room(editor.design)}
-        on.click={pointing.add_lamp_at_tail()}
+        on.click={add_lamp_at_tail()}
       >
         <Icon name={icons.plus}/>"Add lamp"
       </button>
@@ -27,11 +28,11 @@ pub view Plan() {
       viewBox={frame.view_box()}
       role="img"
       aria-label="The vehicle from above"
-      on.pointerdown={await pointing.press(event)}
-      on.pointermove={pointing.move(event)}
-      on.pointerup={pointing.drop_eye()}
-      on.pointercancel={pointing.drop_eye()}
-      on.dblclick={pointing.add_lamp_at(event)}
+      on.pointerdown={await plan_grips.press(event)}
+      on.pointermove={plan_grips.move(event)}
+      on.pointerup={plan_grips.drop_eye()}
+      on.pointercancel={plan_grips.drop_eye()}
+      on.dblclick={if plan_grips.free_place(event) is some(dot) { add_lamp(-dot.y, dot.x) }}
     >
       <circle class="yard" r={ring_radius}/>
       <outline.FromAbove parts={viewer.scene.parts}/>
@@ -51,6 +52,19 @@ pub view Plan() {
       <span class="verdict blind">"blind"</span>
     </footer>
   </section>
+}
+
+// The tail of the chassis is where a lamp is most often missing.
+fn add_lamp_at_tail() { add_lamp(F64(editor.vehicle.hinge.x / 10 - 60), 45.0) }
+
+fn add_lamp(ahead: F64, right: F64) {
+  if not placing.has_room(editor.saved) { return }
+  editor.change(placing.with_new_lamp(editor.saved, ahead, right))
+  added = editor.saved.lamps.size - 1
+  editor.select(added)
+
+  // Places are measured with the body down, so a raised body would carry the lamp somewhere else.
+  if editor.saved.lamps[added].fitting.rides_body { viewer.set_pose(:lowered) }
 }
 
 view Ring() {
@@ -97,15 +111,15 @@ view Reach(index: Size) {
   fitting = editor.design.lamps.get(index)?.fitting else return
 
   <path class="reach" d={plan_shapes.reach(viewer.spots, index)}/>
-  if pointing.aim_handle(fitting) is some(handle) {
+  if aim_handle(fitting) is some(handle) {
     <path class="aim" d="M {dot_of(fitting).pair()} L {handle.pair()}"/>
     <circle class="aim" cx={handle.x} cy={handle.y} r="16"/>
   }
 }
 
 view Lamps() {
-  <outline.Leaders callouts={pointing.numbers} radius={frame.radius}/>
-  for callout in pointing.numbers {
+  <outline.Leaders callouts={plan_layout.numbers} radius={frame.radius}/>
+  for callout in plan_layout.numbers {
     lamp = editor.design.lamps.get(callout.lamp) else continue
     <outline.LampMarker
       number={callout.lamp + 1}
