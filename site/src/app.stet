@@ -2,11 +2,10 @@
 import widgets/tabs
 import widgets/toasts
 import widgets/tooltips
-import ./views/double_clicks
 import ./views/drags
-import ./views/entries
 import ./views/keys
 import ./views/plan { Plan }
+import ./views/presses
 import ./views/preview { Preview }
 import ./views/scrolling
 import ./views/sidebar { Sidebar }
@@ -18,11 +17,7 @@ view Page() {
   <main
     class="dark"
     style.min-height="{scrolling.least_height}px"
-    on.mount={
-      double_clicks.listen()
-      entries.listen()
-      scrolling.listen()
-    }
+    on.mount={presses.listen()}
     on.keydown={keys.press(event)}
     on.pointerup={drags.end(event)}
     on.pointercancel={if drags.is_by(event) { drags.cancel() }}

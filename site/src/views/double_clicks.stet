@@ -1,6 +1,8 @@
 // When the first half of a double click closes a dialog or a menu, or takes its button away, the
 // rest lands on whatever was behind. Stet drops the second click, but the tracks, the pictures and
 // the sliders act as soon as the pointer goes down, so the whole press is dropped here.
+//
+// presses.stet says how this shares a press with the other files.
 import browser
 import ./drags
 

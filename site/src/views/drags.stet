@@ -1,6 +1,8 @@
 // A drag that changes a lamp, whether it's on the outline, on the side view or along a track. Each
 // of those calls `begin`, and then `change_lamp` as the pointer moves. That changes only a draft,
 // which the page saves as one step by calling `end`.
+//
+// presses.stet says how this shares a press with the other files.
 import ../rules/design { Lamp }
 import ../rules/placing
 import ../state/editor

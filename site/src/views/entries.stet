@@ -5,6 +5,8 @@
 //   warning or a notice. A browser takes it as a press begins, so the press would end on something
 //   else, and make no click. Here it's taken as the press ends, which is after the click's target
 //   is settled and before the click.
+//
+// presses.stet says how this shares a press with the other files.
 import browser
 
 // A mouse's press on a picture or a track takes the entry by itself, but a finger's or a pen's
