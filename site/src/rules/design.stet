@@ -10,9 +10,15 @@ import ./vehicle { Truck, Vehicle }
 pub const max_lamps = 16
 
 // Current is counted in hundredths of an amp, so that sums are exact.
-pub type Centiamps = Int where 0 <= it <= 9999
-pub type Milliseconds = Int where 20 <= it <= 250, "Enter from 20 to 250 ms."
-pub type GapLimit = Int where 0 <= it <= track.max_ticks, "Enter from 0 to 64 ticks."
+pub const max_centiamps = 9999
+pub type Centiamps = Int where 0 <= it <= max_centiamps
+
+// How long one tick lasts.
+pub const shortest_tick = 20
+pub const longest_tick = 250
+pub type Milliseconds = Int where shortest_tick <= it <= longest_tick
+
+pub type GapLimit = Int where 0 <= it <= track.max_ticks
 
 // Lamps that share a link keep their timing relative to each other.
 pub table Link | label: Str {
@@ -106,7 +112,7 @@ pub fn Design.resized(self, length: LoopLength) -> Design {
 pub fn Lamp.delayed(self, delay: Tick) -> Lamp { Lamp { ..self, track: @track.delayed(delay) } }
 
 // Lamps move in groups. There's one for each link, and one for each lamp that has none.
-pub const group_count = max_lamps + 6
+pub const group_count = max_lamps + Link.all.size
 
 pub fn Design.group_of(self, index: Size) -> Size {
   require index < @lamps.size

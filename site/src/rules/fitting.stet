@@ -8,15 +8,18 @@ pub const longest_reach = 430
 pub const widest_reach = 200
 pub const highest_reach = 420
 
-pub type Ahead = Int where -longest_reach <= it <= longest_reach, "Enter from -430 to 430 cm."
-pub type Across = Int where -widest_reach <= it <= widest_reach, "Enter from -200 to 200 cm."
-pub type Height = Int where 0 <= it <= highest_reach, "Enter from 0 to 420 cm."
+pub type Ahead = Int where -longest_reach <= it <= longest_reach
+pub type Across = Int where -widest_reach <= it <= widest_reach
+pub type Height = Int where 0 <= it <= highest_reach
 
 // Degrees clockwise from straight ahead, as seen from above.
-pub type Bearing = Int where 0 <= it < 360, "Enter from 0 to 359 degrees."
+pub const last_bearing = 359
+pub type Bearing = Int where 0 <= it <= last_bearing
 
 // The full width of a lamp's cone of light. At 360 it shines every way, as a beacon does.
-pub type BeamAngle = Int where 10 <= it <= 360, "Enter from 10 to 360 degrees."
+pub const narrowest_beam = 10
+pub const widest_beam = 360
+pub type BeamAngle = Int where narrowest_beam <= it <= widest_beam
 
 // The place and the aim are as measured with the body down.
 pub data Fitting {

@@ -9,7 +9,9 @@ import ./vehicle { Pose, Scene, Truck, Vehicle }
 part proofs/sight
 
 // Meters from the vehicle's middle. Any closer, and the viewer would walk into the plow.
-pub type Distance = Int where 8 <= it <= 60, "Enter from 8 to 60 meters."
+pub const nearest_walk = 8
+pub const furthest_walk = 60
+pub type Distance = Int where nearest_walk <= it <= furthest_walk
 
 pub table Viewer | label: Str     | eye_height: Int {
   car_driver     | "Car driver"   | 110

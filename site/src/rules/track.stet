@@ -1,15 +1,17 @@
 // One lamp's looping track: a pattern of flashes, and the offset that delays it.
 import json { Json }
 
+pub const min_ticks = 2
+
 // The longest loop whose ticks are still wide enough to click on.
 pub const max_ticks = 64
 
-pub type LoopLength = Int where 2 <= it <= max_ticks, "A loop has from 2 to 64 ticks."
+pub type LoopLength = Int where min_ticks <= it <= max_ticks
 pub type Tick = Int where 0 <= it < max_ticks
 
 // The pattern's first step plays at the tick `offset`, and its last steps wrap round to the start.
 pub data Track { pattern: List<Bool>, offset: Tick = 0 }
-  where 2 <= pattern.size <= max_ticks and offset < pattern.size
+  where min_ticks <= pattern.size <= max_ticks and offset < pattern.size
 
 pub Track is Json
 

@@ -1,7 +1,9 @@
 // The selected lamp's settings.
 import icons { Icon }
 import ../rules/design { Lamp, Link }
-import ../rules/fitting { Fitting, highest_reach, longest_reach, widest_reach }
+import ../rules/fitting {
+  Fitting, highest_reach, last_bearing, longest_reach, narrowest_beam, widest_beam, widest_reach,
+}
 import ../rules/mounting
 import ../rules/placing
 import ../rules/track { Preset, Track }
@@ -92,14 +94,14 @@ view Beam(index: Size, fitting: Fitting) {
     <NumberField
       label="Beam (°)"
       number={fitting.beam}
-      range={(10, 360)}
+      range={(narrowest_beam, widest_beam)}
       unit="°"
       on.accept={change_lamp(index, it => it.fitting.beam = value)}
     />
     <NumberField
       label="Aim (°)"
       number={fitting.aim}
-      range={(0, 359)}
+      range={(0, last_bearing)}
       unit="°"
       wraps
       disabled={fitting.beam == 360}

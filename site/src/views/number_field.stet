@@ -4,7 +4,7 @@ import browser
 import icons { Icon }
 import unicode
 import widgets/toasts
-import ../rules/design { Centiamps }
+import ../rules/design { Centiamps, max_centiamps }
 
 // `unit` is written as it follows a number, with any space.
 pub view NumberField(
@@ -82,7 +82,7 @@ type Amps = Decimal(2)
 pub view AmpsField(label: Str, current: Centiamps, on.accept: Centiamps) {
   fn enter(text: Str) {
     typed = read_amps(text) else {
-      refuse(label, "a number from 0 to 99.99 A, with up to two decimals")
+      refuse(label, "a number from 0 to {Amps.units(max_centiamps)} A, with up to two decimals")
       return
     }
 

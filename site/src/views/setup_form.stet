@@ -1,6 +1,7 @@
 // The settings that apply to the whole vehicle.
-import ../rules/sight { Viewer }
-import ../rules/track { max_ticks }
+import ../rules/design { longest_tick, shortest_tick }
+import ../rules/sight { Viewer, furthest_walk, nearest_walk }
+import ../rules/track { max_ticks, min_ticks }
 import ../state/editor { change_setup }
 import ./number_field { AmpsField, NumberField }
 
@@ -21,14 +22,14 @@ pub view SetupForm() {
     <NumberField
       label="Loop (ticks)"
       number={editor.design.length}
-      range={(2, max_ticks)}
+      range={(min_ticks, max_ticks)}
       unit=" ticks"
       on.accept={editor.change(editor.saved.resized(value))}
     />
     <NumberField
       label="One tick (ms)"
       number={@setup.tick_ms}
-      range={(20, 250)}
+      range={(shortest_tick, longest_tick)}
       unit=" ms"
       on.accept={change_setup(it => it.tick_ms = value)}
     />
@@ -60,7 +61,7 @@ pub view SetupForm() {
     <NumberField
       label="Distance (m)"
       number={@setup.walk.distance}
-      range={(8, 60)}
+      range={(nearest_walk, furthest_walk)}
       unit=" m"
       on.accept={change_setup(it => it.walk.distance = value)}
     />
