@@ -86,12 +86,12 @@ fn landed(start: Fitting, along_body: Fitting, at_pointer: Fitting, truck: Truck
 pub fn let_go(before: Design, draft: Design) -> Design {
   require draft.lamps.size == before.lamps.size
   claim only_lamps_differ(draft, result) and result.lamps.size == draft.lamps.size
-  claim every i, held in draft.lamps {
+  claim every i, dragged in draft.lamps {
     (was, now) = (before.lamps[i].fitting, result.lamps[i].fitting)
-    is_on_body = is_by_body(held.fitting, before.truck())
+    is_on_body = is_by_body(dragged.fitting, before.truck())
     has_crossed = is_on_body != is_by_body(was, before.truck())
     result.lamps[i]
-        == Lamp { ..held, fitting: Fitting { ..held.fitting, rides_body: now.rides_body } }
+        == Lamp { ..dragged, fitting: Fitting { ..dragged.fitting, rides_body: now.rides_body } }
       and now.rides_body == if has_crossed { is_on_body } else { was.rides_body }
   }
 

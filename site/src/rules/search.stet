@@ -1,6 +1,6 @@
 // Looks for good delays, by moving one group of lamps at a time to its best place. It starts from
-// the present timing, and then from several shuffled ones. Only its last step, which leaves the
-// pinned lamps in place, is relied on by any rule.
+// the present timing, and then from several shuffled ones. All that any rule relies on is that it
+// leaves the pinned lamps in place.
 import random
 import ./design { Design, group_count }
 import ./gaps
@@ -34,29 +34,37 @@ fn add_delayed(edit totals: [Int], amounts: [Int], delay: Tick, times: Int) {
 type Score { harm: Int = 0, peak: Int, darkness: Int = 0, roughness: Int }
 Score is Ordered
 
-type Problem { length: Size, groups: Map<Size, Load>, gap_limit: Int, gaps_before: List<Size> }
+// For each group, its leader, whose delay it takes. A group leads itself, except that all those
+// with a pinned lamp follow the first of them. They move like any other, and are put back at the
+// end. Keeping them still would lose the move that takes all the other lamps past them together.
+fn leaders_of_groups(design: Design) -> List<Size> {
+  claim result.size == group_count
+  claim if first_pinned(design) is some(first) {
+    every i, lamp in design.lamps {
+      if lamp.is_pinned { result[design.group_of(i)] == design.group_of(first) }
+    }
+  }
 
-// A pin holds its whole link, since linked lamps keep together.
-fn is_held(design: Design, group: Size) -> Bool {
-  any i, lamp in design.lamps { lamp.is_pinned and design.group_of(i) == group }
+  var leaders = List<Size>.filled_by(group_count, group => group)
+  first = first_pinned(design) else return leaders
+  for i, lamp in design.lamps {
+    if lamp.is_pinned { leaders[design.group_of(i)] = design.group_of(first) }
+  }
+
+  leaders
 }
 
-fn first_held(design: Design) -> Size? {
-  design.group_of(try design.lamps.find_where(lamp => lamp.is_pinned))
-}
+fn first_pinned(design: Design) -> Size? { design.lamps.find_where(lamp => lamp.is_pinned) }
 
-// The held groups are searched as one, which moves like any other and is put back at the end.
-// Keeping them still would lose the move that takes all the other lamps past them together.
-fn moves_with(design: Design, group: Size) -> Size {
-  if is_held(design, group) and first_held(design) is some(held) { held } else { group }
-}
+// `groups` has a load for each leader, which takes in those that follow it.
+type Search { length: Size, groups: Map<Size, Load>, gap_limit: Int, gaps_before: List<Size> }
 
-fn Problem.new(design: Design, sightings: [List<Bool>]) -> Problem {
+fn Search.new(design: Design, leaders: [Size], sightings: [List<Bool>]) -> Search {
   var groups = Map<Size, Load>()
   for i, lamp in design.lamps {
     lit = lamp.track.played().map(is_lit => if is_lit { 1 } else { 0 })
-    group = moves_with(design, design.group_of(i))
-    edit load = groups.get_or_insert(group, Load(design.length, sightings.size))
+    leader = leaders[design.group_of(i)]
+    edit load = groups.get_or_insert(leader, Load(design.length, sightings.size))
     add_delayed(edit load.current, lit, 0, lamp.draw)
     for row, in_sight in sightings {
       if in_sight[i] { add_delayed(edit load.showing[row], lit, 0, 1) }
@@ -64,10 +72,10 @@ fn Problem.new(design: Design, sightings: [List<Bool>]) -> Problem {
   }
 
   gaps_before = sightings.map(in_sight => gaps.longest(survey.seen_ticks(design, in_sight)))
-  Problem { length: design.length, groups, gap_limit: design.setup.gap_limit, gaps_before }
+  Search { length: design.length, groups, gap_limit: design.setup.gap_limit, gaps_before }
 }
 
-fn Problem.score(self, total: Load) -> Score {
+fn Search.score(self, total: Load) -> Score {
   var score = Score { peak: total.current.max() else 0, roughness: total.current.sum(n => n * n) }
   for row, showing in total.showing {
     gap = gaps.longest(showing.map(count => count > 0))
@@ -79,7 +87,7 @@ fn Problem.score(self, total: Load) -> Score {
 }
 
 // Moves groups until no single move helps.
-fn Problem.settle(self, edit delays: [Tick]) -> Score {
+fn Search.settle(self, edit delays: [Tick]) -> Score {
   var total = Load(@length, @gaps_before.size)
   for group, load in @groups { total.add(load, delays[group]) }
 
@@ -110,6 +118,19 @@ fn peak_with(total: Load, extra: Load, delay: Tick) -> Int {
   current.max() else 0
 }
 
+fn Search.best_of_all_starts(self) -> List<Tick> {
+  var best = List<Tick>.filled(group_count, 0), shuffler = random.new(1)
+  var best_score = @settle(edit best)
+  for _ in 0..shuffles {
+    var delays = List<Tick>.filled(group_count, 0)
+    for edit delay in delays { delay = shuffler.below(@length) }
+    score = @settle(edit delays)
+    if score < best_score { (best, best_score) = (delays, score) }
+  }
+
+  best
+}
+
 // A delay for each group. The same design always gets the same answer.
 pub fn best_delays(design: Design, sightings: [List<Bool>]) -> List<Tick> {
   claim result.size == group_count
@@ -117,27 +138,18 @@ pub fn best_delays(design: Design, sightings: [List<Bool>]) -> List<Tick> {
     if lamp.is_pinned { result[design.group_of(i)] == 0 }
   }
 
-  problem = Problem(design, sightings)
-  var best = List<Tick>.filled(group_count, 0), shuffler = random.new(1)
-  var best_score = problem.settle(edit best)
-  for _ in 0..shuffles {
-    var delays = List<Tick>.filled(group_count, 0)
-    for edit delay in delays { delay = shuffler.below(design.length) }
-    score = problem.settle(edit delays)
-    if score < best_score { (best, best_score) = (delays, score) }
-  }
+  leaders = leaders_of_groups(design)
+  best = Search(design, leaders, sightings).best_of_all_starts()
+  delays = leaders.map(leader => best[leader])
 
-  held = first_held(design) else return with_fewest_changes(design, best)
-
-  // Delaying every lamp alike changes nothing, so this brings the held ones back.
-  List.filled_by(group_count, group => {
-    (best[moves_with(design, group)] - best[held]).floor_mod(design.length)
-  })
+  // Delaying every lamp alike changes nothing, so any one delay can be taken off them all.
+  common = delay_to_cancel(design, delays)
+  delays.map(delay => (delay - common).floor_mod(design.length))
 }
 
-// Delaying every lamp alike changes nothing, so leave as many as possible where they are.
-fn with_fewest_changes(design: Design, delays: [Tick]) -> List<Tick> {
+// The pinned lamps have to end up where they were. With no pins, as many lamps as possible do.
+fn delay_to_cancel(design: Design, delays: [Tick]) -> Tick {
   of_lamps = List.filled_by(design.lamps.size, i => delays[design.group_of(i)])
-  commonest = of_lamps.max_by(delay => of_lamps.count(other => other == delay)) else 0
-  delays.map(delay => (delay - commonest).floor_mod(design.length))
+  if first_pinned(design) is some(first) { return of_lamps[first] }
+  of_lamps.max_by(delay => of_lamps.count(other => other == delay)) else 0
 }

@@ -94,8 +94,8 @@ test "a design with just one group that's free to move is brought to its lowest 
   design = rewired(seed, 5)
   free = design.lamps[0].link
   numbers = List.filled_by(design.lamps.size, i => i + 1)
-  held = pinned(design, numbers.filter(number => design.lamps[number - 1].link != free))
-  expect suggested_peak(held) == lowest_peak(held)
+  rest_pinned = pinned(design, numbers.filter(number => design.lamps[number - 1].link != free))
+  expect suggested_peak(rest_pinned) == lowest_peak(rest_pinned)
 }
 
 // Any timing can be turned round the loop until one lamp is back where it was.

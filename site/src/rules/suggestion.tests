@@ -105,7 +105,7 @@ test "pinned lamps draw their current, and the one that's free goes where it add
   expect places.has(offsets(after)[free]) and pins.all(number => offsets(after)[number - 1] == 0)
 }
 
-test "a pin holds the rest of its link, and there's nothing to suggest when all are held" {
+test "a pin keeps the rest of its link still, and there's nothing to suggest when none can move" {
   design = plow_with([lamp("#..."), lamp("#...", link: :a), lamp(".#..", link: :a)])
   expect for_design(pinned(design, [3])).map(after => offsets(after)[1..] == [0, 0]) == true
   expect peak_after(pinned(design, [1, 3])) is none

@@ -64,14 +64,14 @@ view Suggestion(before: Design, on.close) {
 
 view Pins(design: Design, advice: Str = "") {
   live pinned = design.lamps.filter(lamp => lamp.is_pinned)
-  live holds_others =
+  live keeps_others_still =
     design.lamps.any(lamp => not lamp.is_pinned and @pinned.any(it => it.is_linked_to(lamp)))
 
   if @pinned.is_empty() { return }
 
   <p class="pins">
     <b>"Pinned: "</b>"{words.for_pins(design)}."
-    if @holds_others { " A lamp that's linked to a pinned one stays as it is too." }
+    if @keeps_others_still { " A lamp that's linked to a pinned one stays as it is too." }
     if not advice.is_empty() { " {advice}" }
   </p>
 }

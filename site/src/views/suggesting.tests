@@ -145,7 +145,7 @@ test "with no pins, finding no lower peak says nothing of them" {
   expect offer(tab) == [] and tab.is_visible("No lower peak was found")
 }
 
-test "a pinned lamp is held at the offset that it was last given" {
+test "a pinned lamp stays at the offset that it was last given" {
   tab = open_paused()
   flip_pins(tab, [1])
   enter(tab, "Offset (ticks)", "5")
