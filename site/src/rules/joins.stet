@@ -179,7 +179,9 @@ fn reaches_all(faces: [Depth]) -> Bool {
   not span.is_empty()
 }
 
-// The places from where a line last goes in through a face to where it first comes out.
+// The places from where a line last goes in through a face to where it first comes out. Unlike
+// solid.Stretch, it keeps those two ends, since things that touch at a single place are joined. Its
+// depths are in nanometers too, so it compares them in an i128, where a Stretch needs only an Int.
 data Span { enter: Depth, leave: Depth }
   where enter.start <= 0 < enter.end and leave.end <= 0 < leave.start
 

@@ -1,4 +1,5 @@
 import random
+import ./burial { part_around }
 import ./equipment { Equipment, Piece }
 import ./fitting { Fitting }
 import ./samples { arcs, piece, steady_beacon, with_pieces }
@@ -43,7 +44,7 @@ test "no light gets between a piece and the roof that it stands on, unless it's 
 test "a lamp that's flush with a join shines outward, and one that's in it is buried" {
   halves = [-60, 0].map(y => piece((100, y, 270), (10, 60, 90)))
   expect from_ahead(halves[..]) == :clear
-  expect plow_scene(halves[..]).part_around(Point { x: 1050, y: 0, z: 2900 }) == "piece 1"
+  expect part_around(plow_scene(halves[..]), Point { x: 1050, y: 0, z: 2900 }) == "piece 1"
 }
 
 // Each box is cut in the three planes that hold the most lines of sight: along the truck's middle,
@@ -88,6 +89,6 @@ fn stops(parts: [Part], from: Point, to: Point) -> Bool {
 test "a lamp on the roof at the foot of a piece isn't buried, on any side of it" {
   scene = plow_scene([piece((100, -10, 260), (20, 20, 20))])
   (x, y) = each((1000, 0), (1200, 0), (1100, -100), (1100, 100))
-  expect scene.part_around(Point { x, y, z: 2600 }) is none
-  expect scene.part_around(Point { x: 1100, y: 0, z: 2600 }) == "cab"
+  expect part_around(scene, Point { x, y, z: 2600 }) is none
+  expect part_around(scene, Point { x: 1100, y: 0, z: 2600 }) == "cab"
 }

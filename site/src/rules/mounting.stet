@@ -1,4 +1,5 @@
 // Whether a lamp can be fitted where it's been put. These are only warnings, and change no finding.
+import ./burial { part_around }
 import ./design { Design }
 import ./fitting { Fitting }
 import ./reach
@@ -29,19 +30,19 @@ pub fn problems(fitting: Fitting, truck: Truck) -> List<Problem> {
 
   var found = List<Problem>()
   if not is_supported { found.push(:unsupported) }
-  if burial(fitting, truck) is some(problem) { found.push(problem) }
+  if first_burial(fitting, truck) is some(problem) { found.push(problem) }
   found
 }
 
 // The first pose in which the lamp is under the road or inside a part.
-fn burial(fitting: Fitting, truck: Truck) -> Problem? {
+fn first_burial(fitting: Fitting, truck: Truck) -> Problem? {
   claim result != some(:unsupported)
 
   for pose in Pose.all {
     scene = Scene(truck, pose)
     place = fitting.place(scene)
     if place.is_under_road() { return :under_road(pose) }
-    if scene.part_around(place) is some(part) { return :inside(part, pose) }
+    if part_around(scene, place) is some(part) { return :inside(part, pose) }
   }
 
   none

@@ -1,4 +1,5 @@
 // Putting lamps on a vehicle, and moving them about on it.
+import ./burial { part_around }
 import ./design { Design, Lamp, Link, max_lamps, only_lamps_differ }
 import ./fitting { Fitting, highest_reach, longest_reach, widest_reach }
 import ./parts { Part }
@@ -36,7 +37,7 @@ fn surfaced(fitting: Fitting, truck: Truck) -> Fitting {
       }
     }
 
-    if ways.first_where(way => scene.part_around(way.place(scene)) is none) is some(way) {
+    if ways.first_where(way => part_around(scene, way.place(scene)) is none) is some(way) {
       return way
     }
   }
@@ -155,7 +156,7 @@ fn beacon_on_top(place: Fitting, truck: Truck) -> Fitting? {
   // A piece that's 1 cm thick has no whole centimeter inside it, so the halves are tried too.
   topmost = try column.last_where(it => {
     at = it.place(scene)
-    [at, Point { ..at, z: at.z + 5 }].any(point => scene.part_around(point) is not none)
+    [at, Point { ..at, z: at.z + 5 }].any(point => part_around(scene, point) is not none)
   })
 
   shifted(topmost, z: F64(post_height + 1))

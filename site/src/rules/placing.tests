@@ -28,15 +28,15 @@ test "no drag leaves a lamp inside the lowered vehicle" (
 ) {
   scene = Scene(Truck(vehicle), :lowered)
   moved = moved_from_above(fitting, scene, F64(ahead), F64(right))
-  expect scene.part_around(moved.place(scene)) is none
+  expect part_around(scene, moved.place(scene)) is none
   lifted = moved_from_side(fitting, scene, F64(ahead), F64(right))
-  expect scene.part_around(lifted.place(scene)) is none
+  expect part_around(scene, lifted.place(scene)) is none
 }
 
 test "no stock lamp is buried" {
   scene = Scene(Truck(each(Vehicle.all)), each(Pose.all))
   expect stock.for_vehicle(scene.truck.vehicle).lamps
-    .all(it => scene.part_around(it.fitting.place(scene)) is none)
+    .all(it => part_around(scene, it.fitting.place(scene)) is none)
 }
 
 test "a twin mirrors its lamp, alternates with it and shares the first free link" {

@@ -19,15 +19,15 @@ pub data Prism { outline: List<Corner>, left: Millimeters, right: Millimeters }
 pub type Slope = Int where -200_000 <= it <= 200_000
 
 // A flat face through the point `on`. The solid lies in the direction (x, y, z) from it.
-type Wall { on: Point, x: Slope = 0, y: Slope = 0, z: Slope = 0 }
+pub data Wall { on: Point, x: Slope = 0, y: Slope = 0, z: Slope = 0 }
 
 // This is positive on the solid's side of the wall, and changes evenly along any straight line.
-fn Wall.depth(self, point: Point) -> Int {
+pub fn Wall.depth(self, point: Point) -> Int {
   @x * (point.x - @on.x) + @y * (point.y - @on.y) + @z * (point.z - @on.z)
 }
 
 // Whatever is behind all of its walls. The surface itself is outside.
-pub type Solid { walls: List<Wall> }
+pub type Solid { pub readonly walls: List<Wall> }
 
 pub fn Prism.solid(self) -> Solid {
   claim result.has_shape(self)
@@ -66,30 +66,6 @@ fn wall_along(a: Corner, b: Corner) -> Wall {
 }
 
 pub fn Solid.contains(self, point: Point) -> Bool { @walls.all(wall => wall.depth(point) > 0) }
-
-// Whether the point is in the solid or on its surface.
-pub fn Solid.touches(self, point: Point) -> Bool { @walls.all(wall => wall.depth(point) >= 0) }
-
-// A way out from a point. It's a hair counterclockwise of (x, z), as seen from the right, and a
-// hair to the left or the right as y is -1 or 1, so it never runs along a wall.
-pub data Way { x: Slope, y: Slope, z: Slope }
-
-// Whether the very first step along the way is inside the solid.
-pub fn Solid.fills(self, point: Point, way: Way) -> Bool {
-  @walls.all(wall => {
-    inward = Int(wall.x) * way.x + Int(wall.y) * way.y + Int(wall.z) * way.z
-    turning_inward = Int(wall.z) * way.x - Int(wall.x) * way.z
-    (wall.depth(point), inward, turning_inward) > (0, 0, 0)
-  })
-}
-
-// The ways that skim the outside of each edge of the outline that the point is on.
-pub fn Solid.ways_past(self, point: Point) -> List<Way> {
-  edges = @walls.filter(wall => wall.y == 0 and wall.depth(point) == 0)
-  edges.flat_map(wall => on_both_sides(-wall.z, wall.x))
-}
-
-pub fn on_both_sides(x: Slope, z: Slope) -> List<Way> { [Way { x, y: -1, z }, Way { x, y: 1, z }] }
 
 // Any fraction of the way along a line, however fine.
 pub spec data Fraction { part: Int, whole: Int }
@@ -163,7 +139,8 @@ data Share { part: Int, whole: Int } where 0 <= part <= whole and whole > 0
 
 fn Share.is_before(self, other: Share) -> Bool { @part * other.whole < other.part * @whole }
 
-// The places on a line that are strictly between two others.
+// The places on a line that are strictly between two others. Its ends are left out, so a line that
+// only grazes a solid has none, and is clear. Span, in joins.stet, has to keep them instead.
 data Stretch { enter: Share, leave: Share }
 
 spec fn Stretch.has(self, along: Fraction) -> Bool {

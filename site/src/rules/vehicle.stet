@@ -158,19 +158,3 @@ pub fn Scene.new(truck: Truck, pose: Pose) -> Scene {
   obstacles = posed.map(part => Obstacle { name: part.name, solid: part.shape.solid() })
   Scene { truck, pose, parts: posed, obstacles }
 }
-
-// The name of the part that a point is buried in. A point on a seam is inside no part, but it's
-// buried too if every way out is filled.
-pub fn Scene.part_around(self, point: Point) -> Text? {
-  if @part_at(point) is some(name) { return name }
-
-  // Any wedge of air, however thin, begins at some part's edge, unless it takes up a whole side.
-  touched = @obstacles.filter(it => it.solid.touches(point))
-  ways = solid.on_both_sides(-1, -1) + touched.flat_map(it => it.solid.ways_past(point))
-  if not ways.all(way => touched.any(it => it.solid.fills(point, way))) { return none }
-  touched.first_where(it => it.solid.fills(point, ways[0]))?.name
-}
-
-fn Scene.part_at(self, point: Point) -> Text? {
-  @obstacles.first_where(obstacle => obstacle.solid.contains(point))?.name
-}
