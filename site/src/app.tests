@@ -27,7 +27,7 @@ test "a mechanic takes the stock plow truck to a clean sheet" {
   expect on_sheet(tab, "{offset_cells} b").join(" ") == "0 28 12 20 20 0 16 25 9"
   expect on_sheet(tab, ".facts li")[2..]
     == ["Peak: 6.40 A, within the 8.00 A limit", "Average: 4.60 A"]
-  expect on_sheet(tab, ".warnings li") == [
+  expect on_sheet(tab, ".findings li") == [
     "Body down: Within the limit from every side",
     "Body raised: Within the limit from every side",
   ]

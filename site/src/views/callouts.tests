@@ -4,7 +4,7 @@ import ../rules/vehicle { Pose, Scene, Truck }
 import ./outline { from_side }
 import ./plan_layout
 import ./plan_shapes { from_above }
-import ./sheet
+import ./sheet_pictures { side_frame, top_frame }
 
 fn expect_readable(places: [Dot], frame: Frame) {
   callouts = lay_out(List.filled_by(places.size, i => (i, places[i])), frame)
@@ -37,7 +37,7 @@ test "no number covers another, or another's lamp, and one with room to spare st
     })
 
     expect_readable(crowded.map(it => from_above(it.place(posed))), plan_layout.frame)
-    expect_readable(crowded.map(it => from_above(it.place(lowered))), sheet.top_frame)
-    expect_readable(crowded.map(it => from_side(it.place(lowered))), sheet.side_frame)
+    expect_readable(crowded.map(it => from_above(it.place(lowered))), top_frame)
+    expect_readable(crowded.map(it => from_side(it.place(lowered))), side_frame)
   }
 }

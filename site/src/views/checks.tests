@@ -97,6 +97,6 @@ test "an arc that takes in both sides is named for what it leaves out" {
   expect tab.texts(css("#findings-raised .finding"))
     == ["all but the front, 58° to 331° Dark for up to 16 ticks (400 ms)"]
   tab.click("Print settings")
-  expect tab.texts(css(".warnings li")).filter(it => it.starts_with("Body raised"))
+  expect tab.texts(css("dialog .findings li")).filter(it => it.starts_with("Body raised"))
     == ["Body raised, all but the front, 58° to 331°: Dark for up to 16 ticks (400 ms)"]
 }

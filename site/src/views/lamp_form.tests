@@ -125,7 +125,7 @@ test "a lamp on the center line gets a twin in the same place, and one Undo take
   expect tab.value("Name of lamp 8") == "Roof beacon twin" and place(tab) == ["110", "0", "290"]
   offsets = on_sheet(tab, offset_cells)
   expect (offsets[0], offsets[7]) == ("0 link D", "16 link D") and summary(tab)[2] == "8.80 A"
-  expect on_sheet(tab, ".warnings li") == [
+  expect on_sheet(tab, ".findings li") == [
     "Body down: Within the limit from every side",
     "Body raised, rear, 159° to 201°: No lamp is ever seen",
   ]

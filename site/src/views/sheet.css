@@ -26,7 +26,7 @@
 
 h2 { overflow-wrap: anywhere; }
 h3 { font-size: 0.9rem; }
-small { display: block; color: var(--muted-foreground); }
+.settings-sheet :global(small) { display: block; color: var(--muted-foreground); }
 ul { margin-block: 0; }
 
 .overview, .sides {
@@ -38,8 +38,4 @@ ul { margin-block: 0; }
 }
 .sides { flex: 1 1 16rem; }
 .facts { width: 100%; padding: 0; list-style: none; }
-figure { margin: 0; text-align: center; }
-.side { display: block; width: 16rem; }
-.top { width: 10rem; }
-.played { position: relative; width: 8rem; height: 1.2rem; }
 .settings-sheet :global(.alert) { margin-block: 0.3rem; padding-block: 0.3rem; font-weight: 600; }

@@ -35,15 +35,15 @@ test "the sheet names the unit, and owns up to what's still wrong" {
     "Peak: 8.80 A, over the 8.00 A limit",
     "Average: 3.75 A",
   ]
-  warnings = tab.texts(css(".warnings li"))
-  expect warnings.size == on_screen
-  expect warnings.any(
+  printed = tab.texts(css("dialog .findings li"))
+  expect printed.size == on_screen
+  expect printed.any(
     it => it.starts_with("Body raised, rear,") and it.ends_with("No lamp is ever seen")
   )
 }
 
 // The edges of the shadows are worked out in checks.tests.
-test "the sheet warns of the design's own vehicle, on its own walk, against its own limits" {
+test "the sheet's findings are of the design's own vehicle, on its own walk, against its own limits" {
   (vehicle, lowered, raised) = each((Vehicle.sweeper, 47, 87), (Vehicle.leaf_truck, 56, 86))
   tab = open_with(tail_mast(vehicle))
   tab.click("Print settings")
@@ -55,7 +55,7 @@ test "the sheet warns of the design's own vehicle, on its own walk, against its 
     "Average: 0.94 A",
   ]
   expect tab.is_visible("Truck driver at 10 m, with gaps of up to 3 ticks allowed")
-  expect tab.texts(css(".warnings li")) == [
+  expect tab.texts(css("dialog .findings li")) == [
     "Body down, front, {360 - lowered}° to {lowered}°: No lamp is ever seen",
     "Body down, all but the front, {lowered + 1}° to {359 - lowered}°: Dark for up to 4 ticks (200 ms)",
     "Body raised, front, {360 - raised}° to {raised}°: No lamp is ever seen",
@@ -70,7 +70,7 @@ test "a gap or a peak that's right at its limit passes on the sheet too" {
   enter(tab, "Peak current (A)", "2.5")
   tab.click("Print settings")
   expect tab.texts(css(".facts li"))[2] == "Peak: 2.50 A, within the 2.50 A limit"
-  expect tab.texts(css(".warnings b")) == ["No lamp is ever seen", "No lamp is ever seen"]
+  expect tab.texts(css("dialog .findings b")) == ["No lamp is ever seen", "No lamp is ever seen"]
 }
 
 test "the browser's own Print prints the sheet, which fits the paper's width" {

@@ -1,0 +1,3 @@
+figure { margin: 0; text-align: center; }
+.side { display: block; width: 16rem; }
+.top { width: 10rem; }
