@@ -112,12 +112,17 @@ pub spec fn Equipment.has_all_of(self, less: Equipment) -> Bool {
   }
 }
 
+// A piece with a blank name is called by its place in the list.
 pub fn Equipment.name_of(self, index: Size) -> Text {
   require index < @pieces.size
 
   name = @pieces[index].name
   if name.is_blank() { "piece {index + 1}" } else { name }
 }
+
+// Whether a part's name is of the kind that `name_of` makes up. A part carries only its name, so
+// this has to read the text back, and is also true of a piece that someone has named "piece 7".
+pub fn is_numbered(name: Str) -> Bool { name.strip_prefix("piece ")?.to_int() is not none }
 
 pub fn Equipment.has_room(self) -> Bool { @pieces.size < max_pieces }
 

@@ -97,3 +97,8 @@ test "a design that was saved before there was equipment has none" {
   saved = json.decode<Design>(`{"vehicle":"sweeper","length":8,"lamps":[]}`)
   expect saved.truck() == Truck(:sweeper)
 }
+
+test "the name that's made up for a piece is known as one" {
+  added = Equipment { pieces: [sign(), Piece { ..sign(), name: " " }] }
+  expect not is_numbered(added.name_of(0)) and is_numbered(added.name_of(1))
+}

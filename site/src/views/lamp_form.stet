@@ -73,19 +73,10 @@ view Warnings(index: Size, lamp: Lamp) {
   live support = placing.nearest_part(lamp.fitting, editor.truck)
 
   for i, problem in mounting.problems(lamp.fitting, editor.truck) key i {
-    <p class="alert warning" role="status">
-      match problem {
-        :unsupported => "{words.for_problem(problem, index, lamp)}"
-        :under_road(pose) => "{pose.label}, this lamp is under the road."
-        :inside(part, pose) => "{pose.label}, this lamp is inside {words.the(part)}."
-      }
-    </p>
+    <p class="alert warning" role="status">{words.for_problem_in_form(problem, index, lamp)}</p>
   }
   if @support.tips != lamp.fitting.rides_body {
-    does = words.for_motion(@support.tips)
-    <p class="alert warning" role="status">
-      "The nearest part is {words.the(@support.name)}, which {does}. Should this lamp?"
-    </p>
+    <p class="alert warning" role="status">{words.for_nearest_part(@support)}</p>
   }
 }
 

@@ -1,9 +1,10 @@
 // How figures are put into words, so that the page and the printout say them alike.
 import ../rules/design { Design, Lamp }
-import ../rules/equipment { Equipment, Piece }
+import ../rules/equipment { Equipment, Piece, is_numbered }
 import ../rules/findings { Finding }
 import ../rules/fitting { Fitting }
 import ../rules/mounting { Problem, longest_bracket }
+import ../rules/parts { Part }
 import ../rules/sight { Sight, Walk }
 import ../rules/survey { Spot }
 import ../rules/track { runs }
@@ -56,6 +57,7 @@ pub fn for_walk(walk: Walk) -> Text {
     + "with the body down or fully raised."
 }
 
+// Findings and the sheet have to say which lamp it is.
 pub fn for_problem(problem: Problem, index: Size, lamp: Lamp) -> Text {
   subject = if lamp.name.is_blank() { "Lamp {index + 1}" } else { "Lamp {index + 1}, {lamp.name}," }
   match problem {
@@ -64,6 +66,20 @@ pub fn for_problem(problem: Problem, index: Size, lamp: Lamp) -> Text {
     :under_road(pose) => "{subject} is under the road with the {pose.label.lower_ascii()}."
     :inside(part, pose) => "{subject} is inside {the(part)} with the {pose.label.lower_ascii()}."
   }
+}
+
+// The Lamp tab shows only one lamp, so it can mostly say "this lamp".
+pub fn for_problem_in_form(problem: Problem, index: Size, lamp: Lamp) -> Text {
+  match problem {
+    :unsupported => for_problem(problem, index, lamp)
+    :under_road(pose) => "{pose.label}, this lamp is under the road."
+    :inside(part, pose) => "{pose.label}, this lamp is inside {the(part)}."
+  }
+}
+
+// This is asked of a lamp that doesn't move as its nearest part does.
+pub fn for_nearest_part(part: Part) -> Text {
+  "The nearest part is {the(part.name)}, which {for_motion(part.tips)}. Should this lamp?"
 }
 
 // Each has its number, since names may be blank or alike.
@@ -82,13 +98,13 @@ pub fn for_loose_piece(equipment: Equipment, index: Size) -> Text {
     + "It touches no part or held piece that {for_motion(equipment.pieces[index].tips)}."
 }
 
-pub fn for_motion(tips: Bool) -> Text {
+fn for_motion(tips: Bool) -> Text {
   if tips { "tips" } else { "stays put" }
 }
 
 // A part's name as it goes in a sentence, such as "the cab" or "piece 2".
-pub fn the(part: Str) -> Text {
-  if part.strip_prefix("piece ")?.to_int() is none { "the {part}" } else { part }
+fn the(part: Str) -> Text {
+  if is_numbered(part) { part } else { "the {part}" }
 }
 
 expect ["cab", "piece 2", "piece of tin"].map(the) == ["the cab", "piece 2", "the piece of tin"]
